@@ -1,0 +1,88 @@
+// One leap at the hat, and how it's judged.
+import ./body { Body }
+import ./flight { Flight, Path, Rise, degree, full_turn }
+import ./point { Point, at }
+
+pub const hat_radius = 19.0
+
+// The dancer may land this far from straight up, and stay on his feet.
+pub const upright_leeway = 35 * degree
+
+// The time between the poses that are kept of a leap.
+pub const snapshot_gap = 150
+
+pub type Part = foot | other
+pub data Touch { part: Part, flight: Flight }
+
+pub type Landing = short | upright | over
+pub type Outcome = won | fell | foul | missed
+
+pub type Attempt {
+  pub readonly hat_height: Int,
+  pub readonly flight: Flight,
+  pub readonly first_touch: Touch? = none,
+  pub readonly snapshots: List<Flight> = [],
+}
+
+pub fn Attempt.new(rise: Rise, hat_height: Int) -> Attempt {
+  Attempt { hat_height, flight: Flight(Path { jump: :leap, rise }) }
+}
+
+// The hat is held a little in front of the dancer.
+pub fn hat_position(height: Int) -> Point { at(26.0, F64(height)) }
+
+pub fn Attempt.step(edit self, is_tucked: Bool) {
+  require @flight.time_left() > 0
+  claim @flight.path == old @flight.path and @flight.elapsed == old @flight.elapsed + 1
+  claim @hat_height == old @hat_height
+
+  // The first touch is looked for at every step, and nothing that follows can change it.
+  claim @first_touch
+    == if old @first_touch is none { touch(@flight, @hat_height) } else { old @first_touch }
+
+  @flight.step(is_tucked)
+  if @first_touch is none { @first_touch = touch(@flight, @hat_height) }
+  if @flight.elapsed % snapshot_gap == 0 { @snapshots.push(@flight) }
+}
+
+fn touch(flight: Flight, hat_height: Int) -> Touch? {
+  (body, hat) = (Body.in_leap(flight), hat_position(hat_height))
+  part =
+    try part_touching(body.foot_touches(hat, hat_radius), body.other_part_touches(hat, hat_radius))
+  Touch { part, flight }
+}
+
+// A foot that arrives together with another part wasn't first.
+table part_touching(by_foot: Bool, by_other: Bool) -> Part? {
+  _     | true  => :other
+  true  | false => :foot
+  false | false => none
+}
+
+// How far an angle is past the nearest upright. It's negative if it's short of that.
+pub fn tilt(angle: Int) -> Int { (angle + full_turn / 2).floor_mod(full_turn) - full_turn / 2 }
+
+pub fn landing_at(angle: Int) -> Landing {
+  spec past = angle.floor_mod(full_turn)
+  claim (result == :upright) == (past <= 35 * degree or past >= 325 * degree)
+
+  if tilt(angle) < -upright_leeway { return :short }
+  if tilt(angle) > upright_leeway { :over } else { :upright }
+}
+
+pub fn Attempt.landing(self) -> Landing { landing_at(@flight.landing_angle()) }
+
+pub fn Attempt.is_kicked(self) -> Bool { @first_touch is some(touch) and touch.part == :foot }
+
+pub fn Attempt.outcome(self) -> Outcome {
+  claim (result == :won) == (@is_kicked() and @landing() == :upright)
+
+  judge(@first_touch?.part, @landing())
+}
+
+table judge(first_touch: Part?, landing: Landing) -> Outcome {
+  some(:foot)  | :upright => :won
+  some(:other) | _        => :foul
+  none         | :upright => :missed
+  _            | _        => :fell
+}

@@ -1,0 +1,59 @@
+// The rounds of a dance. As in the high jump, three misses at one height end it.
+import ./attempt { Attempt }
+import ./beat { Timing }
+
+pub const rounds = 7
+pub const tries = 3
+
+// A won hat, with the leap that won it.
+pub data Trophy { attempt: Attempt, timing: Timing }
+
+pub type Contest {
+  pub readonly trophies: List<Trophy> = [],
+  // These are at the current height. They aren't counted at the first, which is for learning.
+  pub readonly misses: Int = 0,
+}
+  claim @trophies.size <= rounds and 0 <= @misses <= tries
+  // Every trophy is for a finished leap, in which a foot was first and the landing was upright.
+  claim every trophy in @trophies {
+    trophy.attempt.flight.time_left() == 0
+      and trophy.attempt.is_kicked()
+      and trophy.attempt.landing() == :upright
+  }
+  // Each was won at its own round's height, and so was higher than the one before.
+  claim every round, trophy in @trophies { trophy.attempt.hat_height == hat_height_in(round) }
+
+pub fn Contest.new() -> Contest { Contest {} }
+
+// The first round is 0, and the height is in centimeters.
+pub fn hat_height_in(round: Int) -> Int { 310 + 30 * round }
+
+pub fn Contest.round(self) -> Int { min(@trophies.size, rounds - 1) }
+pub fn Contest.hat_height(self) -> Int { hat_height_in(@round()) }
+pub fn Contest.is_won(self) -> Bool { @trophies.size == rounds }
+pub fn Contest.is_over(self) -> Bool { @is_won() or @misses == tries }
+
+pub fn Contest.record(edit self, attempt: Attempt, timing: Timing) {
+  require not @is_over() and attempt.flight.time_left() == 0
+  require attempt.hat_height == @hat_height()
+  spec is_won = attempt.outcome() == :won
+  claim if is_won {
+    identical(@trophies, old @trophies + [Trophy { attempt, timing }])
+  }
+
+  claim if is_won {
+    @misses == 0 and (@is_won() or @hat_height() > old @hat_height())
+  }
+
+  claim if not is_won { identical(@trophies, old @trophies) }
+
+  if attempt.outcome() == :won {
+    @trophies.push(Trophy { attempt, timing })
+    @misses = 0
+  } else if not @trophies.is_empty() {
+    @misses += 1
+  }
+}
+
+// Heights are told to the player in meters.
+pub fn in_meters(height: Int) -> Text { "{height / 100}.{(height % 100).zero_pad(2)} m" }
