@@ -1,0 +1,201 @@
+// A whole dance, played with one button. It moves a millisecond at a time, so that it comes out the
+// same at any frame rate.
+import ./attempt { Attempt }
+import ./beat
+import ./contest { Contest }
+import ./crouch
+import ./flight { Flight, Path }
+import ./tally { Tally }
+
+// After a leap, the dancer takes this long to bow or to pick himself up.
+pub const recovery_time = 3 * beat.length
+
+// A tap that ends this close to the end of a hop starts the next hop, so that it isn't lost.
+const rebound_time = 150
+
+// Momentum starts to drain once the dancer has stood for this long.
+const rest_time = 5 * beat.length
+
+pub type Phase =
+  | standing(since: Int)
+  | crouching(since: Int)
+  | hopping(Flight)
+  | leaping(Attempt)
+  | recovering(since: Int, attempt: Attempt)
+
+pub type Dance {
+  pub readonly time: Int = 0,
+  pub readonly phase: Phase = :standing(0),
+  pub readonly tally: Tally = Tally(),
+  pub readonly contest: Contest = Contest(),
+  pub readonly is_held: Bool = false,
+  pub readonly last_landing: Int? = none,
+  will_rebound: Bool = false,
+}
+  claim @time >= 0
+  claim match @phase {
+    :standing(since) | :crouching(since) => 0 <= since <= @time and not @contest.is_over()
+    :hopping(flight) => flight.time_left() > 0 and not @contest.is_over()
+    :leaping(attempt) => attempt.flight.time_left() > 0
+      and not @contest.is_over()
+      and attempt.hat_height == @contest.hat_height()
+    :recovering(since, _) => 0 <= since <= @time
+  }
+  // No way of pressing the button gets more out of the tune than one point a beat.
+  claim @tally.streak * beat.length <= @time - time_aloft(@phase) + beat.leeway
+
+pub fn Dance.new() -> Dance { Dance {} }
+
+pub fn flight_in(phase: Phase) -> Flight? {
+  match phase {
+    :hopping(flight) => flight
+    :leaping(attempt) => attempt.flight
+    :standing(_) | :crouching(_) | :recovering(_, _) => none
+  }
+}
+
+pub fn is_cheering(phase: Phase) -> Bool {
+  phase is :recovering(_, attempt) and attempt.outcome() == :won
+}
+
+fn time_aloft(phase: Phase) -> Int { flight_in(phase)?.elapsed else 0 }
+
+pub fn Dance.is_over(self) -> Bool {
+  @contest.is_over() and @phase is :recovering(since, _) and @time - since >= recovery_time
+}
+
+// The jump that letting go would start now, if the dancer is crouching.
+pub fn Dance.aim(self) -> Path? {
+  :crouching(since) = @phase else return none
+  crouch.spring(@time - since, @tally.momentum, @contest.hat_height())
+}
+
+pub fn Dance.press(edit self) {
+  claim only_the_button_changed(old self, self)
+
+  @is_held = true
+  @will_rebound = false
+  if @phase is :standing(_) { @phase = :crouching(@time) }
+}
+
+pub fn Dance.release(edit self) {
+  claim only_the_button_changed(old self, self)
+
+  if not @is_held { return }
+  @is_held = false
+  @will_rebound = @phase is :hopping(flight) and flight.time_left() <= rebound_time
+  if @aim() is some(path) { @phase = launch(path, @contest.hat_height()) }
+}
+
+// Lets go of the button without a jump.
+pub fn Dance.relax(edit self) {
+  claim only_the_button_changed(old self, self)
+
+  @is_held = false
+  if @phase is :crouching(_) { @phase = :standing(@time) }
+}
+
+// The button never scores by itself, and never moves a dancer who is in the air.
+spec fn only_the_button_changed(before: Dance, after: Dance) -> Bool {
+  after.time == before.time
+    and identical(after.tally, before.tally)
+    and identical(after.contest, before.contest)
+    and (flight_in(before.phase) is none or identical(after.phase, before.phase))
+}
+
+fn launch(path: Path, hat_height: Int) -> Phase {
+  match path.jump {
+    :hop => :hopping(Flight(path))
+    :leap => :leaping(Attempt(path.rise, hat_height))
+  }
+}
+
+pub fn Dance.advance(edit self, milliseconds: Int) {
+  for _ in 0..milliseconds { @tick() }
+}
+
+pub fn Dance.tick(edit self) {
+  spec was_flying = flight_in(old @phase)
+  spec lands = was_flying is some(flight) and flight.time_left() == 1
+  claim @time == old @time + 1
+
+  // Each landing on the beat adds exactly one to the streak, and nothing else adds to it.
+  claim if lands and beat.timing(@time) == :on_beat { @tally.streak == old @tally.streak + 1 }
+  claim if lands and beat.timing(@time) != :on_beat { @tally.streak == 0 }
+  claim if not lands { @tally.streak == old @tally.streak }
+
+  // Whether or not the button is held, a flight goes on along the same path until it lands.
+  claim if was_flying is some(before) and not lands {
+    flight_in(@phase) is some(after)
+      and after.path == before.path
+      and after.elapsed == before.elapsed + 1
+  }
+
+  // A hat is won just when a leap lands, and is judged to have won.
+  claim @contest.trophies.size - old @contest.trophies.size
+    == if lands and is_cheering(@phase) { 1 } else { 0 }
+  claim if lands and old @phase is :leaping(_) { @phase is :recovering(_, _) }
+
+  match @phase {
+    :standing(since) => @stand(since)
+    :crouching(_) => @time += 1
+    :hopping(flight) => @hop(flight)
+    :leaping(attempt) => @leap(attempt)
+    :recovering(since, _) => @recover(since)
+  }
+}
+
+fn Dance.stand(edit self, since: Int) {
+  @time += 1
+  if @time - since >= rest_time and @time % beat.length == 0 { @tally.cool_down() }
+}
+
+fn Dance.hop(edit self, take flight: Flight) {
+  proved require @phase == :hopping(flight)
+
+  @time += 1
+  flight.step(@is_held)
+  if flight.time_left() > 0 {
+    @phase = :hopping(flight)
+    return
+  }
+
+  @last_landing = @time
+  @tally.land_hop(beat.timing(@time) == :on_beat)
+  @phase = if @will_rebound {
+    :hopping(Flight(crouch.spring(0, @tally.momentum, @contest.hat_height())))
+  } else {
+    on_the_floor(@time, @is_held)
+  }
+
+  @will_rebound = false
+}
+
+fn Dance.leap(edit self, take attempt: Attempt) {
+  proved require @phase == :leaping(attempt)
+
+  @time += 1
+  attempt.step(@is_held)
+  if attempt.flight.time_left() > 0 {
+    @phase = :leaping(attempt)
+    return
+  }
+
+  @last_landing = @time
+  @tally.land_leap(beat.timing(@time) == :on_beat)
+  @contest.record(attempt, beat.timing(@time))
+  @phase = :recovering(@time, attempt)
+}
+
+fn Dance.recover(edit self, since: Int) {
+  proved require @phase is :recovering(_, _)
+
+  @time += 1
+  if @time - since >= recovery_time and not @contest.is_over() {
+    @phase = on_the_floor(@time, @is_held)
+  }
+}
+
+fn on_the_floor(time: Int, is_held: Bool) -> Phase {
+  if is_held { :crouching(time) } else { :standing(time) }
+}

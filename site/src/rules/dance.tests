@@ -1,0 +1,102 @@
+// Holds the button from one time on the dance's clock until another.
+fn hold(edit dance: Dance, from: Int, to: Int) {
+  dance.advance(from - dance.time)
+  dance.press()
+  dance.advance(to - from)
+  dance.release()
+}
+
+// Taps on the first few beats, and stops on the beat where the last hop lands.
+fn after_hops(count: Int) -> Dance {
+  var dance = Dance()
+  for hop in 0..count { hold(edit dance, 600 * hop, 600 * hop + 150) }
+  dance.advance(450)
+  dance
+}
+
+fn score(dance: Dance) -> (Int, Int, Int) {
+  (dance.tally.streak, dance.tally.momentum, dance.contest.trophies.size)
+}
+
+test "taps on the beat build a streak and momentum" { expect score(after_hops(3)) == (3, 3, 0) }
+
+test "a hop is judged by when it lands" {
+  for (release, streak) in [(649, 0), (650, 2), (850, 2), (851, 0)] {
+    var dance = after_hops(1)
+    hold(edit dance, 600, release)
+    dance.advance(450)
+    expect dance.tally.streak == streak
+  }
+}
+
+test "a press just before a landing goes on into the next crouch" {
+  var dance = Dance()
+  hold(edit dance, 0, 150)
+  hold(edit dance, 500, 750)
+  dance.advance(450)
+  expect score(dance) == (2, 2, 0)
+}
+
+test "a tap that ends just before a landing isn't lost, but an earlier one is only a tuck" {
+  for (release, landing) in [(660, 1130), (500, 680)] {
+    var dance = Dance()
+    hold(edit dance, 0, 230)
+    hold(edit dance, 450, release)
+    dance.advance(2000)
+    expect dance.last_landing == landing
+  }
+}
+
+test "two hops, a crouch and a tuck win the first hat" {
+  var dance = after_hops(2)
+  hold(edit dance, 1200, 2400)
+  hold(edit dance, 2600, 3220)
+  dance.advance(979)
+  expect score(dance) == (2, 2, 0)
+  dance.tick()
+  expect score(dance) == (3, 0, 1)
+}
+
+test "a hat that's landed off the beat counts, and ends the streak" {
+  var dance = after_hops(2)
+  hold(edit dance, 1200, 2200)
+  hold(edit dance, 2400, 3020)
+  dance.advance(1000)
+  expect score(dance) == (0, 0, 1)
+}
+
+test "a fall on the beat is still a landing on the beat" {
+  var dance = after_hops(2)
+  hold(edit dance, 1200, 2400)
+  dance.advance(1800)
+  expect score(dance) == (3, 0, 0)
+}
+
+test "momentum drains a beat at a time after three seconds of standing, but not in a crouch" {
+  var dance = after_hops(4)
+  dance.advance(2999)
+  expect score(dance) == (4, 4, 0)
+  dance.advance(601)
+  expect score(dance) == (4, 2, 0)
+  dance.press()
+  dance.advance(9000)
+  expect score(dance) == (4, 2, 0)
+}
+
+test "a crouch that's given up doesn't jump, even when the release comes later" {
+  var dance = Dance()
+  dance.press()
+  dance.advance(500)
+  dance.relax()
+  dance.release()
+  expect dance.phase is :standing(_)
+}
+
+test "the button can be pressed at any time at all" (gaps: [u8; 12]) {
+  var dance = after_hops(2)
+  for gap in gaps {
+    dance.advance(3 * Int(gap))
+    if dance.is_held { dance.release() } else { dance.press() }
+    expect dance.tally.streak <= (dance.time + 100) / 600
+  }
+}
