@@ -6,7 +6,7 @@ import ./point { Point, at }
 pub const hat_radius = 19.0
 
 // The dancer may land this far from straight up, and stay on his feet.
-pub const upright_leeway = 35 * degree
+pub const upright_leeway = 40 * degree
 
 // The time between the poses that are kept of a leap.
 pub const snapshot_gap = 150
@@ -64,7 +64,7 @@ pub fn tilt(angle: Int) -> Int { (angle + full_turn / 2).floor_mod(full_turn) - 
 
 pub fn landing_at(angle: Int) -> Landing {
   spec past = angle.floor_mod(full_turn)
-  claim (result == :upright) == (past <= 35 * degree or past >= 325 * degree)
+  claim (result == :upright) == (past <= 40 * degree or past >= 320 * degree)
 
   if tilt(angle) < -upright_leeway { return :short }
   if tilt(angle) > upright_leeway { :over } else { :upright }

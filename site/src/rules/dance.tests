@@ -50,8 +50,8 @@ test "a tap that ends just before a landing isn't lost, but an earlier one is on
 test "two hops, a crouch and a tuck win the first hat" {
   var dance = after_hops(2)
   hold(edit dance, 1200, 2400)
-  hold(edit dance, 2600, 3220)
-  dance.advance(979)
+  hold(edit dance, 2600, 3100)
+  dance.advance(1099)
   expect score(dance) == (2, 2, 0)
   dance.tick()
   expect score(dance) == (3, 0, 1)
@@ -60,8 +60,8 @@ test "two hops, a crouch and a tuck win the first hat" {
 test "a hat that's landed off the beat counts, and ends the streak" {
   var dance = after_hops(2)
   hold(edit dance, 1200, 2200)
-  hold(edit dance, 2400, 3020)
-  dance.advance(1000)
+  hold(edit dance, 2400, 2900)
+  dance.advance(1100)
   expect score(dance) == (0, 0, 1)
 }
 

@@ -42,7 +42,7 @@ pub fn Path.height_at(self, elapsed: Int) -> Int {
 fn Path.spin(self, is_tucked: Bool) -> Int {
   match @jump {
     :hop => 0
-    :leap => if is_tucked { open_spin + 40 + @rise / 5 } else { open_spin }
+    :leap => if is_tucked { open_spin + 210 + @rise / 8 } else { open_spin }
   }
 }
 

@@ -11,12 +11,12 @@ test "a leap is a parabola" {
 
 test "a leap that's never tucked lands on its head" { expect tucked(0, 0).angle == 180 * degree }
 
-test "half a second of tuck adds 140 degrees to the lowest leap" {
-  expect tucked(200, 700).angle == 320 * degree
+test "half a second of tuck adds 180 degrees to a leap at the first hat" {
+  expect tucked(200, 700).angle == 360 * degree
 }
 
 test "the landing angle is known as soon as the tuck ends" {
-  expect tucked(200, 700, stop: 700).landing_angle() == 320 * degree
+  expect tucked(200, 700, stop: 700).landing_angle() == 360 * degree
 }
 
 test "the leg kicks out only when a tuck is let go" {
