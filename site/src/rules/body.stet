@@ -68,6 +68,17 @@ pub fn Body.around(center: Point, pose: Pose, turn: F64) -> Body {
   Body.from_hip(pose, center - Body.from_hip(pose, Point {}, turn).center(), turn)
 }
 
+// Rests whichever part is lowest on the floor.
+pub fn Body.on_floor(pose: Pose, turn: F64 = 0.0) -> Body {
+  body = Body.around(Point {}, pose, turn)
+  var lowest = min(body.head.y - head_radius, min(body.hip.y, body.shoulder.y) - back_radius)
+  for leg in body.legs {
+    lowest = min(lowest, min(min(leg.knee.y, leg.ankle.y), leg.toe.y) - limb_radius)
+  }
+
+  Body.around(at(0.0, -lowest), pose, turn)
+}
+
 pub fn Body.in_leap(flight: Flight) -> Body {
   Body.around(center_in(flight), pose_in_leap(flight), F64(flight.angle) / F64(degree))
 }

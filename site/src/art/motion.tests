@@ -1,0 +1,28 @@
+import ../rules/teacher
+
+fn lowest_point(body: Body) -> F64 {
+  joints = [body.head, body.hip] + body.legs.flat_map(leg => [leg.knee, leg.ankle, leg.toe])
+  joints.map(joint => joint.y).min() else panic("a body has joints")
+}
+
+test "the dancer never jerks, and never goes through the floor" {
+  var dance = Dance(), before = dancer_body(dance)
+  for _ in 0..1500 {
+    teacher.perform(edit dance, 10)
+    after = dancer_body(dance)
+    expect (after.center() - before.center()).length() < 22.0
+    expect lowest_point(after) > 0.0
+    before = after
+  }
+}
+
+test "a dancer who has fallen lies flat, and is on his feet again in time" {
+  var dance = Dance()
+  dance.press()
+  dance.advance(1200)
+  dance.release()
+  dance.advance(flight.leap_time + 600)
+  expect dancer_body(dance).head.y < 30.0
+  dance.advance(recovery_time - 601)
+  expect dancer_body(dance).head.y > 150.0
+}
