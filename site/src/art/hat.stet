@@ -1,0 +1,66 @@
+// The hat: on its pole, tumbling down after a touch, and put up again.
+import browser
+import ../rules/attempt { Attempt, hat_position }
+import ../rules/dance { Dance, recovery_time }
+import ../rules/flight { leap_time }
+import ../rules/point { Point, at }
+import ../rules/pose { ease }
+import ./figure
+import ./ink { Pen }
+
+// The pole goes up, and gets a new hat, at the end of the dancer's recovery.
+const raising_time = 700
+
+// How high the end of the pole is, which lags behind the round for a moment after a win.
+pub fn pole_height(dance: Dance) -> F64 {
+  next = F64(dance.contest.hat_height())
+  :recovering(since, attempt) = dance.phase else return next
+  last = F64(attempt.hat_height)
+  last + (next - last) * raising(dance.time - since)
+}
+
+fn raising(since_landing: Int) -> F64 {
+  ease(since_landing - recovery_time + raising_time, raising_time)
+}
+
+pub fn pole_tip(dance: Dance) -> Point { at(hat_position(0).x, pole_height(dance)) }
+
+// The time since the hat was knocked off, and the height that it was at.
+pub fn knock(dance: Dance) -> (Int, Attempt)? {
+  (attempt, elapsed) = match dance.phase {
+    :leaping(attempt) => (attempt, attempt.flight.elapsed)
+    :recovering(since, attempt) => (attempt, leap_time + dance.time - since)
+    :standing(_) | :crouching(_) | :hopping(_) => return none
+  }
+
+  touch = try attempt.first_touch
+  (elapsed - touch.flight.elapsed, attempt)
+}
+
+pub fn draw(pen: Pen, dance: Dance) {
+  (since_touch, attempt) = knock(dance) else return draw_on_pole(pen, dance, 1.0)
+  replaced = if dance.phase is :recovering(since, _) and not dance.contest.is_over() {
+    raising(dance.time - since)
+  } else {
+    0.0
+  }
+
+  ink.faded(pen, 1.0 - replaced, () => draw_falling(pen, attempt, since_touch))
+  ink.faded(pen, replaced, () => draw_on_pole(pen, dance, replaced))
+}
+
+fn draw_on_pole(pen: Pen, dance: Dance, size: F64) {
+  sway = 5.0 * (F64(dance.time) / 380.0).sin()
+  ink.placed(pen, pole_tip(dance), turn: sway - 8.0, size: size, () => figure.draw_hat(pen))
+}
+
+// A kick sends the hat up in a spin, and a bump only tips it off.
+fn draw_falling(pen: Pen, attempt: Attempt, since_touch: Int) {
+  (toss, duration, turns) = if attempt.is_kicked() { (900.0, 1500, 3.0) } else { (330.0, 900, 1.0) }
+  share = min(F64(since_touch) / F64(duration), 1.0)
+  from = hat_position(attempt.hat_height)
+  height =
+    from.y + (13.0 - from.y) * share * share + 0.6 * toss * share * (1.0 - share) * (1.0 - share)
+  position = at(from.x + (118.0 - from.x) * share, height)
+  ink.placed(pen, position, turn: 360.0 * turns * share, () => figure.draw_hat(pen))
+}

@@ -1,0 +1,53 @@
+// The canvas, which is also the button for a mouse or a finger.
+import browser
+import ./art/camera { Screen }
+import ./art/scene
+import ./game
+
+// The stage fills the window, but for the strip below it. In a low window, the page scrolls.
+const strip_height = 136
+const least_height = 380
+
+var screen = measure()
+
+fn measure() -> Screen {
+  (width, height) = Window.size()
+  Screen {
+    width: F64(width),
+    height: F64(max(height - strip_height, least_height)),
+    pixel_ratio: min(window.device_pixel_ratio, 2.0),
+  }
+}
+
+task follow_window {
+  loop {
+    await Window.wait_for(["resize"])
+    @screen = measure()
+  }
+}
+
+fn animate(canvas: HTMLCanvasElement) {
+  pen = canvas.get_context("2d") else return
+  loop {
+    game.catch_up(await Window.next_frame())
+    scene.paint(pen, @screen, game.dance)
+  }
+}
+
+pub view Stage() {
+  <canvas
+    id="stage"
+    tabindex="-1"
+    role="img"
+    aria-label="The dance floor"
+    width={(@screen.width * @screen.pixel_ratio).to_int_clamped()}
+    height={(@screen.height * @screen.pixel_ratio).to_int_clamped()}
+    style.height="{@screen.height}px"
+    on.mount={await animate(element)}
+    on.pointerdown={if event.button == 0 { game.press(:pointer(event.id), event.time_stamp) }}
+    // With a handler for moves, the canvas hears a release that's outside it.
+    on.pointermove={}
+    on.pointerup={game.release(:pointer(event.id), event.time_stamp)}
+    on.contextmenu={event.prevent_default()}
+  ></canvas>
+}
