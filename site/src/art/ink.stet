@@ -75,3 +75,40 @@ pub fn faded(pen: Pen, opacity: F64, draw: fn()) {
   draw()
   pen.restore()
 }
+
+// Part of a circle. The angles are in degrees, clockwise from its top.
+pub fn arc(pen: Pen, center: Point, radius: F64, angles: (F64, F64), width: F64, color: Str) {
+  (from, to) = ((90.0 - angles.0).to_radians(), (90.0 - angles.1).to_radians())
+  pen.begin_path()
+  pen.arc(center.x, center.y, radius, from, to, counterclockwise: true)
+  pen.line_cap = :round
+  pen.line_width = width
+  pen.stroke_style = color
+  pen.stroke()
+}
+
+// The eight-petaled rose of Norwegian knitting.
+pub fn rose(pen: Pen, center: Point, radius: F64, color: Str) {
+  placed(pen, center, size: radius / 10.0, () => {
+    for _ in 0..4 {
+      shape(pen, "M.5 1.3 V6 L4.3 10 V5.1 Z M-.5 1.3 V6 L-4.3 10 V5.1 Z", color)
+      pen.rotate(tau / 4.0)
+    }
+  })
+}
+
+pub fn write(pen: Pen, words: Str, center: Point, size: F64, color: Str) {
+  pen.save()
+  pen.translate(center.x, center.y)
+  pen.scale(1, -1)
+  pen.font = "italic bold {size}px Palatino, Georgia, 'Liberation Serif', serif"
+  pen.text_align = :center
+  pen.text_baseline = :middle
+  pen.line_join = :round
+  pen.line_width = size / 5.0
+  pen.stroke_style = night
+  pen.stroke_text(words, 0, 0)
+  pen.fill_style = color
+  pen.fill_text(words, 0, 0)
+  pen.restore()
+}

@@ -12,7 +12,7 @@ const least_leap = 600
 const rise_per_momentum = 300
 
 // At the top of a leap that doesn't rise at all, a kick would be this many centimeters high.
-pub const kick_height = 190
+const kick_height = 190
 
 // The momentum that it takes to reach a hat.
 pub fn momentum_for(hat_height: Int) -> Int {
@@ -20,6 +20,11 @@ pub fn momentum_for(hat_height: Int) -> Int {
 }
 
 pub fn rise_for(hat_height: Int) -> Int { 10 * (hat_height - kick_height) }
+
+// The height of the hat that a leap is just right for.
+pub fn reach_of(rise: Int) -> Int { kick_height + rise / 10 }
+
+pub fn reach_with(momentum: Int) -> Int { reach_of(least_leap + rise_per_momentum * momentum) }
 
 // The dancer aims at the hat, so momentum to spare never carries him over it.
 pub fn spring(held: Int, momentum: Momentum, hat_height: Int) -> Path {
@@ -41,3 +46,4 @@ pub fn spring(held: Int, momentum: Momentum, hat_height: Int) -> Path {
 expect [310, 340, 490].map(momentum_for) == [2, 3, 8]
 expect [400, 650, 900, 9000].map(held => spring(held, 4, 490).rise) == [600, 1200, 1800, 1800]
 expect spring(900, 8, 310).rise == 1200
+expect [0, 2, 8].map(reach_with) == [250, 310, 490]

@@ -70,6 +70,16 @@ pub fn Dance.aim(self) -> Path? {
   crouch.spring(@time - since, @tally.momentum, @contest.hat_height())
 }
 
+// When the jump that's under way will land, or else the one that letting go would start.
+pub fn Dance.next_landing(self) -> Int? {
+  if flight_in(@phase) is some(flight) { return @time + flight.time_left() }
+  @time + (try @aim()).jump.duration
+}
+
+pub fn Dance.is_ready_to_leap(self) -> Bool {
+  @tally.momentum >= crouch.momentum_for(@contest.hat_height())
+}
+
 pub fn Dance.press(edit self) {
   claim only_the_button_changed(old self, self)
 

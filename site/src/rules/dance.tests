@@ -83,6 +83,19 @@ test "momentum drains a beat at a time after three seconds of standing, but not 
   expect score(dance) == (4, 2, 0)
 }
 
+test "the landing that's foretold is the one that comes" {
+  var dance = after_hops(1)
+  expect dance.next_landing() is none
+  dance.press()
+  dance.advance(each(0, 399, 400, 1000))
+  foretold = dance.next_landing()
+  dance.release()
+  dance.advance(100)
+  expect dance.next_landing() == foretold
+  dance.advance(2000)
+  expect dance.last_landing == foretold
+}
+
 test "a crouch that's given up doesn't jump, even when the release comes later" {
   var dance = Dance()
   dance.press()

@@ -18,10 +18,10 @@ pub fn perform(edit dance: Dance, milliseconds: Int) {
 
 fn wants_button(dance: Dance) -> Bool {
   since_beat = dance.time % beat.length
-  is_ready = dance.tally.momentum >= crouch.momentum_for(dance.contest.hat_height())
   match dance.phase {
     :standing(_) => since_beat == 0
-    :crouching(since) if is_ready => dance.time - since < crouch.deepest_after or since_beat != 0
+    :crouching(since) if dance.is_ready_to_leap() =>
+      dance.time - since < crouch.deepest_after or since_beat != 0
     :crouching(_) => since_beat < beat.length - hop_time
     :leaping(attempt) =>
       attempt.flight.elapsed >= reaction_time and attempt.flight.landing_angle() < full_turn

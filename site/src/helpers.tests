@@ -1,0 +1,44 @@
+import test_tabs { BrowserTab, open_tab, wait }
+
+// Opens the page, and starts a dance. The test is then at its first beat.
+pub fn start_dance(frame_rate: Int = 10) -> BrowserTab {
+  tab = open_tab("/")
+  tab.set_frame_rate(frame_rate)
+  tab.press("space")
+  tab
+}
+
+pub fn hold_space(tab: BrowserTab, time: Duration) {
+  tab.key_down("space")
+  wait(time)
+  tab.key_up("space")
+}
+
+// The helpers below begin and end on a beat.
+pub fn hop(tab: BrowserTab, count: Int) {
+  for _ in 0..count {
+    hold_space(tab, 150ms)
+    wait(450ms)
+  }
+}
+
+// Crouches for two beats, leaps, tucks for a while, and lands.
+pub fn leap(tab: BrowserTab, tuck: Duration) {
+  hold_space(tab, 1200ms)
+  wait(200ms)
+  hold_space(tab, tuck)
+  wait(1600ms - tuck)
+}
+
+pub fn recover() { wait(1800ms) }
+
+// These are the lengths of tuck that add half a turn, from the first hat to the last.
+const tucks = [500ms, 450ms, 410ms, 380ms, 350ms, 330ms, 310ms]
+
+pub fn win_hats(tab: BrowserTab, count: Int) {
+  for round in 0..count {
+    hop(tab, round + 2)
+    leap(tab, tucks[round])
+    recover()
+  }
+}

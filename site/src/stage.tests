@@ -1,0 +1,82 @@
+// These read pixels back from the canvas. In a window of this size, the first round is drawn at two
+// pixels to the centimeter, and the dancer's feet are at (600, 770).
+import test_tabs { BrowserTab, css, wait }
+import ./helpers { hold_space, hop, start_dance }
+
+with test_tabs
+
+fn start_large() -> BrowserTab {
+  tab = start_dance(frame_rate: 50)
+  tab.resize(1200, 1038)
+  wait(600ms)
+  tab
+}
+
+fn color(tab: BrowserTab, x: F64, y: F64) -> Text {
+  pixel = tab.color_at(css("#stage"), x, y)
+  "#{pixel.r.hex(2)}{pixel.g.hex(2)}{pixel.b.hex(2)}"
+}
+
+const hat_black = "#211c2b"
+const green = "#6fe0a0"
+const cream = "#fff4dc"
+const patch = "#a92c2f"
+const cloth = "#7d1f27"
+
+test "the roses pass the ring on the beat" {
+  tab = start_large()
+
+  // A beat is 144 pixels long.
+  expect (color(tab, 744.0, 834.0), color(tab, 672.0, 834.0)) == (patch, cloth)
+  wait(300ms)
+  expect (color(tab, 744.0, 834.0), color(tab, 672.0, 834.0)) == (cloth, patch)
+}
+
+test "the landing mark is green only while letting go would land on the beat" {
+  tab = start_large()
+  tab.key_down("space")
+  wait(150ms)
+  expect color(tab, 708.0, 786.0) == green
+  wait(150ms)
+  expect color(tab, 708.0, 786.0) == cream
+}
+
+test "the line of a deep crouch is at the hat, and green, once there's enough momentum" {
+  tab = start_large()
+  hop(tab, 2)
+  tab.key_down("space")
+  wait(1s)
+  expect color(tab, 740.0, 150.0) == green
+}
+
+test "with one hop too few, the line stops 30 cm below the hat" {
+  tab = start_large()
+  hop(tab, 1)
+  tab.key_down("space")
+  wait(1s)
+  expect color(tab, 740.0, 210.0) == cream and color(tab, 740.0, 150.0) != green
+}
+
+test "the hat is drawn at 3.10 m until it's kicked, and then it ends up on the floor" {
+  tab = start_large()
+  hop(tab, 2)
+  expect color(tab, 652.0, 138.0) == hat_black and color(tab, 836.0, 732.0) != hat_black
+  hold_space(tab, 1200ms)
+  wait(200ms)
+  hold_space(tab, 500ms)
+  wait(1900ms)
+  expect color(tab, 652.0, 138.0) != hat_black and color(tab, 836.0, 732.0) == hat_black
+}
+
+test "the spark goes round the dial while the dancer is tucked, and stays where it's let go" {
+  tab = start_large()
+  hop(tab, 2)
+  hold_space(tab, 1200ms)
+  wait(200ms)
+
+  // The dial's center is at (600, 330). The spark has a dark rim.
+  expect color(tab, 600.0, 618.0) == "#1b1730"
+  hold_space(tab, 250ms)
+  wait(400ms)
+  expect color(tab, 312.0, 330.0) == "#1b1730" and color(tab, 600.0, 618.0) != "#1b1730"
+}
