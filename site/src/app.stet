@@ -1,5 +1,6 @@
 // Kick Down the Hat: a Norwegian halling, danced with one button.
 import ./game
+import ./scoreboard { Coach, Scoreboard }
 import ./stage { Stage }
 
 fn key_down(event: KeyEvent) {
@@ -15,7 +16,8 @@ view Page() {
   >
     <div class="stage">
       <Stage/>
-      <p class="streak">"{game.dance.tally.streak}"</p>
+      if game.mode != :watching { <Scoreboard/> }
+      <Coach/>
     </div>
   </main>
 }

@@ -1,14 +1,72 @@
-import test_tabs { css, open_tab, wait }
+import test_tabs { BrowserTab, css, role, wait }
+import ./helpers { hold_space, hop, leap, recover, start_dance, win_hats }
 
 with test_tabs
 
-test "a tap on the beat adds one to the streak" {
-  tab = open_tab("/")
-  tab.press("space")
-  wait(600ms)
+fn hat(tab: BrowserTab) -> List<Text> { tab.texts(css(".hat > *")) }
+fn streak(tab: BrowserTab) -> List<Text> { tab.texts(css(".streak dd")) }
+fn coach(tab: BrowserTab) -> List<Text> { tab.texts(css(".coach > *")) }
+
+test "hops on the beat build the streak and momentum, and one that's off it breaks them" {
+  tab = start_dance()
+  expect streak(tab) == ["0", "Momentum 0 of 8"]
+  hop(tab, 5)
+  wait(300ms)
+  expect streak(tab) == ["5", "Momentum 5 of 8"]
+  hop(tab, 1)
+  wait(100ms)
+  expect streak(tab) == ["0", "Momentum 2 of 8"]
+}
+
+test "doing what the coach says wins the first hat" {
+  tab = start_dance(frame_rate: 20)
+  expect hat(tab) == ["Hat 1 of 7", "3.10 m", "Free tries"]
+  expect coach(tab) == ["Tap as each rose meets the ring", "Land 2 more hops on the beat."]
+  hop(tab, 2)
   tab.key_down("space")
-  wait(150ms)
+  expect coach(tab)[0] == "Now hold for a deep crouch"
+  wait(600ms)
+  expect coach(tab)[0] == "Deeper…"
+  wait(600ms)
+  expect coach(tab)[0] == "Let go on a rose!"
   tab.key_up("space")
+  expect coach(tab)[0] == "Hold to tuck!"
+  wait(200ms)
+  tab.key_down("space")
+  expect coach(tab)[0] == "Let go in the green!"
   wait(500ms)
-  expect tab.texts(css(".streak")) == ["1"]
+  tab.key_up("space")
+  expect coach(tab)[0] == "Stretch, and land"
+  wait(1200ms)
+  expect tab.texts(role(:status)) == ["The hat is down! A clean kick at 3.10 m."]
+  expect hat(tab) == ["Hat 2 of 7", "3.40 m", "3 tries left"]
+  expect streak(tab) == ["3", "Momentum 0 of 8"]
+}
+
+test "each way of losing the hat is named, and its lesson stays up afterward" {
+  (hops, tuck, call, lesson) = each(
+    (2, 250ms, "Kicked it, but fell!", "Tuck for longer, until the spark is in the green."),
+    (2, 750ms, "Ouch!", "That spun too far. Let go of the tuck sooner."),
+    (0, 630ms, "Missed!", "That was too low. Hop more, and crouch deeper."),
+  )
+  tab = start_dance()
+  hop(tab, hops)
+  leap(tab, tuck)
+  wait(200ms)
+  expect coach(tab) == [call, lesson]
+  recover()
+  expect coach(tab) == ["Tap as each rose meets the ring", lesson]
+  expect hat(tab) == ["Hat 1 of 7", "3.10 m", "Free tries"]
+}
+
+test "a crouch with too little momentum can be waited out, and costs no try" {
+  tab = start_dance()
+  win_hats(tab, 1)
+  tab.key_down("space")
+  wait(1s)
+  expect coach(tab) == ["Not enough momentum", "Keep holding to stand up again."]
+  wait(1s)
+  tab.key_up("space")
+  wait(2s)
+  expect hat(tab)[2] == "3 tries left"
 }

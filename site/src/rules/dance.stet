@@ -16,6 +16,9 @@ const rebound_time = 150
 // Momentum starts to drain once the dancer has stood for this long.
 const rest_time = 5 * beat.length
 
+// A crouch that can't reach the hat ends after this long, so that it needn't cost a try.
+const giving_up_time = 3 * beat.length
+
 pub type Phase =
   | standing(since: Int)
   | crouching(since: Int)
@@ -30,6 +33,8 @@ pub type Dance {
   pub readonly contest: Contest = Contest(),
   pub readonly is_held: Bool = false,
   pub readonly last_landing: Int? = none,
+  // This is kept until the next hop lands, so that there's time to learn from it.
+  pub readonly last_leap: Attempt? = none,
   will_rebound: Bool = false,
 }
   claim @time >= 0
@@ -148,7 +153,7 @@ pub fn Dance.tick(edit self) {
 
   match @phase {
     :standing(since) => @stand(since)
-    :crouching(_) => @time += 1
+    :crouching(since) => @crouch(since)
     :hopping(flight) => @hop(flight)
     :leaping(attempt) => @leap(attempt)
     :recovering(since, _) => @recover(since)
@@ -158,6 +163,13 @@ pub fn Dance.tick(edit self) {
 fn Dance.stand(edit self, since: Int) {
   @time += 1
   if @time - since >= rest_time and @time % beat.length == 0 { @tally.cool_down() }
+}
+
+fn Dance.crouch(edit self, since: Int) {
+  proved require @phase == :crouching(since)
+
+  @time += 1
+  if @time - since >= giving_up_time and not @is_ready_to_leap() { @phase = :standing(@time) }
 }
 
 fn Dance.hop(edit self, take flight: Flight) {
@@ -171,6 +183,7 @@ fn Dance.hop(edit self, take flight: Flight) {
   }
 
   @last_landing = @time
+  @last_leap = none
   @tally.land_hop(beat.timing(@time) == :on_beat)
   @phase = if @will_rebound {
     :hopping(Flight(crouch.spring(0, @tally.momentum, @contest.hat_height())))
@@ -192,6 +205,7 @@ fn Dance.leap(edit self, take attempt: Attempt) {
   }
 
   @last_landing = @time
+  @last_leap = attempt
   @tally.land_leap(beat.timing(@time) == :on_beat)
   @contest.record(attempt, beat.timing(@time))
   @phase = :recovering(@time, attempt)

@@ -96,6 +96,12 @@ test "the landing that's foretold is the one that comes" {
   expect dance.last_landing == foretold
 }
 
+test "a crouch without the momentum for the hat can be waited out" {
+  var dance = after_hops(1)
+  hold(edit dance, 600, 2400)
+  expect dance.phase is :standing(_) and score(dance) == (1, 1, 0)
+}
+
 test "a crouch that's given up doesn't jump, even when the release comes later" {
   var dance = Dance()
   dance.press()

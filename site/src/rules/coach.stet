@@ -1,0 +1,89 @@
+// What to tell the player at each moment.
+import ./attempt { Attempt }
+import ./contest { in_meters }
+import ./crouch
+import ./dance { Dance }
+import ./flight { full_turn }
+
+pub type Tone = plain | good | bad
+pub data Advice { call: Text, detail: Text = "", tone: Tone = :plain }
+
+pub fn advise(dance: Dance) -> Advice {
+  match dance.phase {
+    :standing(_) | :hopping(_) => on_the_floor(dance)
+    :crouching(_) => in_a_crouch(dance)
+    :leaping(attempt) => in_the_air(attempt, dance.is_held)
+    :recovering(_, attempt) => verdict(attempt)
+  }
+}
+
+fn on_the_floor(dance: Dance) -> Advice {
+  if dance.is_ready_to_leap() {
+    return Advice {
+      call: "Now hold for a deep crouch",
+      detail: "You have the momentum.",
+      tone: :good,
+    }
+  }
+
+  hops = crouch.momentum_for(dance.contest.hat_height()) - dance.tally.momentum
+  detail = if dance.last_leap is some(attempt) and attempt.outcome() != :won {
+    lesson(attempt)
+  } else {
+    "Land {hops.with_noun("more hop", "more hops")} on the beat."
+  }
+
+  Advice { call: "Tap as each rose meets the ring", detail }
+}
+
+fn in_a_crouch(dance: Dance) -> Advice {
+  path = dance.aim() else return on_the_floor(dance)
+  if path.jump == :hop { return on_the_floor(dance) }
+  if not dance.is_ready_to_leap() {
+    return Advice {
+      call: "Not enough momentum",
+      detail: "Keep holding to stand up again.",
+      tone: :bad,
+    }
+  }
+
+  if crouch.reach_of(path.rise) < dance.contest.hat_height() {
+    return Advice { call: "Deeper…", detail: "Wait for the line to reach the hat." }
+  }
+
+  Advice { call: "Let go on a rose!", detail: "Then hold again at once, to tuck.", tone: :good }
+}
+
+fn in_the_air(attempt: Attempt, is_tucked: Bool) -> Advice {
+  if is_tucked { return Advice { call: "Let go in the green!" } }
+  if attempt.landing() == :upright { return Advice { call: "Stretch, and land", tone: :good } }
+  if attempt.landing() == :short { return Advice { call: "Hold to tuck!" } }
+  Advice { call: "Too far!", tone: :bad }
+}
+
+pub fn verdict(attempt: Attempt) -> Advice {
+  call = match attempt.outcome() {
+    :won => "The hat is down!"
+    :foul => "Foul!"
+    :missed => "Missed!"
+    :fell => if attempt.is_kicked() { "Kicked it, but fell!" } else { "Ouch!" }
+  }
+
+  Advice {
+    call,
+    detail: lesson(attempt),
+    tone: if attempt.outcome() == :won { :good } else { :bad },
+  }
+}
+
+fn lesson(attempt: Attempt) -> Text {
+  is_low = crouch.reach_of(attempt.flight.path.rise) < attempt.hat_height
+  match attempt.outcome() {
+    :won => "A clean kick at {in_meters(attempt.hat_height)}."
+    :foul => "A foot has to touch the hat first."
+    :missed | :fell if is_low => "That was too low. Hop more, and crouch deeper."
+    :missed => "The kick missed. Start the tuck sooner."
+    :fell if attempt.flight.angle < full_turn => "Tuck for longer, until the spark is in the green."
+    :fell => "That spun too far. Let go of the tuck sooner."
+  }
+}

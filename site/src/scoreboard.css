@@ -1,0 +1,44 @@
+.scoreboard, .coach {
+  position: absolute;
+  margin: 0;
+  pointer-events: none;
+}
+
+.scoreboard {
+  inset: 16px 24px auto;
+  display: flex;
+  justify-content: space-between;
+  text-shadow: 0 1px 8px rgb(27 23 48 / 0.6);
+}
+
+.streak { text-align: right }
+
+dt {
+  color: var(--gold);
+  font-size: 0.8rem;
+  font-weight: 700;
+  letter-spacing: 0.12em;
+  text-transform: uppercase;
+}
+
+dd {
+  margin: 0;
+  font: 700 clamp(1.7rem, 4vw, 2.9rem) / 1.1 var(--font-heading);
+  font-variant-numeric: lining-nums tabular-nums;
+}
+
+dd.note { font: 0.9rem / 1.5 var(--font-sans) }
+
+.coach {
+  inset: auto 8px 0;
+  height: 56px;
+  display: grid;
+  grid-template-rows: 28px 20px;
+  text-align: center;
+  white-space: nowrap;
+}
+
+.coach strong { font: italic 700 1.35rem / 28px var(--font-heading) }
+.coach span { font-size: 0.88rem; color: #e3cfbf }
+.coach.good strong { color: var(--green) }
+.coach.bad strong { color: #ff9d8a }

@@ -1,0 +1,46 @@
+// The words and figures that are laid over the stage.
+import ./game
+import ./rules/coach
+import ./rules/contest { in_meters, rounds, tries }
+import ./rules/tally { most_momentum }
+
+pub view Scoreboard() {
+  live round = game.dance.contest.round()
+  live height = game.dance.contest.hat_height()
+  live misses = game.dance.contest.misses
+  live tally = game.dance.tally
+
+  <dl class="scoreboard">
+    <div class="hat">
+      <dt>"Hat {@round + 1} of {rounds}"</dt>
+      <dd>{in_meters(@height)}</dd>
+      <dd class="note">
+        if @round == 0 {
+          "Free tries"
+        } else {
+          "{(tries - @misses).with_noun("try", "tries")} left"
+        }
+      </dd>
+    </div>
+    <div class="streak">
+      <dt>"Streak"</dt>
+      <dd>"{@tally.streak}"</dd>
+      <dd class="note">"Momentum {@tally.momentum} of {most_momentum}"</dd>
+    </div>
+  </dl>
+}
+
+pub view Coach() {
+  live advice = coach.advise(game.dance)
+  live verdict = game.dance.last_leap.map(attempt => coach.verdict(attempt))
+
+  <p class="coach {@advice.tone.name}">
+    <strong>{@advice.call}</strong>
+    <span>{@advice.detail}</span>
+  </p>
+
+  // The coach talks too fast for a screen reader, which hears only how each leap ended.
+  <p class="sr-only" role="status">
+    if game.mode != :watching and @verdict is some(verdict) { "{verdict.call} {verdict.detail}" }
+  </p>
+}
