@@ -34,3 +34,42 @@ body {
   touch-action: none;
   -webkit-tap-highlight-color: transparent;
 }
+
+button.call, button.quiet {
+  height: auto;
+  padding: 9px 22px;
+  border: 0;
+  border-radius: 99px;
+  font-size: 1.02rem;
+  font-weight: 700;
+}
+
+button.call { background: var(--gold); color: var(--night) }
+button.call:hover { background: #ffd985 }
+button.quiet { background: rgb(255 244 220 / 0.14); color: var(--cream) }
+button.quiet:hover { background: rgb(255 244 220 / 0.24) }
+
+.tools {
+  position: absolute;
+  right: 16px;
+  bottom: 9px;
+  display: flex;
+  gap: 8px;
+}
+
+.tools button {
+  width: 42px;
+  height: 42px;
+  padding: 0;
+  border: 0;
+  border-radius: 50%;
+  background: rgb(27 23 48 / 0.55);
+  color: var(--cream);
+}
+
+.tools button:hover { background: var(--night) }
+
+/* Here the coach needs the whole width. */
+@media (max-width: 640px) {
+  .tools { right: 8px; bottom: auto; top: 108px; flex-direction: column }
+}

@@ -1,12 +1,19 @@
 // Kick Down the Hat: a Norwegian halling, danced with one button.
+import icons { Icon }
+import ./cards { Paused, Result, SideButton, Title }
 import ./game
 import ./scoreboard { Coach, Scoreboard }
 import ./stage { Stage }
 
 fn key_down(event: KeyEvent) {
-  if event.key != " " { return }
+  if event.ctrl or event.meta or event.alt { return }
+  match event.key {
+    " " => if not event.repeat { game.press(:key, event.time_stamp) }
+    "Escape" => if not event.repeat { game.toggle_pause(event.time_stamp) }
+    else => return
+  }
+
   event.prevent_default()
-  if not event.repeat { game.press(:key, event.time_stamp) }
 }
 
 view Page() {
@@ -16,8 +23,23 @@ view Page() {
   >
     <div class="stage">
       <Stage/>
-      if game.mode != :watching { <Scoreboard/> }
-      <Coach/>
+      if game.mode == :watching {
+        <Title/>
+      } else {
+        <h1 class="sr-only">"Kick Down the Hat"</h1>
+        <Scoreboard/>
+      }
+      if game.is_over { <Result/> } else { <Coach/> }
+      if game.mode == :paused { <Paused/> }
+      <Tools/>
     </div>
   </main>
+}
+
+view Tools() {
+  <div class="tools">
+    if game.can_pause {
+      <SideButton aria-label="Pause" on.use={game.pause()}><Icon name={icons.pause}/></SideButton>
+    }
+  </div>
 }

@@ -48,6 +48,7 @@ pub view Stage() {
     // With a handler for moves, the canvas hears a release that's outside it.
     on.pointermove={}
     on.pointerup={game.release(:pointer(event.id), event.time_stamp)}
+    on.pointercancel={game.cancel(:pointer(event.id))}
     on.contextmenu={event.prevent_default()}
   ></canvas>
 }

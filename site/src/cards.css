@@ -1,0 +1,70 @@
+/* A press on a panel goes through to the stage, unless it's on a button. */
+.panel {
+  position: absolute;
+  box-sizing: border-box;
+  display: grid;
+  justify-items: start;
+  gap: 14px;
+  padding: 24px 26px;
+  border-radius: 14px;
+  background: rgb(27 23 48 / 0.86);
+  box-shadow: 0 0 0 1px rgb(255 200 87 / 0.35), 0 12px 40px rgb(27 23 48 / 0.4);
+  pointer-events: none;
+}
+
+.panel > * { margin: 0 }
+button { pointer-events: auto }
+
+h1, h2 { font: italic 700 1.9rem / 1.05 var(--font-heading) }
+h1 { font-size: 3.1rem; letter-spacing: -0.02em }
+
+.title, .result {
+  top: 28px;
+  left: max(24px, 50% - 640px);
+  width: 350px;
+}
+
+.result { top: 128px }
+
+.kicker, dt {
+  color: var(--gold);
+  font-size: 0.75rem;
+  font-weight: 700;
+  letter-spacing: 0.12em;
+  text-transform: uppercase;
+}
+
+.kicker { margin-bottom: -8px }
+ol { padding-left: 1.3em; font-size: 0.98rem; line-height: 1.4 }
+li + li { margin-top: 5px }
+b, li::marker { color: var(--gold) }
+.hint { color: #cfc2cf; font-size: 0.85rem }
+
+.paused {
+  top: 42%;
+  left: 50%;
+  width: max-content;
+  translate: -50% -50%;
+  justify-items: center;
+}
+
+.choices { display: flex; gap: 10px }
+
+dl { display: grid; gap: 6px; width: 100% }
+dl div { display: flex; align-items: baseline; justify-content: space-between }
+dd { margin: 0; font: 700 1.5rem / 1.2 var(--font-heading) }
+
+/* With no room beside the dancer, the panels go across the top. */
+@media (max-width: 900px) {
+  .panel { gap: 10px; padding: 16px 18px }
+  .title, .result { top: 12px; left: 12px; width: min(100% - 24px, 420px) }
+  h1 { font-size: 2.1rem }
+  ol { font-size: 0.9rem }
+}
+
+@media (max-height: 640px) {
+  .panel { gap: 8px; padding: 14px 18px }
+  .title, .result { top: 12px; max-width: 310px }
+  h1, h2 { font-size: 1.6rem }
+  ol { font-size: 0.85rem }
+}

@@ -1,0 +1,60 @@
+// What's laid over the stage before a dance, in a pause and at the end.
+import ./game
+import ./rules/contest { in_meters, rounds }
+
+// Any button but the one that dances. It gives the focus back, or the next Space would press it
+// again. It sends the time at which it was used.
+pub view SideButton(on.use: F64, children: view(), ...button) {
+  <button
+    ...
+    on.keydown.space={event.stop_propagation()}
+    on.click={
+      Window.focus("stage")
+      on.use(event.time_stamp)
+    }
+  >
+    children()
+  </button>
+}
+
+pub view Title() {
+  <header class="panel title">
+    <p class="kicker">"A Norwegian halling"</p>
+    <h1>"Kick Down the Hat"</h1>
+    <ol>
+      <li><b>"Tap"</b> " on the beat to hop, and build momentum."</li>
+      <li><b>"Hold"</b> " to crouch, and let go to leap."</li>
+      <li><b>"Hold again"</b> " to tuck. Let go to kick, and land on your feet."</li>
+    </ol>
+    <SideButton class="call" on.use={game.start(value)}>"Start dancing"</SideButton>
+    <p class="hint">"Your one button is " <kbd>"Space"</kbd> ", a click or a touch."</p>
+  </header>
+}
+
+pub view Paused() {
+  <section class="panel paused">
+    <h2>"The fiddler waits"</h2>
+    <div class="choices">
+      <SideButton class="call" on.use={game.toggle_pause(value)}>"Dance on"</SideButton>
+      <SideButton class="quiet" on.use={game.start(value)}>"Start over"</SideButton>
+    </div>
+  </section>
+}
+
+pub view Result() {
+  live trophies = game.dance.contest.trophies
+
+  <section class="panel result">
+    <h2>
+      if game.dance.contest.is_won() { "Champion of the valley!" } else { "The tune is over" }
+    </h2>
+    <dl>
+      <div><dt>"Hats"</dt><dd>"{@trophies.size} of {rounds}"</dd></div>
+      if @trophies.last() is some(highest) {
+        <div><dt>"Highest"</dt><dd>{in_meters(highest.attempt.hat_height)}</dd></div>
+      }
+      <div><dt>"Longest streak"</dt><dd>"{game.dance.tally.longest_streak}"</dd></div>
+    </dl>
+    <SideButton class="call" on.use={game.start(value)}>"Dance again"</SideButton>
+  </section>
+}

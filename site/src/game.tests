@@ -1,0 +1,161 @@
+// These are about starting, stopping and being interrupted.
+import test_tabs { BrowserTab, css, open_blank_tab, open_tab, wait }
+import ./helpers { hold_space, hop, leap, recover, start_dance, win_hats }
+
+with test_tabs
+
+const stage = css("#stage")
+
+fn streak(tab: BrowserTab) -> Text { tab.texts(css(".streak dd"))[0] }
+fn call(tab: BrowserTab) -> Text { tab.texts(css(".coach strong"))[0] }
+
+test "the teacher's hats aren't the player's" {
+  tab = open_tab("/")
+  tab.set_frame_rate(5)
+  wait(5s)
+  expect call(tab) == "The hat is down!"
+  tab.click("Start dancing")
+  expect streak(tab) == "0" and tab.is_visible("Hat 1 of 7")
+}
+
+test "Space dances after a button has been clicked, and doesn't press that button again" {
+  tab = open_tab("/")
+  tab.set_frame_rate(10)
+  tab.click("Start dancing")
+  tab.click("Pause")
+  tab.click("Dance on")
+  hop(tab, 2)
+  wait(100ms)
+  expect streak(tab) == "2"
+}
+
+test "a key that repeats is one long hold" {
+  tab = start_dance()
+  tab.key_down("space")
+  for _ in 0..3 {
+    wait(50ms)
+    tab.key_repeat("space")
+  }
+
+  tab.key_up("space")
+  wait(550ms)
+  expect streak(tab) == "1"
+}
+
+test "the mouse is the button too, even if it's let go off the stage" {
+  tab = start_dance()
+  tab.point_at(stage, 200.0, 200.0)
+  tab.pointer_down()
+  wait(150ms)
+  tab.point_at(stage, 200.0, tab.bounding_box(stage).height + 40.0)
+  tab.pointer_up()
+  wait(550ms)
+  expect streak(tab) == "1"
+}
+
+fn start_by_touch() -> BrowserTab {
+  tab = open_blank_tab()
+  tab.add_touch_screen()
+  tab.visit("/")
+  tab.set_frame_rate(10)
+  tab.tap("Start dancing")
+  tab
+}
+
+test "a second finger can't let go for the first" {
+  tab = start_by_touch()
+  tab.finger_down(stage, 200.0, 200.0)
+  tab.finger_down(stage, 300.0, 200.0, finger: 2)
+  tab.finger_up(finger: 2)
+  wait(150ms)
+  tab.finger_up()
+  wait(550ms)
+  expect streak(tab) == "1"
+}
+
+test "a touch that's canceled doesn't jump, and the next one works" {
+  tab = start_by_touch()
+  tab.finger_down(stage, 200.0, 200.0)
+  wait(150ms)
+  tab.cancel_touch()
+  wait(450ms)
+  tab.finger_down(stage, 200.0, 200.0)
+  wait(150ms)
+  tab.finger_up()
+  wait(550ms)
+  expect streak(tab) == "1"
+}
+
+test "leaving the tab in a crouch pauses the dance, and keeps the momentum" {
+  tab = start_dance()
+  hop(tab, 2)
+  tab.key_down("space")
+  wait(600ms)
+  tab.hide()
+  wait(20s)
+  tab.show()
+  tab.key_up("space")
+  expect tab.is_visible("The fiddler waits")
+  tab.press("space")
+  wait(200ms)
+  expect not tab.is_visible("The fiddler waits")
+  expect call(tab) == "Now hold for a deep crouch"
+}
+
+test "a leap that's paused in its tuck can still be won" {
+  tab = start_dance(frame_rate: 50)
+  hop(tab, 2)
+  hold_space(tab, 1200ms)
+  wait(200ms)
+  tab.key_down("space")
+  wait(200ms)
+  tab.press("escape")
+  tab.key_up("space")
+  wait(1s)
+  hold_space(tab, 300ms)
+  wait(1200ms)
+  expect call(tab) == "The hat is down!"
+}
+
+test "Start over, in a pause, goes back to the first hat" {
+  tab = start_dance()
+  win_hats(tab, 1)
+  tab.click("Pause")
+  tab.click("Start over")
+  expect streak(tab) == "0" and tab.is_visible("Hat 1 of 7")
+  expect not tab.is_visible("The fiddler waits")
+}
+
+test "three misses end the dance, and only a deliberate press starts another" {
+  tab = start_dance()
+  win_hats(tab, 1)
+  leap(tab, 100ms)
+  recover()
+  expect tab.is_visible("2 tries left")
+  for _ in 0..2 {
+    leap(tab, 100ms)
+    recover()
+  }
+
+  wait(100ms)
+  tab.press("space")
+  expect tab.is_visible("The tune is over")
+  expect tab.texts(css(".result dd")) == ["1 of 7", "3.10 m", "6"]
+  wait(2s)
+  tab.press("space")
+  expect tab.is_visible("Hat 1 of 7") and not tab.is_visible("The tune is over")
+}
+
+test "all seven hats make a champion, even at four frames a second" {
+  set_time_limit(2m)
+  tab = start_dance(frame_rate: 4)
+  win_hats(tab, 7)
+  wait(500ms)
+  expect tab.is_visible("Champion of the valley!")
+  expect tab.texts(css(".result dd")) == ["7 of 7", "4.90 m", "42"]
+}
+
+test "nothing that's done at random breaks the page" {
+  tab = start_dance(frame_rate: 4)
+  tab.run_random_steps(40)
+}
