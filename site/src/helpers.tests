@@ -1,8 +1,10 @@
 import test_tabs { BrowserTab, open_tab, wait }
 
-// Opens the page, and starts a dance. The test is then at its first beat.
+// Opens the page, and starts a dance. The test is then at its first beat. Every frame is really
+// painted, so a small window and few frames keep the tests quick.
 pub fn start_dance(frame_rate: Int = 10) -> BrowserTab {
   tab = open_tab("/")
+  tab.resize(360, 520)
   tab.set_frame_rate(frame_rate)
   tab.press("space")
   tab

@@ -4,7 +4,7 @@ import ../rules/point { Point, at }
 import ./ink { Pen }
 
 // Below the floor, this many pixels are kept for the beat and the coach.
-const apron_height = 132.0
+pub const apron_height = 132.0
 
 // At least this many centimeters are in view from side to side, and above the hat.
 const least_width = 490.0
@@ -18,6 +18,11 @@ pub data Camera { screen: Screen, scale: F64 }
 pub fn Camera.new(screen: Screen, hat_height: F64) -> Camera {
   tallest = (screen.height - apron_height) / (hat_height + headroom)
   Camera { screen, scale: min(tallest, screen.width / least_width) }
+}
+
+// What's far away keeps its size as the view pulls back.
+pub fn Camera.for_distance(screen: Screen) -> Camera {
+  Camera { screen, scale: min((screen.height - apron_height) / 400.0, screen.width / 380.0) }
 }
 
 // The pixel that's under the dancer's feet.

@@ -25,7 +25,7 @@ fn raising(since_landing: Int) -> F64 {
 
 pub fn pole_tip(dance: Dance) -> Point { at(hat_position(0).x, pole_height(dance)) }
 
-// The time since the hat was knocked off, and the height that it was at.
+// The time since the hat was knocked off, and the leap that did it.
 pub fn knock(dance: Dance) -> (Int, Attempt)? {
   (attempt, elapsed) = match dance.phase {
     :leaping(attempt) => (attempt, attempt.flight.elapsed)
@@ -35,6 +35,11 @@ pub fn knock(dance: Dance) -> (Int, Attempt)? {
 
   touch = try attempt.first_touch
   (elapsed - touch.flight.elapsed, attempt)
+}
+
+// A black hat would be lost against the night sky without this.
+pub fn draw_halo(pen: Pen, dance: Dance) {
+  ink.glow(pen, pole_tip(dance), 62.0, "255 232 180", 0.6)
 }
 
 pub fn draw(pen: Pen, dance: Dance) {

@@ -112,3 +112,28 @@ pub fn write(pen: Pen, words: Str, center: Point, size: F64, color: Str) {
   pen.fill_text(words, 0, 0)
   pen.restore()
 }
+
+// A soft light. The color is its red, green and blue, as in "255 200 87".
+pub fn glow(pen: Pen, center: Point, radius: F64, color: Str, strength: F64) {
+  light = pen.create_radial_gradient(center.x, center.y, 0, center.x, center.y, radius)
+  light.add_color_stop(0, "rgb({color} / {strength.to_fixed(3)})")
+  light.add_color_stop(0.45, "rgb({color} / {(0.35 * strength).to_fixed(3)})")
+  light.add_color_stop(1, "rgb({color} / 0)")
+  pen.fill_style = light
+  pen.fill_rect(center.x - radius, center.y - radius, 2.0 * radius, 2.0 * radius)
+}
+
+// Mixes two colors that are written as 0xrrggbb.
+pub fn mix(from: u32, to: u32, share: F64) -> Text {
+  channels = [16, 8, 0].map(shift => {
+    (start, end) = (F64((from >> shift) & 255), F64((to >> shift) & 255))
+    (start + (end - start) * share).to_fixed(0)
+  })
+
+  "rgb({channels.join(" ")})"
+}
+
+expect mix(0x002040, 0xff2000, 0.25) == "rgb(64 32 48)"
+
+// A number from 0 to 1 that looks random, and is the same in every frame.
+pub fn scatter(seed: Int) -> F64 { ((F64(seed) * 12.9898).sin() * 43758.5453).floor_mod(1.0) }

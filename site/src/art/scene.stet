@@ -1,25 +1,37 @@
 // Paints one frame. It depends on nothing but the dance, so a paused dance is a still picture.
 import browser
+import ../rules/contest { hat_height_in, rounds }
 import ../rules/dance { Dance }
-import ../rules/point { Point, at }
+import ../rules/point { at }
 import ./beat_band
-import ./camera { Camera, Screen }
+import ./camera { Camera, Screen, apron_height }
+import ./farm
 import ./figure
 import ./guides
 import ./hat
 import ./ink { Pen }
+import ./landscape
 import ./motion
 
 pub fn paint(pen: Pen, screen: Screen, dance: Dance) {
-  camera = Camera(screen, hat.pole_height(dance))
-  extent = camera.extent()
-  camera.use_centimeters(pen)
-  ink.box(pen, at(-extent.x, 0.0), 2.0 * extent.x, extent.y, "#e9a178")
-  ink.box(pen, at(-extent.x, 0.0), 2.0 * extent.x, -extent.y, ink.dark_wood)
+  pole_height = hat.pole_height(dance)
+  (lowest, highest) = (F64(hat_height_in(0)), F64(hat_height_in(rounds - 1)))
+  dusk = (pole_height - lowest) / (highest - lowest)
+  (far, near) = (Camera.for_distance(screen), Camera(screen, pole_height))
+
+  far.use_centimeters(pen)
+  landscape.draw(pen, far.extent(), dusk, dance.time)
+  near.use_pixels(pen)
+  ink.box(pen, at(-screen.width / 2.0, -apron_height), screen.width, apron_height, "#33222c")
+
+  near.use_centimeters(pen)
+  farm.draw(pen, near.extent(), dusk, dance.time)
+  hat.draw_halo(pen, dance)
   ink.line(pen, [at(200.0, 0.0), hat.pole_tip(dance)], 3.5, ink.wood)
   guides.draw(pen, dance)
   hat.draw(pen, dance)
   figure.draw(pen, motion.dancer_body(dance), figure.dancer)
-  camera.use_pixels(pen)
+
+  near.use_pixels(pen)
   beat_band.draw(pen, dance, screen.width / 2.0)
 }
