@@ -7,6 +7,7 @@ import ./ink { Pen, disc, line, placed, shape }
 pub data Costume { vest: Literal, cloth: Literal, hair: Literal, has_skirt: Bool = false }
 
 pub const dancer = Costume { vest: "#d2352f", cloth: "#211c2b", hair: "#f0c264" }
+pub const bunad = Costume { vest: "#d2352f", cloth: "#274b86", hair: "#f3d27c", has_skirt: true }
 
 // The limbs on the far side are in shadow.
 const far_linen = "#d9c9bd"

@@ -10,11 +10,11 @@ import ../rules/pose { Pose, ease, limb }
 
 const takeoff_time = 90
 
-const hands_on_hips = Pose {
+pub const hands_on_hips = Pose {
   near_leg: limb(8.0, 2.0),
   far_leg: limb(-3.0, -9.0),
   near_arm: limb(-38.0, 38.0),
-  far_arm: limb(25.0, 75.0),
+  far_arm: limb(38.0, -28.0),
 }
 
 const squat = Pose {
@@ -26,7 +26,7 @@ const squat = Pose {
   far_arm: limb(-88.0, -80.0),
 }
 
-const cheer = Pose {
+pub const cheer = Pose {
   lean: -6.0,
   nod: -20.0,
   near_leg: limb(14.0, 8.0),

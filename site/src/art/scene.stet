@@ -7,8 +7,10 @@ import ./beat_band
 import ./camera { Camera, Screen, apron_height }
 import ./farm
 import ./figure
+import ./folk
 import ./guides
 import ./hat
+import ./holder
 import ./ink { Pen }
 import ./landscape
 import ./motion
@@ -27,7 +29,8 @@ pub fn paint(pen: Pen, screen: Screen, dance: Dance) {
   near.use_centimeters(pen)
   farm.draw(pen, near.extent(), dusk, dance.time)
   hat.draw_halo(pen, dance)
-  ink.line(pen, [at(200.0, 0.0), hat.pole_tip(dance)], 3.5, ink.wood)
+  folk.draw(pen, dance)
+  holder.draw(pen, hat.pole_tip(dance))
   guides.draw(pen, dance)
   hat.draw(pen, dance)
   figure.draw(pen, motion.dancer_body(dance), figure.dancer)
