@@ -21,6 +21,21 @@ pub fn draw(pen: Pen, body: Body, costume: Costume) {
   draw_arm(pen, body.shoulder, body.arms[1], ink.cream)
 }
 
+// A figure in one color. It's a single stroke, so that it's even when it's faded.
+pub fn draw_ghost(pen: Pen, body: Body, color: Str) {
+  var joints = List.filled_by(9, step => body.head + at(0.0, 6.0).turned(45.0 * F64(step)))
+  joints.extend([body.head, body.shoulder])
+  for arm in body.arms {
+    joints.extend([arm.elbow, arm.hand, arm.elbow, body.shoulder])
+  }
+
+  for leg in body.legs {
+    joints.extend([body.hip, leg.knee, leg.ankle, leg.toe, leg.ankle, leg.knee, body.hip])
+  }
+
+  line(pen, joints, 13.0, color)
+}
+
 fn draw_leg(pen: Pen, hip: Point, leg: Leg, costume: Costume, stocking: Str) {
   below_knee = leg.knee.toward(leg.ankle, 0.2)
   line(pen, [leg.knee, leg.ankle], 10.0, stocking)

@@ -1,6 +1,8 @@
 // The hat: on its pole, tumbling down after a touch, and put up again.
 import browser
 import ../rules/attempt { Attempt, hat_position }
+import ../rules/body { Body }
+import ../rules/contest { rounds }
 import ../rules/dance { Dance, recovery_time }
 import ../rules/flight { leap_time }
 import ../rules/point { Point, at }
@@ -42,7 +44,7 @@ pub fn draw_halo(pen: Pen, dance: Dance) {
   ink.glow(pen, pole_tip(dance), 62.0, "255 232 180", 0.6)
 }
 
-pub fn draw(pen: Pen, dance: Dance) {
+pub fn draw(pen: Pen, dance: Dance, dancer: Body) {
   (since_touch, attempt) = knock(dance) else return draw_on_pole(pen, dance, 1.0)
   replaced = if dance.phase is :recovering(since, _) and not dance.contest.is_over() {
     raising(dance.time - since)
@@ -50,7 +52,11 @@ pub fn draw(pen: Pen, dance: Dance) {
     0.0
   }
 
-  ink.faded(pen, 1.0 - replaced, () => draw_falling(pen, attempt, since_touch))
+  ink.faded(
+    pen,
+    1.0 - replaced,
+    () => draw_falling(pen, attempt, since_touch, resting_place(dance, dancer)),
+  )
   ink.faded(pen, replaced, () => draw_on_pole(pen, dance, replaced))
 }
 
@@ -59,13 +65,22 @@ fn draw_on_pole(pen: Pen, dance: Dance, size: F64) {
   ink.placed(pen, pole_tip(dance), turn: sway - 8.0, size: size, () => figure.draw_hat(pen))
 }
 
+// A hat comes down on the floor, but the last one of all comes down on the champion's head.
+fn resting_place(dance: Dance, dancer: Body) -> Point {
+  is_crown = match dance.phase {
+    :leaping(attempt) => dance.contest.round() == rounds - 1 and attempt.outcome() == :won
+    else => dance.contest.is_won()
+  }
+
+  if is_crown { dancer.head + at(0.0, 18.0).turned(dancer.gaze) } else { at(118.0, 13.0) }
+}
+
 // A kick sends the hat up in a spin, and a bump only tips it off.
-fn draw_falling(pen: Pen, attempt: Attempt, since_touch: Int) {
-  (toss, duration, turns) = if attempt.is_kicked() { (900.0, 1500, 3.0) } else { (330.0, 900, 1.0) }
+fn draw_falling(pen: Pen, attempt: Attempt, since_touch: Int, to: Point) {
+  (toss, duration, turns) = if attempt.is_kicked() { (540.0, 1500, 3.0) } else { (200.0, 900, 1.0) }
   share = min(F64(since_touch) / F64(duration), 1.0)
   from = hat_position(attempt.hat_height)
-  height =
-    from.y + (13.0 - from.y) * share * share + 0.6 * toss * share * (1.0 - share) * (1.0 - share)
-  position = at(from.x + (118.0 - from.x) * share, height)
+  lift = toss * share * (1.0 - share) * (1.0 - share)
+  position = at(from.toward(to, share).x, from.toward(to, share * share).y + lift)
   ink.placed(pen, position, turn: 360.0 * turns * share, () => figure.draw_hat(pen))
 }

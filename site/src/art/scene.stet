@@ -5,6 +5,7 @@ import ../rules/dance { Dance }
 import ../rules/point { at }
 import ./beat_band
 import ./camera { Camera, Screen, apron_height }
+import ./effects
 import ./farm
 import ./figure
 import ./folk
@@ -32,9 +33,16 @@ pub fn paint(pen: Pen, screen: Screen, dance: Dance) {
   folk.draw(pen, dance)
   holder.draw(pen, hat.pole_tip(dance))
   guides.draw(pen, dance)
-  hat.draw(pen, dance)
-  figure.draw(pen, motion.dancer_body(dance), figure.dancer)
+  draw_dancer(pen, dance)
 
   near.use_pixels(pen)
   beat_band.draw(pen, dance, screen.width / 2.0)
+}
+
+fn draw_dancer(pen: Pen, dance: Dance) {
+  body = motion.dancer_body(dance)
+  effects.draw_behind(pen, dance, body)
+  figure.draw(pen, body, figure.dancer)
+  hat.draw(pen, dance, body)
+  effects.draw_in_front(pen, dance, body)
 }
