@@ -12,7 +12,7 @@
   color-scheme: dark;
 }
 
-body {
+html, body {
   margin: 0;
   background: var(--night);
   color: var(--cream);

@@ -4,6 +4,7 @@ import ./cards { Paused, Result, SideButton, Title }
 import ./game
 import ./scoreboard { Coach, Scoreboard }
 import ./stage { Stage }
+import ./strip { Strip }
 
 fn key_down(event: KeyEvent) {
   if event.ctrl or event.meta or event.alt { return }
@@ -33,6 +34,7 @@ view Page() {
       if game.mode == :paused { <Paused/> }
       <Tools/>
     </div>
+    <Strip/>
   </main>
 }
 

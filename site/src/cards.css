@@ -20,8 +20,8 @@ h1 { font-size: 3.1rem; letter-spacing: -0.02em }
 
 .title, .result {
   top: 28px;
-  left: max(24px, 50% - 640px);
-  width: 350px;
+  left: max(16px, 50% - 640px);
+  width: clamp(250px, 50% - 200px, 350px);
 }
 
 .result { top: 128px }
@@ -54,17 +54,20 @@ dl { display: grid; gap: 6px; width: 100% }
 dl div { display: flex; align-items: baseline; justify-content: space-between }
 dd { margin: 0; font: 700 1.5rem / 1.2 var(--font-heading) }
 
-/* With no room beside the dancer, the panels go across the top. */
-@media (max-width: 900px) {
+@media (max-width: 1050px) {
   .panel { gap: 10px; padding: 16px 18px }
-  .title, .result { top: 12px; left: 12px; width: min(100% - 24px, 420px) }
   h1 { font-size: 2.1rem }
   ol { font-size: 0.9rem }
 }
 
+/* With no room beside the dancer, the panels go across the top. */
+@media (max-width: 640px) {
+  .title, .result { top: 10px; left: 10px; width: calc(100% - 20px) }
+}
+
 @media (max-height: 640px) {
   .panel { gap: 8px; padding: 14px 18px }
-  .title, .result { top: 12px; max-width: 310px }
+  .title, .result { top: 12px }
   h1, h2 { font-size: 1.6rem }
   ol { font-size: 0.85rem }
 }

@@ -1,11 +1,18 @@
 // The fjord behind the dance. The sun sets as the hat rises, and the northern lights come out.
 import browser
+import ../rules/contest { hat_height_in, rounds }
 import ../rules/point { Point, at }
 import ./ink { Pen, mix, scatter, shape }
 
 const waterline = 78.0
 
-// `dusk` goes from 0 at the first hat to 1 at the last. `extent` is the corner of what's in view.
+// This goes from 0 at the first hat to 1 at the last.
+pub fn dusk_at(hat_height: F64) -> F64 {
+  (lowest, highest) = (F64(hat_height_in(0)), F64(hat_height_in(rounds - 1)))
+  (hat_height - lowest) / (highest - lowest)
+}
+
+// `extent` is the corner of what's in view.
 pub fn draw(pen: Pen, extent: Point, dusk: F64, time: Int) {
   seconds = F64(time) / 1000.0
   draw_sky(pen, extent, dusk)
@@ -20,7 +27,7 @@ pub fn draw(pen: Pen, extent: Point, dusk: F64, time: Int) {
   draw_shores(pen, extent, dusk)
 }
 
-fn draw_sky(pen: Pen, extent: Point, dusk: F64) {
+pub fn draw_sky(pen: Pen, extent: Point, dusk: F64) {
   sky = pen.create_linear_gradient(0, waterline, 0, extent.y)
   sky.add_color_stop(0, mix(0xffcf8a, 0x8a7fb5, dusk))
   sky.add_color_stop(0.3, mix(0xf2987e, 0x4a5a9c, dusk))

@@ -1,6 +1,5 @@
 // Paints one frame. It depends on nothing but the dance, so a paused dance is a still picture.
 import browser
-import ../rules/contest { hat_height_in, rounds }
 import ../rules/dance { Dance }
 import ../rules/point { at }
 import ./beat_band
@@ -18,8 +17,7 @@ import ./motion
 
 pub fn paint(pen: Pen, screen: Screen, dance: Dance) {
   pole_height = hat.pole_height(dance)
-  (lowest, highest) = (F64(hat_height_in(0)), F64(hat_height_in(rounds - 1)))
-  dusk = (pole_height - lowest) / (highest - lowest)
+  dusk = landscape.dusk_at(pole_height)
   (far, near) = (Camera.for_distance(screen), Camera(screen, pole_height))
 
   far.use_centimeters(pen)

@@ -1,6 +1,7 @@
 // The rounds of a dance. As in the high jump, three misses at one height end it.
 import ./attempt { Attempt }
 import ./beat { Timing }
+import ./flight { full_turn }
 
 pub const rounds = 7
 pub const tries = 3
@@ -53,6 +54,12 @@ pub fn Contest.record(edit self, attempt: Attempt, timing: Timing) {
   } else if not @trophies.is_empty() {
     @misses += 1
   }
+}
+
+// How the landing was timed, and whether there were two somersaults before it.
+pub fn Trophy.remark(self) -> Text {
+  timing = if @timing == :on_beat { "on beat" } else { @timing.name }
+  if @attempt.flight.angle > 3 * full_turn / 2 { "{timing} ×2" } else { timing }
 }
 
 // Heights are told to the player in meters.

@@ -27,3 +27,4 @@ test "three misses at one height end the dance" {
 }
 
 expect [310, 400].map(in_meters) == ["3.10 m", "4.00 m"]
+expect Trophy { attempt: leap(3000, 490, 0, 890), timing: :late }.remark() == "late ×2"

@@ -1,0 +1,53 @@
+/* stage.stet leaves this much of the window for the strip. */
+.strip {
+  box-sizing: border-box;
+  height: 136px;
+  max-width: 1320px;
+  margin: 0 auto;
+  padding: 14px 16px 0;
+  display: grid;
+  grid-template-columns: repeat(7, minmax(0, 1fr));
+  gap: clamp(4px, 0.9vw, 12px);
+  list-style: none;
+}
+
+/* A narrow frame crops the picture to the kick. */
+.frame {
+  display: block;
+  box-sizing: border-box;
+  width: 100%;
+  height: 90px;
+  border-radius: 8px;
+  object-fit: cover;
+}
+
+.won .frame { box-shadow: 0 0 0 1.5px var(--gold) }
+.waiting { color: #a59cb8 }
+.waiting .frame { border: 1.5px dashed #4a4266 }
+.next { color: var(--cream) }
+.next .frame { border-color: var(--gold) }
+
+p {
+  margin: 5px 0 0;
+  font: 700 0.95rem / 1.3 var(--font-heading);
+  text-align: center;
+  white-space: nowrap;
+}
+
+small { margin-left: 3px; color: #c4bbd2; font: 0.75rem var(--font-sans) }
+small.on-beat { color: var(--green) }
+
+@media (prefers-reduced-motion: no-preference) {
+  .won { animation: arrive 450ms ease-out }
+}
+
+@keyframes arrive {
+  from { opacity: 0; translate: 0 -24px }
+}
+
+@media (max-width: 1000px) {
+  .strip { padding: 10px 8px 0 }
+  .frame { height: 82px }
+  p { font-size: 0.8rem }
+  small { display: block; margin: 0; font-size: 0.65rem }
+}

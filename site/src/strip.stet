@@ -1,0 +1,41 @@
+// The strip below the stage, which has a picture of each leap that won a hat.
+import browser
+import ./art/keepsake
+import ./game
+import ./rules/contest { Trophy, hat_height_in, in_meters, rounds }
+
+pub view Strip() {
+  live trophies = game.dance.contest.trophies
+
+  <ol class="strip" aria-label="Hats won">
+    for round in 0..rounds {
+      if @trophies.get(round) is some(trophy) {
+        <Keepsake trophy={trophy}/>
+      } else {
+        <li class="waiting" class.next={round == @trophies.size}>
+          <div class="frame"></div>
+          <p>{in_meters(hat_height_in(round))}</p>
+        </li>
+      }
+    }
+  </ol>
+}
+
+view Keepsake(trophy: Trophy) {
+  height = in_meters(trophy.attempt.hat_height)
+
+  <li class="won">
+    <canvas
+      class="frame"
+      role="img"
+      aria-label="The kick at {height}"
+      width={keepsake.width}
+      height={keepsake.height}
+      on.mount={if element.get_context("2d") is some(pen) { keepsake.paint(pen, trophy) }}
+    ></canvas>
+    <p>
+      "{height} "
+      <small class.on-beat={trophy.timing == :on_beat}>{trophy.remark()}</small>
+    </p>
+  </li>
+}

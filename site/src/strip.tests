@@ -1,0 +1,40 @@
+import test_tabs { BrowserTab, css, wait }
+import ./helpers { hop, leap, recover, start_dance, win_hats }
+
+with test_tabs
+
+fn captions(tab: BrowserTab) -> List<Text> { tab.texts(css(".won p")) }
+
+test "the strip records each success, with its height and its timing, and no failure" {
+  tab = start_dance(frame_rate: 5)
+  expect captions(tab) == [] and tab.texts(css(".next p")) == ["3.10 m"]
+  win_hats(tab, 1)
+  hop(tab, 3)
+  leap(tab, 200ms)
+  recover()
+  expect captions(tab) == ["3.10 m on beat"]
+
+  hop(tab, 3)
+  wait(200ms)
+  leap(tab, 450ms)
+  wait(200ms)
+  expect captions(tab) == ["3.10 m on beat", "3.40 m late"]
+  expect tab.texts(css(".waiting p")) == ["3.70 m", "4.00 m", "4.30 m", "4.60 m", "4.90 m"]
+
+  tab.click("Pause")
+  tab.click("Start over")
+  expect captions(tab) == []
+}
+
+test "a picture shows the kick: a red vest lying back, under a black hat" {
+  tab = start_dance(frame_rate: 5)
+  win_hats(tab, 1)
+
+  // This makes the frame 164 pixels wide and 90 high, which is the whole picture.
+  tab.resize(1250, 520)
+  wait(200ms)
+  (vest, hat) =
+    (tab.color_at(css(".won canvas"), 78.0, 55.0), tab.color_at(css(".won canvas"), 89.0, 16.0))
+  expect vest.r > 180 and vest.g < 90
+  expect hat.r < 70 and hat.b < 70
+}
