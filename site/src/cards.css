@@ -5,7 +5,7 @@
   display: grid;
   justify-items: start;
   gap: 14px;
-  padding: 24px 26px;
+  padding: 22px 24px;
   border-radius: 14px;
   background: rgb(27 23 48 / 0.86);
   box-shadow: 0 0 0 1px rgb(255 200 87 / 0.35), 0 12px 40px rgb(27 23 48 / 0.4);
@@ -48,7 +48,9 @@ b, li::marker { color: var(--gold) }
   justify-items: center;
 }
 
-.choices { display: flex; gap: 10px }
+.choices { display: flex; flex-wrap: wrap; gap: 10px }
+.result .choices button { padding-inline: 16px }
+.record { color: var(--gold) }
 
 dl { display: grid; gap: 6px; width: 100% }
 dl div { display: flex; align-items: baseline; justify-content: space-between }

@@ -1,6 +1,8 @@
 // What's laid over the stage before a dance, in a pause and at the end.
 import ./game
+import ./records
 import ./rules/contest { in_meters, rounds }
+import ./strip
 
 // Any button but the one that dances. It gives the focus back, or the next Space would press it
 // again. It sends the time at which it was used.
@@ -28,6 +30,7 @@ pub view Title() {
     </ol>
     <SideButton class="call" on.use={game.start(value)}>"Start dancing"</SideButton>
     <p class="hint">"Your one button is " <kbd>"Space"</kbd> ", a click or a touch."</p>
+    <Record/>
   </header>
 }
 
@@ -55,6 +58,20 @@ pub view Result() {
       }
       <div><dt>"Longest streak"</dt><dd>"{game.dance.tally.longest_streak}"</dd></div>
     </dl>
-    <SideButton class="call" on.use={game.start(value)}>"Dance again"</SideButton>
+    <Record/>
+    <div class="choices">
+      <SideButton class="call" on.use={game.start(value)}>"Dance again"</SideButton>
+      <SideButton class="quiet" on.use={strip.save_picture()}>"Save the strip"</SideButton>
+    </div>
   </section>
+}
+
+view Record() {
+  live best = records.best
+
+  if @best.streak > 0 or @best.hats > 0 {
+    <p class="hint record">
+      "Your best: {@best.hats.with_noun("hat", "hats")}, and a streak of {@best.streak}."
+    </p>
+  }
 }

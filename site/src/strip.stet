@@ -39,3 +39,16 @@ view Keepsake(trophy: Trophy) {
     </p>
   </li>
 }
+
+// Downloads the pictures as one, with a caption under each.
+pub action save_picture() {
+  skip if running
+
+  trophies = game.dance.contest.trophies
+  sheet = document.create_element("canvas")
+  sheet.width = keepsake.sheet_width(trophies.size)
+  sheet.height = keepsake.sheet_height
+  keepsake.paint_sheet(sheet.get_context("2d") else return, trophies)
+  picture = await sheet.blob("image/png") else return
+  Files.download(File([picture], "kick-down-the-hat.png"))
+}

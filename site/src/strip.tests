@@ -1,4 +1,4 @@
-import test_tabs { BrowserTab, css, wait }
+import test_tabs { BrowserTab, becomes_true, css, wait }
 import ./helpers { hop, leap, recover, start_dance, win_hats }
 
 with test_tabs
@@ -37,4 +37,22 @@ test "a picture shows the kick: a red vest lying back, under a black hat" {
     (tab.color_at(css(".won canvas"), 78.0, 55.0), tab.color_at(css(".won canvas"), 89.0, 16.0))
   expect vest.r > 180 and vest.g < 90
   expect hat.r < 70 and hat.b < 70
+}
+
+test "the strip can be saved as a picture, with a frame for each hat" {
+  tab = start_dance(frame_rate: 2)
+  win_hats(tab, 2)
+  for _ in 0..3 {
+    leap(tab, 100ms)
+    recover()
+  }
+
+  wait(500ms)
+  tab.click("Save the strip")
+  expect becomes_true(5s, () => not tab.downloads().is_empty())
+  [file] = tab.downloads() else panic("there's more than one download")
+
+  // A PNG's header gives its width and height.
+  expect file.name == "kick-down-the-hat.png"
+  expect (file.body.be32(16), file.body.be32(20)) == (some(1032), some(360))
 }

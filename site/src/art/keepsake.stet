@@ -2,7 +2,7 @@
 import browser
 import ../rules/attempt { Attempt, hat_position }
 import ../rules/body { Body, center_in, pose_in_leap }
-import ../rules/contest { Trophy }
+import ../rules/contest { Trophy, in_meters }
 import ../rules/flight { Flight, degree, leap_time }
 import ../rules/point { Point, at }
 import ./figure
@@ -33,6 +33,24 @@ pub fn paint(pen: Pen, trophy: Trophy) {
   figure.draw(pen, posed(kick, kick_center), figure.dancer)
   ink.placed(pen, hat, turn: 20.0, () => figure.draw_hat(pen))
   pen.restore()
+}
+
+const margin = 24.0
+pub const sheet_height = margin + height + 72.0
+
+pub fn sheet_width(count: Int) -> F64 { margin + F64(count) * (width + margin) }
+
+// The pictures in a row, with their captions, to keep or to send to someone.
+pub fn paint_sheet(pen: Pen, trophies: [Trophy]) {
+  ink.box(pen, Point {}, sheet_width(trophies.size), sheet_height, ink.night)
+  for round, trophy in trophies {
+    ink.placed(pen, at(sheet_width(round), margin), () => {
+      paint(pen, trophy)
+      caption = "{in_meters(trophy.attempt.hat_height)}, {trophy.remark()}"
+      pen.scale(1, -1)
+      ink.write(pen, caption, at(width / 2.0, -height - 36.0), 30.0, ink.cream)
+    })
+  }
 }
 
 // This is the upper sky, as it was in that round.
