@@ -3,6 +3,7 @@ import icons { Icon }
 import ./cards { Paused, Result, SideButton, Title }
 import ./game
 import ./scoreboard { Coach, Scoreboard }
+import ./sound
 import ./stage { Stage }
 import ./strip { Strip }
 
@@ -15,12 +16,14 @@ fn key_down(event: KeyEvent) {
   }
 
   event.prevent_default()
+  sound.wake()
 }
 
 view Page() {
   <main
     on.keydown={key_down(event)}
     on.keyup={if event.key == " " { game.release(:key, event.time_stamp) }}
+    on.click={sound.wake()}
   >
     <div class="stage">
       <Stage/>
@@ -43,5 +46,8 @@ view Tools() {
     if game.can_pause {
       <SideButton aria-label="Pause" on.use={game.pause()}><Icon name={icons.pause}/></SideButton>
     }
+    <SideButton aria-label="Sound" aria-pressed={sound.is_on} on.use={sound.toggle()}>
+      <Icon name={if sound.is_on { icons.volume_2 } else { icons.volume_x }}/>
+    </SideButton>
   </div>
 }

@@ -70,3 +70,14 @@ test "a crouch with too little momentum can be waited out, and costs no try" {
   wait(2s)
   expect hat(tab)[2] == "3 tries left"
 }
+
+test "the sound can be turned off in the middle of a dance, and stays off" {
+  tab = start_dance()
+  expect tab.attribute("Sound", "aria-pressed") == "true"
+  tab.click("Sound")
+  hop(tab, 1)
+  wait(100ms)
+  expect streak(tab)[0] == "1"
+  tab.reload()
+  expect tab.attribute("Sound", "aria-pressed") == "false"
+}

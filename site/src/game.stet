@@ -21,7 +21,7 @@ pub live can_pause = @mode == :playing and not @dance.contest.is_over()
 var holder: Holder? = none
 
 // The page's time when the dance's clock read 0. Every `now` here is on the page's clock.
-var started_at = 0.0
+pub var started_at = 0.0
 
 pub fn start(now: F64) {
   @dance = Dance()
