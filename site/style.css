@@ -71,5 +71,8 @@ button.quiet:hover { background: rgb(255 244 220 / 0.24) }
 
 /* Here the coach needs the whole width. */
 @media (max-width: 640px) {
-  .tools { right: 8px; bottom: auto; top: 108px; flex-direction: column }
+  .tools { right: 8px; bottom: auto; top: 108px; flex-direction: column-reverse }
+
+  /* A panel is across the top then, and has the buttons' place. */
+  .stage:has(.title, .result) .tools { top: auto; bottom: 124px }
 }

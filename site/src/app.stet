@@ -31,7 +31,7 @@ view Page() {
         <Title/>
       } else {
         <h1 class="sr-only">"Kick Down the Hat"</h1>
-        <Scoreboard/>
+        if not game.is_over { <Scoreboard/> }
       }
       if game.is_over { <Result/> } else { <Coach/> }
       if game.mode == :paused { <Paused/> }

@@ -24,8 +24,6 @@ h1 { font-size: 3.1rem; letter-spacing: -0.02em }
   width: clamp(250px, 50% - 200px, 350px);
 }
 
-.result { top: 128px }
-
 .kicker, dt {
   color: var(--gold);
   font-size: 0.75rem;
@@ -35,6 +33,7 @@ h1 { font-size: 3.1rem; letter-spacing: -0.02em }
 }
 
 .kicker { margin-bottom: -8px }
+.lesson { position: absolute; top: 18px; right: 24px; margin: 0; pointer-events: none }
 ol { padding-left: 1.3em; font-size: 0.98rem; line-height: 1.4 }
 li + li { margin-top: 5px }
 b, li::marker { color: var(--gold) }
@@ -48,7 +47,8 @@ b, li::marker { color: var(--gold) }
   justify-items: center;
 }
 
-.choices { display: flex; flex-wrap: wrap; gap: 10px }
+.choices { display: flex; flex-wrap: wrap; align-items: center; gap: 10px 12px }
+.choices .hint { flex: 1 1 120px; margin: 0 }
 .result .choices button { padding-inline: 16px }
 .record { color: var(--gold) }
 
@@ -65,6 +65,7 @@ dd { margin: 0; font: 700 1.5rem / 1.2 var(--font-heading) }
 /* With no room beside the dancer, the panels go across the top. */
 @media (max-width: 640px) {
   .title, .result { top: 10px; left: 10px; width: calc(100% - 20px) }
+  .kicker { display: none }
 }
 
 @media (max-height: 640px) {
@@ -72,4 +73,5 @@ dd { margin: 0; font: 700 1.5rem / 1.2 var(--font-heading) }
   .title, .result { top: 12px }
   h1, h2 { font-size: 1.6rem }
   ol { font-size: 0.85rem }
+  .title .kicker { display: none }
 }

@@ -28,10 +28,13 @@ pub view Title() {
       <li><b>"Hold"</b> " to crouch, and let go to leap."</li>
       <li><b>"Hold again"</b> " to tuck. Let go to kick, and land on your feet."</li>
     </ol>
-    <SideButton class="call" on.use={game.start(value)}>"Start dancing"</SideButton>
-    <p class="hint">"Your one button is " <kbd>"Space"</kbd> ", a click or a touch."</p>
+    <div class="choices">
+      <SideButton class="call" on.use={game.start(value)}>"Start dancing"</SideButton>
+      <p class="hint">"One button: " <kbd>"Space"</kbd> ", a click or a touch."</p>
+    </div>
     <Record/>
   </header>
+  <p class="kicker lesson">"Watch how it's done"</p>
 }
 
 pub view Paused() {

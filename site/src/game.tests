@@ -159,3 +159,13 @@ test "nothing that's done at random breaks the page" {
   tab = start_dance(frame_rate: 4)
   tab.run_random_steps(40)
 }
+
+test "the title and the buttons fit a phone, either way up" {
+  (width, height) = each((360, 640), (740, 360))
+  tab = open_tab("/")
+  tab.resize(width, height)
+  title = tab.bounding_box(css(".title"))
+  expect title.x + title.width <= F64(width) and title.y + title.height <= F64(height)
+  expect not tab.overflows_horizontally(css("html"))
+  expect not tab.bounding_box("Sound").overlaps(title)
+}

@@ -37,7 +37,7 @@ fn speaker() -> AudioContext? {
 }
 
 task play_tune {
-  run while game.mode == :playing and (not game.is_over or game.dance.contest.is_won())
+  run while game.mode == :playing and game.dance.tune_time() == game.dance.time
   restart on game.started_at
 
   var played_until = game.dance.time

@@ -4,9 +4,10 @@ import ./art/camera { Screen }
 import ./art/scene
 import ./game
 
-// The stage fills the window, but for the strip below it. In a low window, the page scrolls.
+// The stage fills the window, but for the strip below it. In a low window, the strip is
+// scrolled to.
 const strip_height = 136
-const least_height = 380
+const least_height = 420
 
 var screen = measure()
 
@@ -14,7 +15,7 @@ fn measure() -> Screen {
   (width, height) = Window.size()
   Screen {
     width: F64(width),
-    height: F64(max(height - strip_height, least_height)),
+    height: F64(max(height - strip_height, height.clamp(280, least_height))),
     pixel_ratio: min(window.device_pixel_ratio, 2.0),
   }
 }

@@ -15,7 +15,7 @@ pub fn draw(pen: Pen, dance: Dance, half_width: F64) {
   // This is in pixels to the millisecond. Even on a phone, a whole leap fits ahead of the ring.
   speed = min(0.24, (half_width - 16.0) / F64(leap_time))
   draw_cloth(pen, half_width)
-  draw_roses(pen, dance.time, speed, half_width)
+  draw_roses(pen, dance.tune_time(), speed, half_width)
   draw_ring(pen, dance)
   if dance.next_landing() is some(landing) {
     draw_landing_mark(pen, F64(landing - dance.time) * speed, beat.timing(landing) == :on_beat)
@@ -56,7 +56,7 @@ fn draw_roses(pen: Pen, time: Int, speed: F64, half_width: F64) {
 
 // The ring throbs with the beat, and is filled while the button is down.
 fn draw_ring(pen: Pen, dance: Dance) {
-  (center, radius) = (at(0.0, middle), 22.0 + 6.0 * pulse(dance.time))
+  (center, radius) = (at(0.0, middle), 22.0 + 6.0 * pulse(dance.tune_time()))
   if dance.is_held { ink.disc(pen, center, radius, "rgb(255 200 87 / 0.55)") }
   ink.arc(pen, center, radius, (0.0, 360.0), 4.0, ink.gold)
 

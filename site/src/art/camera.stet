@@ -7,7 +7,7 @@ import ./ink { Pen }
 pub const apron_height = 132.0
 
 // At least this many centimeters are in view from side to side, and above the hat.
-const least_width = 490.0
+const least_width = 520.0
 const headroom = 75.0
 
 pub data Screen { width: F64, height: F64, pixel_ratio: F64 }
@@ -43,4 +43,4 @@ fn Camera.use_scale(self, pen: Pen, scale: F64) {
 }
 
 expect Camera(Screen { width: 1200.0, height: 902.0, pixel_ratio: 1.0 }, 310.0).scale == 2.0
-expect Camera(Screen { width: 245.0, height: 902.0, pixel_ratio: 2.0 }, 310.0).scale == 0.5
+expect Camera(Screen { width: 260.0, height: 902.0, pixel_ratio: 2.0 }, 310.0).scale == 0.5

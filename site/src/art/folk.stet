@@ -44,8 +44,8 @@ const onlookers = [
 ]
 
 pub fn draw(pen: Pen, dance: Dance) {
-  for onlooker in onlookers { draw_onlooker(pen, onlooker, dance.time, joy(dance)) }
-  ink.placed(pen, at(-195.0, 7.0), size: 0.92, () => draw_fiddler(pen, dance.time))
+  for onlooker in onlookers { draw_onlooker(pen, onlooker, dance.tune_time(), joy(dance)) }
+  ink.placed(pen, at(-195.0, 7.0), size: 0.92, () => draw_fiddler(pen, dance.tune_time()))
 }
 
 // This rises to 1 when a hat is won, and stays there for a champion.

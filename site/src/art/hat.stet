@@ -39,25 +39,24 @@ pub fn knock(dance: Dance) -> (Int, Attempt)? {
   (elapsed - touch.flight.elapsed, attempt)
 }
 
+// This is 1 while a hat is on the pole, and 0 once it's knocked off, until the next one goes up.
+fn presence(dance: Dance) -> F64 {
+  if knock(dance) is none { return 1.0 }
+  :recovering(since, _) = dance.phase else return 0.0
+  if dance.contest.is_over() { 0.0 } else { raising(dance.time - since) }
+}
+
 // A black hat would be lost against the night sky without this.
 pub fn draw_halo(pen: Pen, dance: Dance) {
-  ink.glow(pen, pole_tip(dance), 62.0, "255 232 180", 0.6)
+  ink.glow(pen, pole_tip(dance), 62.0, "255 232 180", 0.6 * presence(dance))
 }
 
 pub fn draw(pen: Pen, dance: Dance, dancer: Body) {
-  (since_touch, attempt) = knock(dance) else return draw_on_pole(pen, dance, 1.0)
-  replaced = if dance.phase is :recovering(since, _) and not dance.contest.is_over() {
-    raising(dance.time - since)
-  } else {
-    0.0
-  }
-
-  ink.faded(
-    pen,
-    1.0 - replaced,
-    () => draw_falling(pen, attempt, since_touch, resting_place(dance, dancer)),
-  )
-  ink.faded(pen, replaced, () => draw_on_pole(pen, dance, replaced))
+  if presence(dance) > 0.0 { draw_on_pole(pen, dance, presence(dance)) }
+  (since_touch, attempt) = knock(dance) else return
+  ink.faded(pen, 1.0 - presence(dance), () => {
+    draw_falling(pen, attempt, since_touch, resting_place(dance, dancer))
+  })
 }
 
 fn draw_on_pole(pen: Pen, dance: Dance, size: F64) {

@@ -23,7 +23,9 @@ pub fn draw(pen: Pen, tip: Point) {
 
   feet = at(x, stack_height + 51.0)
   hand = feet + at(-holding.arms[0].hand.x, holding.arms[0].hand.y) * size
-  line(pen, [tip, tip.toward(hand, 1.3)], 3.6, "#ecc98f")
+  pole = [tip, tip.toward(hand, 1.3)]
+  line(pen, pole, 5.0, ink.dark_wood)
+  line(pen, pole, 2.4, "#ecc98f")
   ink.placed(pen, feet, size: size, () => {
     pen.scale(-1, 1)
     figure.draw(pen, holding, figure.bunad)

@@ -26,7 +26,7 @@ pub fn paint(pen: Pen, screen: Screen, dance: Dance) {
   ink.box(pen, at(-screen.width / 2.0, -apron_height), screen.width, apron_height, "#33222c")
 
   near.use_centimeters(pen)
-  farm.draw(pen, near.extent(), dusk, dance.time)
+  farm.draw(pen, near.extent(), dusk, dance.tune_time())
   hat.draw_halo(pen, dance)
   folk.draw(pen, dance)
   holder.draw(pen, hat.pole_tip(dance))

@@ -82,7 +82,7 @@ fn lesson(attempt: Attempt) -> Text {
     :won => "A clean kick at {in_meters(attempt.hat_height)}."
     :foul => "A foot has to touch the hat first."
     :missed | :fell if is_low => "That was too low. Hop more, and crouch deeper."
-    :missed => "The kick missed. Start the tuck sooner."
+    :missed => "Tuck at once, and aim for the middle of the green."
     :fell if attempt.flight.angle < full_turn => "Tuck for longer, until the spark is in the green."
     :fell => "That spun too far. Let go of the tuck sooner."
   }

@@ -69,6 +69,15 @@ pub fn Dance.is_over(self) -> Bool {
   @contest.is_over() and @phase is :recovering(since, _) and @time - since >= recovery_time
 }
 
+// How far the tune has got. It stops when a dance is lost, and plays on for a champion.
+pub fn Dance.tune_time(self) -> Int {
+  if @is_over() and not @contest.is_won() and @phase is :recovering(since, _) {
+    return since + recovery_time
+  }
+
+  @time
+}
+
 // The jump that letting go would start now, if the dancer is crouching.
 pub fn Dance.aim(self) -> Path? {
   :crouching(since) = @phase else return none

@@ -119,3 +119,19 @@ test "the button can be pressed at any time at all" (gaps: [u8; 12]) {
     expect dance.tally.streak <= (dance.time + 100) / 600
   }
 }
+
+test "the tune stops once a lost dance is over" {
+  var dance = after_hops(2)
+  hold(edit dance, 1200, 2400)
+  hold(edit dance, 2600, 3100)
+  for start in [6000, 10_200, 14_400] { hold(edit dance, start, start + 600) }
+  dance.advance(9000)
+  expect dance.is_over() and dance.tune_time() == 18_600
+}
+
+// An event's time can be a little before the latest frame's.
+test "the clock never goes back" {
+  var dance = after_hops(1)
+  dance.advance(-5)
+  expect dance.time == 600
+}
