@@ -23,6 +23,7 @@ pub type Attempt {
   pub readonly first_touch: Touch? = none,
   pub readonly snapshots: List<Flight> = [],
 }
+  claim @flight.path.jump == :leap
 
 pub fn Attempt.new(rise: Rise, hat_height: Int) -> Attempt {
   Attempt { hat_height, flight: Flight(Path { jump: :leap, rise }) }
@@ -46,6 +47,11 @@ pub fn Attempt.step(edit self, is_tucked: Bool) {
 }
 
 fn touch(flight: Flight, hat_height: Int) -> Touch? {
+  spec by_foot = Body.in_leap(flight).foot_touches(hat_position(hat_height), hat_radius)
+  spec by_other = Body.in_leap(flight).other_part_touches(hat_position(hat_height), hat_radius)
+  claim (result is none) == (not by_foot and not by_other)
+  claim (result?.part == :foot) == (by_foot and not by_other)
+
   (body, hat) = (Body.in_leap(flight), hat_position(hat_height))
   part =
     try part_touching(body.foot_touches(hat, hat_radius), body.other_part_touches(hat, hat_radius))

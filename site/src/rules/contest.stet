@@ -1,5 +1,5 @@
 // The rounds of a dance. As in the high jump, three misses at one height end it.
-import ./attempt { Attempt }
+import ./attempt { Attempt, landing_at }
 import ./beat { Timing }
 import ./flight { full_turn }
 
@@ -19,7 +19,7 @@ pub type Contest {
   claim every trophy in @trophies {
     trophy.attempt.flight.time_left() == 0
       and trophy.attempt.is_kicked()
-      and trophy.attempt.landing() == :upright
+      and landing_at(trophy.attempt.flight.angle) == :upright
   }
   // Each was won at its own round's height, and so was higher than the one before.
   claim every round, trophy in @trophies { trophy.attempt.hat_height == hat_height_in(round) }
@@ -27,7 +27,7 @@ pub type Contest {
 pub fn Contest.new() -> Contest { Contest {} }
 
 // The first round is 0, and the height is in centimeters.
-pub fn hat_height_in(round: Int) -> Int { 310 + 30 * round }
+pub fn hat_height_in(round: Size) -> Int { 310 + 30 * round }
 
 pub fn Contest.round(self) -> Int { min(@trophies.size, rounds - 1) }
 pub fn Contest.hat_height(self) -> Int { hat_height_in(@round()) }

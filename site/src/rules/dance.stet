@@ -155,6 +155,11 @@ pub fn Dance.tick(edit self) {
       and after.elapsed == before.elapsed + 1
   }
 
+  // In a leap, holding the button adds to the spin, and nothing else does.
+  claim if old @phase is :leaping(before) and @phase is :leaping(after) {
+    (after.flight.landing_angle() > before.flight.landing_angle()) == old @is_held
+  }
+
   // A hat is won just when a leap lands, and is judged to have won.
   claim @contest.trophies.size - old @contest.trophies.size
     == if lands and is_cheering(@phase) { 1 } else { 0 }
