@@ -23,7 +23,6 @@ view Page() {
   <main
     on.keydown={key_down(event)}
     on.keyup={if event.key == " " { game.release(:key, event.time_stamp) }}
-    on.click={sound.wake()}
   >
     <div class="stage">
       <Stage/>

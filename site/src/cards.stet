@@ -2,6 +2,7 @@
 import ./game
 import ./records
 import ./rules/contest { in_meters, rounds }
+import ./sound
 import ./strip
 
 // Any button but the one that dances. It gives the focus back, or the next Space would press it
@@ -12,6 +13,7 @@ pub view SideButton(on.use: F64, children: view(), ...button) {
     on.keydown.space={event.stop_propagation()}
     on.click={
       Window.focus("stage")
+      sound.wake()
       on.use(event.time_stamp)
     }
   >

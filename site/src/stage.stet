@@ -3,6 +3,7 @@ import browser
 import ./art/camera { Screen }
 import ./art/scene
 import ./game
+import ./sound
 
 // The stage fills the window, but for the strip below it. In a low window, the strip is
 // scrolled to.
@@ -48,7 +49,10 @@ pub view Stage() {
     on.pointerdown={if event.button == 0 { game.press(:pointer(event.id), event.time_stamp) }}
     // With a handler for moves, the canvas hears a release that's outside it.
     on.pointermove={}
-    on.pointerup={game.release(:pointer(event.id), event.time_stamp)}
+    on.pointerup={
+      game.release(:pointer(event.id), event.time_stamp)
+      sound.wake()
+    }
     on.pointercancel={game.cancel(:pointer(event.id))}
     on.contextmenu={event.prevent_default()}
   ></canvas>
