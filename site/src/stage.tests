@@ -1,7 +1,7 @@
 // These read pixels back from the canvas. In a window of this size, the first round is drawn at two
 // pixels to the centimeter, and the dancer's feet are at (600, 770).
 import test_tabs { BrowserTab, css, wait }
-import ./helpers { hold_space, hop, start_dance }
+import ./helpers { hold_space, hop, leap, recover, start_dance }
 
 with test_tabs
 
@@ -79,4 +79,26 @@ test "the spark goes round the dial while the dancer is tucked, and stays where 
   hold_space(tab, 250ms)
   wait(400ms)
   expect color(tab, 312.0, 330.0) == "#1b1730" and color(tab, 600.0, 618.0) != "#1b1730"
+}
+
+test "each point of momentum lights one rose of the ladder, from the bottom" {
+  tab = start_large()
+  for lit in [[false, false], [true, false], [true, true]] {
+    wait(100ms)
+    expect [199.0, 139.0].map(y => color(tab, 501.0, y) == "#ffc857") == lit
+    wait(500ms)
+    hop(tab, 1)
+  }
+}
+
+test "after a win, a new hat goes up at 3.40 m" {
+  tab = start_large()
+  tab.set_frame_rate(5)
+  hop(tab, 2)
+  leap(tab, 500ms)
+  recover()
+  wait(200ms)
+
+  // The view has pulled back to 1.855 pixels to the centimeter, so the old height is at 184.
+  expect color(tab, 648.0, 128.0) == hat_black and color(tab, 648.0, 184.0) != hat_black
 }

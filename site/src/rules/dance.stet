@@ -163,6 +163,7 @@ pub fn Dance.tick(edit self) {
   // A hat is won just when a leap lands, and is judged to have won.
   claim @contest.trophies.size - old @contest.trophies.size
     == if lands and is_cheering(@phase) { 1 } else { 0 }
+  claim every round, trophy in old @contest.trophies { identical(@contest.trophies[round], trophy) }
   claim if lands and old @phase is :leaping(_) { @phase is :recovering(_, _) }
 
   match @phase {
