@@ -132,15 +132,18 @@ test "three misses end the dance, and only a deliberate press starts another" {
   leap(tab, 100ms)
   recover()
   expect tab.is_visible("2 tries left")
-  for _ in 0..2 {
-    leap(tab, 100ms)
-    recover()
-  }
+  leap(tab, 100ms)
+  recover()
+
+  // The last fall is off the beat, so the longest streak isn't the one that the dance ends with.
+  wait(300ms)
+  leap(tab, 100ms)
+  recover()
 
   wait(100ms)
   tab.press("space")
   expect tab.is_visible("The tune is over")
-  expect tab.texts(css(".result dd")) == ["1 of 7", "3.10 m", "6"]
+  expect tab.texts(css(".result dd")) == ["1 of 7", "3.10 m", "5"]
   wait(2s)
   tab.press("space")
   expect tab.is_visible("Hat 1 of 7") and not tab.is_visible("The tune is over")
