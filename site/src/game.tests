@@ -62,6 +62,38 @@ fn start_by_touch() -> BrowserTab {
   tab
 }
 
+type Input = key | mouse | touch
+
+fn quick_tap(tab: BrowserTab, input: Input) {
+  match input {
+    :key => hold_space(tab, 40ms)
+    :mouse => {
+      tab.point_at(stage, 200.0, 200.0)
+      tab.pointer_down()
+      wait(40ms)
+      tab.pointer_up()
+    }
+    :touch => {
+      tab.finger_down(stage, 200.0, 200.0)
+      wait(40ms)
+      tab.finger_up()
+    }
+  }
+}
+
+test "quick taps on the roses all score, by key, mouse or touch" {
+  input = each(Input.key, Input.mouse, Input.touch)
+  tab = if input == :touch { start_by_touch() } else { start_dance() }
+  wait(600ms)
+  for _ in 0..4 {
+    quick_tap(tab, input)
+    wait(560ms)
+  }
+
+  wait(100ms)
+  expect tab.texts(css(".streak dd")) == ["4", "Momentum 4 of 8"]
+}
+
 test "a second finger can't let go for the first" {
   tab = start_by_touch()
   tab.finger_down(stage, 200.0, 200.0)

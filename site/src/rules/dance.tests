@@ -20,6 +20,52 @@ fn score(dance: Dance) -> (Int, Int, Int) {
 
 test "taps on the beat build a streak and momentum" { expect score(after_hops(3)) == (3, 3, 0) }
 
+// Plays a new dance, in which each press is a time and a length, and lists its landings.
+fn play(presses: [(Int, Int)]) -> (List<Int>, Dance) {
+  var dance = Dance(), landings = List<Int>()
+  end = presses.map(((at, length)) => at + length).max() else 0
+  for time in 0..end + 2000 {
+    for (at, length) in presses {
+      if time == at { dance.press() }
+      if time == at + length { dance.release() }
+    }
+
+    dance.tick()
+    if dance.last_landing == dance.time { landings.push(dance.time) }
+  }
+
+  (landings, dance)
+}
+
+fn landings_and_streak(presses: List<(Int, Int)>) -> (List<Int>, Int) {
+  (landings, dance) = play(presses)
+  (landings, dance.tally.streak)
+}
+
+test "quick taps on the roses land on the roses, and build momentum" {
+  (landings, dance) = play([(600, 40), (1200, 40), (1800, 40), (2400, 40)])
+  expect landings == [1200, 1800, 2400, 3000] and score(dance) == (4, 4, 0)
+}
+
+test "a quick tap lands a beat after it's pressed, and is judged there" {
+  expect landings_and_streak([(570, 70), (1170, 70), (1770, 70), (2370, 70)])
+    == ([1170, 1770, 2370, 2970], 4)
+  expect landings_and_streak([(800, 40), (1400, 40)]) == ([1400, 2000], 0)
+  expect [499, 500, 700, 701].map(at => landings_and_streak([(at, 10)]))
+    == [([1099], 0), ([1100], 1), ([1300], 1), ([1301], 0)]
+  expect [1099, 1301, 1400, 2000].map(beat.timing) == [:early, :late, :late, :late]
+}
+
+test "so does one that's begun in the air, but no sooner than 450 ms after the last landing" {
+  expect landings_and_streak([(660, 40), (1170, 40)]) == ([1260, 1770], 2)
+  expect landings_and_streak([(700, 40), (1100, 60)]) == ([1300, 1750], 2)
+}
+
+test "a longer press lands 450 ms after it's let go" {
+  expect landings_and_streak([(600, 250)]) == ([1300], 1)
+  expect landings_and_streak([(600, 251)]) == ([1301], 0)
+}
+
 test "a hop is judged by when it lands" {
   for (release, streak) in [(649, 0), (650, 2), (850, 2), (851, 0)] {
     var dance = after_hops(1)
