@@ -35,9 +35,10 @@ pub type Dance {
   pub readonly last_landing: Int? = none,
   // This is kept until the next hop lands, so that there's time to learn from it.
   pub readonly last_leap: Attempt? = none,
+  pressed_at: Int = 0,
   will_rebound: Bool = false,
 }
-  claim @time >= 0
+  claim 0 <= @pressed_at <= @time
   claim match @phase {
     :standing(since) | :crouching(since) => 0 <= since <= @time and not @contest.is_over()
     :hopping(flight) => flight.time_left() > 0 and not @contest.is_over()
@@ -96,14 +97,30 @@ pub fn Dance.is_ready_to_leap(self) -> Bool {
 
 pub fn Dance.press(edit self) {
   claim only_the_button_changed(old self, self)
+  claim @is_held and @pressed_at == @time
+  claim if old @phase is :standing(_) { @phase == :crouching(@time) }
 
   @is_held = true
+  @pressed_at = @time
   @will_rebound = false
   if @phase is :standing(_) { @phase = :crouching(@time) }
 }
 
 pub fn Dance.release(edit self) {
-  claim only_the_button_changed(old self, self)
+  spec springs = old @is_held and old @phase is :crouching(_)
+  claim only_the_button_changed(old self, self) and @pressed_at == old @pressed_at
+
+  // A quick tap lands a beat after the button went down, however soon it came up. A longer press
+  // is timed from its end. Either way, that's the landing that was foretold.
+  claim if springs and @time - @pressed_at <= 150 {
+    @phase is :hopping(_) and @next_landing() == @pressed_at + 600
+  }
+
+  claim if springs and @time - @pressed_at > 150 {
+    @next_landing() == @time + if @phase is :hopping(_) { 450 } else { 1800 }
+  }
+
+  claim @next_landing() == old @next_landing()
 
   if not @is_held { return }
   @is_held = false
@@ -113,7 +130,7 @@ pub fn Dance.release(edit self) {
 
 // Lets go of the button without a jump.
 pub fn Dance.relax(edit self) {
-  claim only_the_button_changed(old self, self)
+  claim only_the_button_changed(old self, self) and @pressed_at == old @pressed_at
 
   @is_held = false
   if @phase is :crouching(_) { @phase = :standing(@time) }
@@ -141,7 +158,7 @@ pub fn Dance.advance(edit self, milliseconds: Int) {
 pub fn Dance.tick(edit self) {
   spec was_flying = flight_in(old @phase)
   spec lands = was_flying is some(flight) and flight.time_left() == 1
-  claim @time == old @time + 1
+  claim @time == old @time + 1 and @pressed_at == old @pressed_at
 
   // Each landing on the beat adds exactly one to the streak, and nothing else adds to it.
   claim if lands and beat.timing(@time) == :on_beat { @tally.streak == old @tally.streak + 1 }
@@ -153,6 +170,12 @@ pub fn Dance.tick(edit self) {
     flight_in(@phase) is some(after)
       and after.path == before.path
       and after.elapsed == before.elapsed + 1
+  }
+
+  // A hop that follows straight on from another also lands a beat after the button went down, but
+  // no sooner than 450 ms after this landing.
+  claim if lands and @phase is :hopping(_) {
+    @next_landing() == max(@pressed_at + 600, @time + 450)
   }
 
   // In a leap, holding the button adds to the spin, and nothing else does.

@@ -66,6 +66,40 @@ test "a longer press lands 450 ms after it's let go" {
   expect landings_and_streak([(600, 251)]) == ([1301], 0)
 }
 
+// When the hops land, by README.md's words. None of the presses is long enough for a leap.
+fn model_landings(presses: [(Int, Int)]) -> List<Int> {
+  var landings = List<Int>()
+  for (down, length) in presses {
+    // A press takes the place of an earlier one whose hop hasn't begun.
+    if landings.size >= 2 and down < landings[landings.size - 2] { _ = landings.pop() }
+    (up, last) = (down + length, landings.last() else 0)
+    if last - up > 150 { continue }
+    landings.push(if length <= 150 { max(down + 600, last + 450) } else { max(up, last) + 450 })
+  }
+
+  landings
+}
+
+type Gap = Int where 0 <= it <= 700
+type ShortPress = Int where 0 <= it < 400
+
+test "any run of short presses lands when the rules say" (steps: [(Gap, ShortPress); 8]) {
+  var presses = List<(Int, Int)>(), time = 0
+  for (gap, length) in steps {
+    presses.push((time + gap, length))
+    time += gap + length
+  }
+
+  expect play(presses).0 == model_landings(presses)
+}
+
+test "a player who taps on every rose scores on every rose, however light the finger" {
+  // The first tap may be early or late, so that the rest begin on the floor or in the air.
+  (first, length) = (each(500, 600, 650, 700), each(0..=150))
+  expect landings_and_streak([(first, 150), (1200, length), (1800, length)])
+    == ([first + 600, 1800, 2400], 3)
+}
+
 test "a hop is judged by when it lands" {
   for (release, streak) in [(649, 0), (650, 2), (850, 2), (851, 0)] {
     var dance = after_hops(1)
