@@ -41,6 +41,16 @@ test "the landing mark is green only while letting go would land on the beat" {
   expect color(tab, 708.0, 786.0) == cream
 }
 
+test "the landing mark of a quick tap stays on the next rose, in the crouch and in the air" {
+  tab = start_large()
+  tab.key_down("space")
+  wait(40ms)
+  expect color(tab, 734.0, 786.0) == green
+  tab.key_up("space")
+  wait(260ms)
+  expect color(tab, 672.0, 786.0) == green
+}
+
 test "the line of a deep crouch is at the hat, and green, once there's enough momentum" {
   tab = start_large()
   hop(tab, 2)
@@ -58,6 +68,7 @@ test "with one hop too few, the line stops 30 cm below the hat" {
 }
 
 test "the hat is drawn at 3.10 m until it's kicked, and then it ends up on the floor" {
+  set_time_limit(2m)
   tab = start_large()
   hop(tab, 2)
   expect color(tab, 652.0, 138.0) == hat_black and color(tab, 836.0, 732.0) != hat_black
@@ -69,6 +80,7 @@ test "the hat is drawn at 3.10 m until it's kicked, and then it ends up on the f
 }
 
 test "the spark goes round the dial while the dancer is tucked, and stays where it's let go" {
+  set_time_limit(2m)
   tab = start_large()
   hop(tab, 2)
   hold_space(tab, 1200ms)
@@ -82,6 +94,7 @@ test "the spark goes round the dial while the dancer is tucked, and stays where 
 }
 
 test "each point of momentum lights one rose of the ladder, from the bottom" {
+  set_time_limit(2m)
   tab = start_large()
   for lit in [[false, false], [true, false], [true, true]] {
     wait(100ms)

@@ -5,7 +5,7 @@ import ../rules/beat
 import ../rules/body { Body, center_in }
 import ../rules/crouch
 import ../rules/dance { Dance, recovery_time }
-import ../rules/flight { Flight, degree, folding_time, hop_time }
+import ../rules/flight { Flight, degree, folding_time }
 import ../rules/pose { Pose, ease, limb }
 
 const takeoff_time = 90
@@ -80,7 +80,7 @@ fn landing_dip(dance: Dance) -> F64 {
 
 fn hop_pose(flight: Flight, time: Int) -> Pose {
   figure = hop_figures[(time - flight.elapsed + beat.leeway) / beat.length % hop_figures.size]
-  flourish = (pi * F64(flight.elapsed) / F64(hop_time)).sin()
+  flourish = (pi * F64(flight.elapsed) / F64(flight.path.jump.duration())).sin()
   hands_on_hips.toward(figure, flourish).toward(pose.tuck, 0.5 * ease(flight.fold, folding_time))
 }
 

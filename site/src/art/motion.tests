@@ -16,6 +16,23 @@ test "the dancer never jerks, and never goes through the floor" {
   }
 }
 
+test "the dancer answers a quick tap at once, and is in the air until it lands" {
+  length = each(0, 10, 40, 150)
+  var dance = Dance(), idle = Dance()
+  dance.press()
+  dance.advance(length)
+  dance.release()
+  dance.advance(20)
+  idle.advance(length + 20)
+  expect (dancer_body(dance).head - dancer_body(idle).head).length() > 3.0
+
+  dance.advance(70)
+  while dance.time < 570 {
+    expect lowest_point(dancer_body(dance)) > lowest_point(dancer_body(idle))
+    dance.advance(10)
+  }
+}
+
 test "a dancer who has fallen lies flat, and is on his feet again in time" {
   var dance = Dance()
   dance.press()

@@ -38,7 +38,7 @@ fn on_the_floor(dance: Dance) -> Advice {
 
 fn in_a_crouch(dance: Dance) -> Advice {
   path = dance.aim() else return on_the_floor(dance)
-  if path.jump == :hop { return on_the_floor(dance) }
+  if path.jump is :hop(_) { return on_the_floor(dance) }
   if not dance.is_ready_to_leap() {
     return Advice {
       call: "Not enough momentum",

@@ -1,5 +1,6 @@
 // What a crouch turns into when it's let go.
-import ./flight { Path }
+import ./beat
+import ./flight { HopTime, Path, least_hop_time }
 import ./tally { Momentum }
 
 // A crouch that's held this long makes a leap, and a shorter one makes a hop.
@@ -26,16 +27,25 @@ pub fn reach_of(rise: Int) -> Int { kick_height + rise / 10 }
 
 pub fn reach_with(momentum: Int) -> Int { reach_of(least_leap + rise_per_momentum * momentum) }
 
-// The dancer aims at the hat, so momentum to spare never carries him over it.
-pub fn spring(held: Int, momentum: Momentum, hat_height: Int) -> Path {
-  require held >= 0 and hat_height >= kick_height
+// A quick tap's hop hangs in the air until a beat after the button went down, so that a tap on one
+// rose comes down on the next.
+fn hop_time(since_press: Int) -> HopTime {
+  require since_press >= 0
+
+  max(beat.length - since_press, least_hop_time)
+}
+
+// The crouch has been `held` for less time than `since_press` if the button went down before the
+// dancer was on his feet. He aims at the hat, so momentum to spare never carries him over it.
+pub fn spring(held: Int, since_press: Int, momentum: Momentum, hat_height: Int) -> Path {
+  require held >= 0 and since_press >= 0 and hat_height >= kick_height
   claim (result.jump == :leap) == (held >= leap_after)
   claim if held >= deepest_after {
     (result.rise == rise_for(hat_height)) == (momentum >= momentum_for(hat_height))
   }
 
   if held < leap_after {
-    return Path { jump: :hop, rise: 160 + 25 * momentum + held / 2 }
+    return Path { jump: :hop(hop_time(since_press)), rise: 160 + 25 * momentum + held / 2 }
   }
 
   depth = min(held, deepest_after) - leap_after
@@ -44,6 +54,6 @@ pub fn spring(held: Int, momentum: Momentum, hat_height: Int) -> Path {
 }
 
 expect [310, 340, 490].map(momentum_for) == [2, 3, 8]
-expect [400, 650, 900, 9000].map(held => spring(held, 4, 490).rise) == [600, 1200, 1800, 1800]
-expect spring(900, 8, 310).rise == 1200
+expect [400, 650, 900, 9000].map(held => spring(held, held, 4, 490).rise) == [600, 1200, 1800, 1800]
+expect spring(900, 900, 8, 310).rise == 1200
 expect [0, 2, 8].map(reach_with) == [250, 310, 490]

@@ -39,6 +39,7 @@ pub type Dance {
   will_rebound: Bool = false,
 }
   claim 0 <= @pressed_at <= @time
+  claim if @phase is :crouching(since) { @is_held and @pressed_at <= since }
   claim match @phase {
     :standing(since) | :crouching(since) => 0 <= since <= @time and not @contest.is_over()
     :hopping(flight) => flight.time_left() > 0 and not @contest.is_over()
@@ -82,13 +83,13 @@ pub fn Dance.tune_time(self) -> Int {
 // The jump that letting go would start now, if the dancer is crouching.
 pub fn Dance.aim(self) -> Path? {
   :crouching(since) = @phase else return none
-  crouch.spring(@time - since, @tally.momentum, @contest.hat_height())
+  crouch.spring(@time - since, @time - @pressed_at, @tally.momentum, @contest.hat_height())
 }
 
 // When the jump that's under way will land, or else the one that letting go would start.
 pub fn Dance.next_landing(self) -> Int? {
   if flight_in(@phase) is some(flight) { return @time + flight.time_left() }
-  @time + (try @aim()).jump.duration
+  @time + (try @aim()).jump.duration()
 }
 
 pub fn Dance.is_ready_to_leap(self) -> Bool {
@@ -97,11 +98,11 @@ pub fn Dance.is_ready_to_leap(self) -> Bool {
 
 pub fn Dance.press(edit self) {
   claim only_the_button_changed(old self, self)
-  claim @is_held and @pressed_at == @time
+  claim @is_held and @pressed_at == if old @is_held { old @pressed_at } else { @time }
   claim if old @phase is :standing(_) { @phase == :crouching(@time) }
 
+  if not @is_held { @pressed_at = @time }
   @is_held = true
-  @pressed_at = @time
   @will_rebound = false
   if @phase is :standing(_) { @phase = :crouching(@time) }
 }
@@ -123,9 +124,9 @@ pub fn Dance.release(edit self) {
   claim @next_landing() == old @next_landing()
 
   if not @is_held { return }
-  @is_held = false
   @will_rebound = @phase is :hopping(flight) and flight.time_left() <= rebound_time
   if @aim() is some(path) { @phase = launch(path, @contest.hat_height()) }
+  @is_held = false
 }
 
 // Lets go of the button without a jump.
@@ -146,7 +147,7 @@ spec fn only_the_button_changed(before: Dance, after: Dance) -> Bool {
 
 fn launch(path: Path, hat_height: Int) -> Phase {
   match path.jump {
-    :hop => :hopping(Flight(path))
+    :hop(_) => :hopping(Flight(path))
     :leap => :leaping(Attempt(path.rise, hat_height))
   }
 }
@@ -224,7 +225,7 @@ fn Dance.hop(edit self, take flight: Flight) {
   @last_leap = none
   @tally.land_hop(beat.timing(@time) == :on_beat)
   @phase = if @will_rebound {
-    :hopping(Flight(crouch.spring(0, @tally.momentum, @contest.hat_height())))
+    :hopping(Flight(crouch.spring(0, @time - @pressed_at, @tally.momentum, @contest.hat_height())))
   } else {
     on_the_floor(@time, @is_held)
   }

@@ -102,11 +102,32 @@ test "a player who taps on every rose scores on every rose, however light the fi
 
 test "a hop is judged by when it lands" {
   for (release, streak) in [(649, 0), (650, 2), (850, 2), (851, 0)] {
-    var dance = after_hops(1)
-    hold(edit dance, 600, release)
+    var dance = Dance()
+    hold(edit dance, 0, 150)
+    hold(edit dance, 450, release)
     dance.advance(450)
     expect dance.tally.streak == streak
   }
+}
+
+test "a quick tap that's held across a landing, or the end of a recovery, is timed from its press" {
+  expect landings_and_streak([(650, 40), (1200, 100)]) == ([1250, 1800], 2)
+  expect landings_and_streak([(0, 650), (4200, 100)]) == ([2450, 4800], 2)
+}
+
+test "a tuck leaves the path of a quick tap's hop alone" {
+  var open = Dance()
+  hold(edit open, 600, 640)
+  var tucked = copy open
+  for time in 640..1200 {
+    if time == 660 { tucked.press() }
+    if time == 760 { tucked.release() }
+    expect flight_in(tucked.phase)?.height() == flight_in(open.phase)?.height()
+    open.tick()
+    tucked.tick()
+  }
+
+  expect tucked.phase == :standing(1200) and open.phase == :standing(1200)
 }
 
 test "a press just before a landing goes on into the next crouch" {
@@ -167,7 +188,7 @@ test "the landing that's foretold is the one that comes" {
   var dance = after_hops(1)
   expect dance.next_landing() is none
   dance.press()
-  dance.advance(each(0, 399, 400, 1000))
+  dance.advance(each(0, 40, 150, 151, 399, 400, 1000))
   foretold = dance.next_landing()
   dance.release()
   dance.advance(100)

@@ -2,8 +2,8 @@
 // thousandths of a degree, so that a spin in degrees a second is also the turn in one step.
 import ./beat
 
-// A tap on one beat comes down on the next.
-pub const hop_time = 450
+// A hop is in the air for at least this long, and at most for a beat.
+pub const least_hop_time = 450
 
 // A leap hangs in the air for whole beats, so one that starts on the beat lands on it.
 pub const leap_time = 3 * beat.length
@@ -18,30 +18,35 @@ const open_spin = full_turn / 2 / leap_time
 pub const folding_time = 110
 
 pub type Rise = Int where 0 <= it <= 3000
+pub type HopTime = Int where least_hop_time <= it <= beat.length
 type Folding = Int where 0 <= it <= folding_time
 
-pub table Jump | duration: Int {
-  hop          | hop_time
-  leap         | leap_time
+pub type Jump = hop(HopTime) | leap
+
+pub fn Jump.duration(self) -> Int {
+  match self {
+    :hop(time) => time
+    :leap => leap_time
+  }
 }
 
 // The arc that the body's center follows. It's settled at takeoff.
 pub data Path { jump: Jump, rise: Rise }
 
 pub fn Path.height_at(self, elapsed: Int) -> Int {
-  require 0 <= elapsed <= @jump.duration
+  require 0 <= elapsed <= @jump.duration()
   claim 0 <= result <= @rise
-  claim if elapsed == 0 or elapsed == @jump.duration { result == 0 }
-  claim if 2 * elapsed == @jump.duration { result == @rise }
+  claim if elapsed == 0 or elapsed == @jump.duration() { result == 0 }
+  claim if 2 * elapsed == @jump.duration() { result == @rise }
 
-  duration = @jump.duration
+  duration = @jump.duration()
   4 * @rise * (elapsed * (duration - elapsed)) / (duration * duration)
 }
 
 // A hop goes straight up and down. A higher leap is a harder one, since its tuck is faster.
 fn Path.spin(self, is_tucked: Bool) -> Int {
   match @jump {
-    :hop => 0
+    :hop(_) => 0
     :leap => if is_tucked { open_spin + 210 + @rise / 8 } else { open_spin }
   }
 }
@@ -56,12 +61,12 @@ pub type Flight {
   pub readonly kick: Folding = 0,
   has_tucked: Bool = false,
 }
-  claim 0 <= @elapsed <= @path.jump.duration
+  claim 0 <= @elapsed <= @path.jump.duration()
   claim 0 <= @angle <= @elapsed * degree
 
 pub fn Flight.new(path: Path) -> Flight { Flight { path } }
 
-pub fn Flight.time_left(self) -> Int { @path.jump.duration - @elapsed }
+pub fn Flight.time_left(self) -> Int { @path.jump.duration() - @elapsed }
 pub fn Flight.height(self) -> Int { @path.height_at(@elapsed) }
 
 // The angle that the dancer will land at, with no more tucking.
@@ -91,7 +96,7 @@ fn eased(amount: Folding, is_growing: Bool) -> Folding {
 
 // Flies a step for each entry of `tucks`, which says whether the button is held during it.
 pub fn flown(path: Path, tucks: [Bool]) -> Flight {
-  require tucks.size <= path.jump.duration
+  require tucks.size <= path.jump.duration()
   claim result.path == path and result.elapsed == tucks.size
 
   var flight = Flight(path)
@@ -106,7 +111,7 @@ pub fn flown(path: Path, tucks: [Bool]) -> Flight {
 
 // However two dancers tuck, they're at the same height at every moment, and they land together.
 pub proof fn tucking_leaves_the_path_alone(path: Path, tucks: [Bool], other_tucks: [Bool]) {
-  require tucks.size == other_tucks.size <= path.jump.duration
+  require tucks.size == other_tucks.size <= path.jump.duration()
   claim flown(path, tucks).height() == flown(path, other_tucks).height()
   claim flown(path, tucks).time_left() == flown(path, other_tucks).time_left()
 }

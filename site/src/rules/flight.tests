@@ -26,5 +26,5 @@ test "the leg kicks out only when a tuck is let go" {
 }
 
 test "a hop stays upright, even in a tuck" {
-  expect flown(Path { jump: :hop, rise: 300 }, List.filled(hop_time, true)).angle == 0
+  expect flown(Path { jump: :hop(600), rise: 300 }, List.filled(600, true)).angle == 0
 }

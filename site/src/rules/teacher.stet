@@ -2,7 +2,7 @@
 import ./beat
 import ./crouch
 import ./dance { Dance }
-import ./flight { full_turn, hop_time }
+import ./flight { full_turn, least_hop_time }
 
 // He waits about as long as a person would between the takeoff and the tuck.
 const reaction_time = 200
@@ -22,7 +22,7 @@ fn wants_button(dance: Dance) -> Bool {
     :standing(_) => since_beat == 0
     :crouching(since) if dance.is_ready_to_leap() =>
       dance.time - since < crouch.deepest_after or since_beat != 0
-    :crouching(_) => since_beat < beat.length - hop_time
+    :crouching(_) => since_beat < beat.length - least_hop_time
     :leaping(attempt) =>
       attempt.flight.elapsed >= reaction_time and attempt.flight.landing_angle() < full_turn
     :hopping(_) | :recovering(_, _) => false

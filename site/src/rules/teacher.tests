@@ -14,7 +14,7 @@ test "the teacher wins every hat, and lands every jump on the beat" {
 fn room_for_error(round: Int, momentum_short_by: Int = 0, delay: Int = reaction_time) -> Int {
   hat = hat_height_in(round)
   momentum = crouch.momentum_for(hat) - momentum_short_by
-  rise = crouch.spring(crouch.deepest_after, momentum, hat).rise
+  rise = crouch.spring(crouch.deepest_after, crouch.deepest_after, momentum, hat).rise
   var room = 0
   for length in 200..800 by 20 {
     if leap(rise, hat, delay, delay + length).outcome() == :won { room += 20 }
