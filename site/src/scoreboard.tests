@@ -1,0 +1,61 @@
+// The scoreboard and the buttons are laid over the canvas, and mustn't hide what's drawn on it.
+import test_tabs { BoundingBox, BrowserTab, css, wait }
+import ./art/camera { Camera, Screen }
+import ./helpers { hold_space, hop, start_dance, win_hats }
+import ./rules/point { Point, at }
+
+with test_tabs
+
+const stage = css("#stage")
+
+// These are the top left and bottom right corners of a thing, in centimeters, with the height taken
+// from the hat's. The hat's include the top of its flight, once it's kicked.
+table Sight | top_left: Point  | bottom_right: Point {
+  dial      | at(-145.0, 55.0) | at(145.0, -235.0)
+  hat       | at(0.0, 100.0)   | at(145.0, -20.0)
+  girl      | at(145.0, -95.0) | at(230.0, -260.0)
+}
+
+fn pixel_at(canvas: BoundingBox, hat_height: F64, point: Point) -> Point {
+  camera =
+    Camera(Screen { width: canvas.width, height: canvas.height, pixel_ratio: 1.0 }, hat_height)
+  camera.origin() + at(point.x, -hat_height - point.y) * camera.scale
+}
+
+fn hidden(canvas: BoundingBox, hat_height: F64, covers: [BoundingBox]) -> List<Sight> {
+  Sight.all.filter(sight => {
+    from = pixel_at(canvas, hat_height, sight.top_left)
+    size = pixel_at(canvas, hat_height, sight.bottom_right) - from
+    box = BoundingBox { x: canvas.x + from.x, y: canvas.y + from.y, width: size.x, height: size.y }
+    covers.any(cover => cover.overlaps(box))
+  })
+}
+
+fn covers(tab: BrowserTab) -> List<BoundingBox> {
+  tab.bounding_boxes(css(".scoreboard > div, .tools button"))
+}
+
+test "on a phone, nothing hides the leap at the seventh hat" {
+  set_time_limit(3m)
+  tab = start_dance(frame_rate: 2)
+  win_hats(tab, 6)
+  hop(tab, 8)
+  hold_space(tab, 1200ms)
+  tab.set_frame_rate(20)
+  wait(500ms)
+  for (width, height) in [(390, 740), (360, 640)] {
+    tab.resize(width, height)
+    wait(100ms)
+    canvas = tab.bounding_box(stage)
+
+    // The dial's green, the hat's crown and the girl's skirt are really drawn in those places.
+    colors = [at(0.0, 42.0), at(26.0, 6.0), at(208.0, -215.0)].map(point => {
+      pixel = pixel_at(canvas, 490.0, point)
+      color = tab.color_at(stage, pixel.x, pixel.y)
+      "#{color.r.hex(2)}{color.g.hex(2)}{color.b.hex(2)}"
+    })
+
+    expect colors == ["#6fe0a0", "#211c2b", "#274b86"]
+    expect covers(tab).size == 4 and hidden(canvas, 490.0, covers(tab)) == []
+  }
+}
