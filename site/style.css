@@ -69,10 +69,10 @@ button.quiet:hover { background: rgb(255 244 220 / 0.24) }
 
 .tools button:hover { background: var(--night) }
 
-/* Here the coach needs the whole width. */
+/* Here the coach needs the whole width, and the girl who holds the pole has the right side. */
 @media (max-width: 640px) {
-  .tools { right: 8px; bottom: auto; top: 108px; flex-direction: column-reverse }
+  .tools { inset: 108px auto auto 8px; flex-direction: column-reverse }
 
-  /* A panel is across the top then, and has the buttons' place. */
-  .stage:has(.title, .result) .tools { top: auto; bottom: 124px }
+  /* A panel is across the top then, so the button goes on the band, over the roses that are past. */
+  .stage:has(.title, .result) .tools { top: auto; bottom: 67px }
 }

@@ -4,6 +4,7 @@
   pointer-events: none;
 }
 
+/* art/camera.stet keeps the dance out of the corners that this takes up. */
 .scoreboard {
   inset: 16px 24px auto;
   display: flex;

@@ -10,6 +10,14 @@ pub const apron_height = 132.0
 const least_width = 520.0
 const headroom = 75.0
 
+// In a narrow window, the scoreboard takes up to this many pixels of each top corner.
+const scoreboard_size = at(156.0, 92.0)
+
+// How far the dial and a kicked hat go to the side of the dancer and above the end of the pole, and
+// the same for the girl, whose head is below it.
+const leap_reach = at(145.0, 102.0)
+const girl_reach = at(232.0, -93.0)
+
 pub data Screen { width: F64, height: F64, pixel_ratio: F64 }
 
 // The scale is in pixels to the centimeter.
@@ -17,7 +25,15 @@ pub data Camera { screen: Screen, scale: F64 }
 
 pub fn Camera.new(screen: Screen, hat_height: F64) -> Camera {
   tallest = (screen.height - apron_height) / (hat_height + headroom)
-  Camera { screen, scale: min(tallest, screen.width / least_width) }
+  clear = min(clear_scale(screen, hat_height, leap_reach), clear_scale(screen, hat_height, girl_reach))
+  Camera { screen, scale: min(min(tallest, screen.width / least_width), clear) }
+}
+
+// The largest scale at which something fits between the halves of the scoreboard, or else below it.
+fn clear_scale(screen: Screen, hat_height: F64, reach: Point) -> F64 {
+  between = (screen.width / 2.0 - scoreboard_size.x) / reach.x
+  below = (screen.height - apron_height - scoreboard_size.y) / (hat_height + reach.y)
+  max(between, below)
 }
 
 // What's far away keeps its size as the view pulls back.
