@@ -25,7 +25,8 @@ pub data Camera { screen: Screen, scale: F64 }
 
 pub fn Camera.new(screen: Screen, hat_height: F64) -> Camera {
   tallest = (screen.height - apron_height) / (hat_height + headroom)
-  clear = min(clear_scale(screen, hat_height, leap_reach), clear_scale(screen, hat_height, girl_reach))
+  clear =
+    min(clear_scale(screen, hat_height, leap_reach), clear_scale(screen, hat_height, girl_reach))
   Camera { screen, scale: min(min(tallest, screen.width / least_width), clear) }
 }
 
