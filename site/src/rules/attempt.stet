@@ -69,8 +69,8 @@ table part_touching(by_foot: Bool, by_other: Bool) -> Part? {
 pub fn tilt(angle: Int) -> Int { (angle + full_turn / 2).floor_mod(full_turn) - full_turn / 2 }
 
 pub fn landing_at(angle: Int) -> Landing {
-  spec past = angle.floor_mod(full_turn)
-  claim (result == :upright) == (past <= 40 * degree or past >= 320 * degree)
+  spec past = angle.floor_mod(360_000)
+  claim (result == :upright) == (past <= 40_000 or past >= 320_000)
 
   if tilt(angle) < -upright_leeway { return :short }
   if tilt(angle) > upright_leeway { :over } else { :upright }
@@ -82,6 +82,11 @@ pub fn Attempt.is_kicked(self) -> Bool { @first_touch is some(touch) and touch.p
 
 pub fn Attempt.outcome(self) -> Outcome {
   claim (result == :won) == (@is_kicked() and @landing() == :upright)
+
+  // A leap that's over is judged by its first touch, and by the angle at which it really came down.
+  claim if @flight.time_left() == 0 {
+    (result == :won) == (@first_touch?.part == :foot and landing_at(@flight.angle) == :upright)
+  }
 
   judge(@first_touch?.part, @landing())
 }

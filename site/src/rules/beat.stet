@@ -17,8 +17,10 @@ pub fn offset(time: Int) -> Int {
 }
 
 pub fn timing(time: Int) -> Timing {
-  spec since = time.floor_mod(length)
-  claim (result == :on_beat) == (since <= leeway or length - since <= leeway)
+  // These are README.md's own figures, so that a change to a constant can't change the rule too.
+  spec since = time.floor_mod(600)
+  claim (result == :on_beat) == (since <= 100 or since >= 500)
+  claim (result == :late) == (100 < since < 300)
 
   error = offset(time)
   if error < -leeway { :early } else if error > leeway { :late } else { :on_beat }

@@ -14,15 +14,16 @@ pub type Contest {
   // These are at the current height. They aren't counted at the first, which is for learning.
   pub readonly misses: Int = 0,
 }
-  claim @trophies.size <= rounds and 0 <= @misses <= tries
+  claim @trophies.size <= 7 and 0 <= @misses <= 3
+  claim if @trophies.is_empty() { @misses == 0 }
   // Every trophy is for a finished leap, in which a foot was first and the landing was upright.
   claim every trophy in @trophies {
     trophy.attempt.flight.time_left() == 0
-      and trophy.attempt.is_kicked()
+      and trophy.attempt.first_touch?.part == :foot
       and landing_at(trophy.attempt.flight.angle) == :upright
   }
-  // Each was won at its own round's height, and so was higher than the one before.
-  claim every round, trophy in @trophies { trophy.attempt.hat_height == hat_height_in(round) }
+  // The first was won at 3.10 m, and each of the others 30 cm above the one before.
+  claim every round, trophy in @trophies { trophy.attempt.hat_height == 310 + 30 * round }
 
 pub fn Contest.new() -> Contest { Contest {} }
 
@@ -32,7 +33,12 @@ pub fn hat_height_in(round: Size) -> Int { 310 + 30 * round }
 pub fn Contest.round(self) -> Int { min(@trophies.size, rounds - 1) }
 pub fn Contest.hat_height(self) -> Int { hat_height_in(@round()) }
 pub fn Contest.is_won(self) -> Bool { @trophies.size == rounds }
-pub fn Contest.is_over(self) -> Bool { @is_won() or @misses == tries }
+
+pub fn Contest.is_over(self) -> Bool {
+  claim result == (@trophies.size == 7 or @misses == 3)
+
+  @is_won() or @misses == tries
+}
 
 pub fn Contest.record(edit self, attempt: Attempt, timing: Timing) {
   require not @is_over() and attempt.flight.time_left() == 0
@@ -47,6 +53,7 @@ pub fn Contest.record(edit self, attempt: Attempt, timing: Timing) {
   }
 
   claim if not is_won { identical(@trophies, old @trophies) }
+  claim if not is_won and not @trophies.is_empty() { @misses == old @misses + 1 }
 
   if attempt.outcome() == :won {
     @trophies.push(Trophy { attempt, timing })

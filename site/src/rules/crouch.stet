@@ -39,7 +39,8 @@ fn hop_time(since_press: Int) -> HopTime {
 // dancer was on his feet. He aims at the hat, so momentum to spare never carries him over it.
 pub fn spring(held: Int, since_press: Int, momentum: Momentum, hat_height: Int) -> Path {
   require held >= 0 and since_press >= 0 and hat_height >= kick_height
-  claim (result.jump == :leap) == (held >= leap_after)
+  claim (result.jump == :leap) == (held >= 400)
+  claim if result.jump == :leap { reach_of(result.rise) <= hat_height }
   claim if held >= deepest_after {
     (result.rise == rise_for(hat_height)) == (momentum >= momentum_for(hat_height))
   }

@@ -49,7 +49,7 @@ pub type Dance {
     :recovering(since, _) => 0 <= since <= @time
   }
   // No way of pressing the button gets more out of the tune than one point a beat.
-  claim @tally.streak * beat.length <= @time - time_aloft(@phase) + beat.leeway
+  claim @tally.streak * 600 <= @time - time_aloft(@phase) + 100
 
 pub fn Dance.new() -> Dance { Dance {} }
 

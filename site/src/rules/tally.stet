@@ -16,7 +16,7 @@ pub fn Tally.new() -> Tally { Tally { streak: 0, longest_streak: 0, momentum: 0 
 
 pub fn Tally.land_hop(edit self, is_on_beat: Bool) {
   claim @streak == if is_on_beat { old @streak + 1 } else { 0 }
-  claim if is_on_beat { @momentum == min(old @momentum + 1, most_momentum) }
+  claim if is_on_beat { @momentum == min(old @momentum + 1, 8) }
   claim if not is_on_beat { @momentum == old @momentum / 2 }
 
   @count_landing(is_on_beat)
@@ -34,7 +34,7 @@ pub fn Tally.land_leap(edit self, is_on_beat: Bool) {
 
 // Momentum drains from a dancer who stands about. The streak waits for the next landing.
 pub fn Tally.cool_down(edit self) {
-  claim @streak == old @streak and @momentum <= old @momentum
+  claim @streak == old @streak and @momentum == max(old @momentum - 1, 0)
 
   @momentum = max(@momentum - 1, 0)
 }
