@@ -24,6 +24,13 @@ pub type Attempt {
   pub readonly snapshots: List<Flight> = [],
 }
   claim @flight.path.jump == :leap
+  // The kick and the poses that the strip shows are moments of this same leap.
+  claim if @first_touch is some(first) { is_moment_of(first.flight, @flight) }
+  claim every snapshot in @snapshots { is_moment_of(snapshot, @flight) }
+
+spec fn is_moment_of(moment: Flight, flight: Flight) -> Bool {
+  moment.path == flight.path and moment.elapsed <= flight.elapsed
+}
 
 pub fn Attempt.new(rise: Rise, hat_height: Int) -> Attempt {
   Attempt { hat_height, flight: Flight(Path { jump: :leap, rise }) }
@@ -35,15 +42,31 @@ pub fn hat_position(height: Int) -> Point { at(26.0, F64(height)) }
 pub fn Attempt.step(edit self, is_tucked: Bool) {
   require @flight.time_left() > 0
   claim @flight.path == old @flight.path and @flight.elapsed == old @flight.elapsed + 1
-  claim @hat_height == old @hat_height
-
-  // The first touch is looked for at every step, and nothing that follows can change it.
-  claim @first_touch
-    == if old @first_touch is none { touch(@flight, @hat_height) } else { old @first_touch }
+  claim is_next_step(old self, self, is_tucked)
 
   @flight.step(is_tucked)
   if @first_touch is none { @first_touch = touch(@flight, @hat_height) }
   if @flight.elapsed % snapshot_gap == 0 { @snapshots.push(@flight) }
+}
+
+// Whether `after` is the same leap as `before`, a millisecond later. The first touch is looked for
+// at every step, and nothing that follows can change it. A pose is kept every 150 ms.
+pub spec fn is_next_step(before: Attempt, after: Attempt, is_tucked: Bool) -> Bool {
+  before.flight.time_left() > 0
+    and after.flight == before.flight.stepped(is_tucked)
+    and after.hat_height == before.hat_height
+    and after.first_touch
+      == if before.first_touch is none {
+        touch(after.flight, after.hat_height)
+      } else {
+        before.first_touch
+      }
+    and after.snapshots
+      == if after.flight.elapsed % 150 == 0 {
+        before.snapshots + [after.flight]
+      } else {
+        before.snapshots
+      }
 }
 
 fn touch(flight: Flight, hat_height: Int) -> Touch? {
@@ -51,6 +74,7 @@ fn touch(flight: Flight, hat_height: Int) -> Touch? {
   spec by_other = Body.in_leap(flight).other_part_touches(hat_position(hat_height), hat_radius)
   claim (result is none) == (not by_foot and not by_other)
   claim (result?.part == :foot) == (by_foot and not by_other)
+  claim if result is some(found) { found.flight == flight }
 
   (body, hat) = (Body.in_leap(flight), hat_position(hat_height))
   part =

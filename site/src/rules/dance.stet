@@ -1,8 +1,8 @@
 // A whole dance, played with one button. It moves a millisecond at a time, so that it comes out the
 // same at any frame rate.
-import ./attempt { Attempt }
+import ./attempt { Attempt, is_next_step, landing_at }
 import ./beat
-import ./contest { Contest }
+import ./contest { Contest, Trophy }
 import ./crouch
 import ./flight { Flight, Path }
 import ./tally { Tally }
@@ -123,6 +123,17 @@ pub fn Dance.release(edit self) {
 
   claim @next_landing() == old @next_landing()
 
+  // The jump is the one that was aimed, and a leap begins upright, with nothing touched.
+  claim if springs {
+    flight_in(@phase) is some(flight) and old @aim() == flight.path and flight.elapsed == 0
+  }
+
+  claim if springs and @phase is :leaping(attempt) {
+    attempt.first_touch is none and attempt.snapshots.is_empty()
+  }
+
+  claim if not springs { identical(@phase, old @phase) }
+
   if not @is_held { return }
   @will_rebound = @phase is :hopping(flight) and flight.time_left() <= rebound_time
   if @aim() is some(path) { @phase = launch(path, @contest.hat_height()) }
@@ -188,7 +199,23 @@ pub fn Dance.tick(edit self) {
   claim @contest.trophies.size - old @contest.trophies.size
     == if lands and is_cheering(@phase) { 1 } else { 0 }
   claim every round, trophy in old @contest.trophies { identical(@contest.trophies[round], trophy) }
-  claim if lands and old @phase is :leaping(_) { @phase is :recovering(_, _) }
+
+  // A leap is carried from each step to the next, first touch and all, and the one that was flown
+  // is the one that's judged. Nothing else starts a leap, wins a hat or costs a try.
+  claim if old @phase is :leaping(before) and not lands {
+    @phase is :leaping(after) and is_next_step(before, after, old @is_held)
+  }
+
+  claim if old @phase is :leaping(before) and lands {
+    @phase is :recovering(since, flown)
+      and since == @time
+      and is_next_step(before, flown, old @is_held)
+      and @last_leap == flown
+      and is_judged(flown, @time, old @contest, @contest)
+  }
+
+  claim if @phase is :leaping(_) { old @phase is :leaping(_) }
+  claim if not (lands and old @phase is :leaping(_)) { identical(@contest, old @contest) }
 
   match @phase {
     :standing(since) => @stand(since)
@@ -196,6 +223,19 @@ pub fn Dance.tick(edit self) {
     :hopping(flight) => @hop(flight)
     :leaping(attempt) => @leap(attempt)
     :recovering(since, _) => @recover(since)
+  }
+}
+
+// What a leap that lands at `time` does to the contest.
+spec fn is_judged(flown: Attempt, time: Int, before: Contest, after: Contest) -> Bool {
+  if flown.first_touch?.part == :foot and landing_at(flown.flight.angle) == :upright {
+    identical(
+      after.trophies,
+      before.trophies + [Trophy { attempt: flown, timing: beat.timing(time) }],
+    ) and after.misses == 0
+  } else {
+    identical(after.trophies, before.trophies)
+      and after.misses == if before.trophies.is_empty() { 0 } else { before.misses + 1 }
   }
 }
 

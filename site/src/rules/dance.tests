@@ -1,3 +1,7 @@
+import ./attempt { Outcome, Part }
+import ./body { Body }
+import ./point { Point }
+
 // Holds the button from one time on the dance's clock until another.
 fn hold(edit dance: Dance, from: Int, to: Int) {
   dance.advance(from - dance.time)
@@ -156,6 +160,41 @@ test "two hops, a crouch and a tuck win the first hat" {
   expect score(dance) == (2, 2, 0)
   dance.tick()
   expect score(dance) == (3, 0, 1)
+}
+
+// What first touches the hat at 3.10 m, and the angle at the end, in a leap that's tucked for a
+// while. It looks at the body in each millisecond, and keeps no Attempt.
+fn model_leap(from: Int, to: Int) -> (Part?, Int) {
+  hat = Point { x: 26.0, y: 310.0 }
+  var flight = Flight(Path { jump: :leap, rise: 1200 }), touches = List<Part>()
+  for step in 0..1800 {
+    flight.step(from <= step < to)
+    if Body.in_leap(flight).other_part_touches(hat, 19.0) { touches.push(:other) }
+    if Body.in_leap(flight).foot_touches(hat, 19.0) { touches.push(:foot) }
+  }
+
+  (touches.first(), flight.angle)
+}
+
+test "a hat is won by the leap that the button flew, and by no other" {
+  var outcomes = Set<Outcome>()
+  for from in [0, 200, 500, 900] {
+    for length in [0, 250, 388, 389, 500, 611, 612, 800] {
+      var dance = after_hops(2)
+      hold(edit dance, 1200, 2400)
+      hold(edit dance, 2400 + from, 2400 + from + length)
+      dance.advance(4200 - dance.time)
+
+      (part, angle) = model_leap(from, from + length)
+      judged = dance.last_leap else panic("the leap has landed")
+      expect (judged.first_touch?.part, judged.flight.angle) == (part, angle)
+      expect dance.contest.trophies.map(trophy => trophy.attempt)
+        == if part == :foot and 320_000 <= angle <= 400_000 { [judged] } else { [] }
+      outcomes.add(judged.outcome())
+    }
+  }
+
+  expect outcomes.size == Outcome.all.size
 }
 
 test "a hat that's landed off the beat counts, and ends the streak" {

@@ -90,6 +90,14 @@ pub fn Flight.step(edit self, is_tucked: Bool) {
   @kick = eased(@kick, @has_tucked and not is_tucked)
 }
 
+// A claim can't call a method that edits, so claims use this.
+pub fn Flight.stepped(take self, is_tucked: Bool) -> Flight {
+  require @time_left() > 0
+
+  @step(is_tucked)
+  self
+}
+
 fn eased(amount: Folding, is_growing: Bool) -> Folding {
   if is_growing { min(amount + 1, folding_time) } else { max(amount - 1, 0) }
 }
