@@ -7,6 +7,8 @@ import ./crouch
 import ./flight { Flight, Path }
 import ./tally { Tally }
 
+part proofs/dance
+
 // After a leap, the dancer takes this long to bow or to pick himself up.
 pub const recovery_time = 3 * beat.length
 
@@ -50,6 +52,12 @@ pub type Dance {
   }
   // No way of pressing the button gets more out of the tune than one point a beat.
   claim @tally.streak * 600 <= @time - time_aloft(@phase) + 100
+  // No method, even one that's added later, turns the clock back, or changes or loses a trophy.
+  claim every method {
+    @time >= old @time and every round, trophy in old @contest.trophies {
+      identical(@contest.trophies[round], trophy)
+    }
+  }
 
 pub fn Dance.new() -> Dance { Dance {} }
 
@@ -163,8 +171,29 @@ fn launch(path: Path, hat_height: Int) -> Phase {
   }
 }
 
+// This is what the page calls. It's exactly that many ticks, so all that's claimed of a tick holds
+// in each of its milliseconds.
 pub fn Dance.advance(edit self, milliseconds: Int) {
-  for _ in 0..milliseconds { @tick() }
+  claim @time == old @time + max(milliseconds, 0)
+  claim identical(after_ticks(old self, milliseconds), some(self))
+
+  for count in 0..milliseconds {
+    invariant @time == old @time + count
+    invariant identical(after_ticks(old self, count), some(self))
+
+    @tick()
+  }
+}
+
+// This is none only if a tick panics.
+pub spec fn after_ticks(dance: Dance, count: Int) -> Dance? {
+  if count <= 0 { return dance }
+  ticked(try after_ticks(dance, count - 1))
+}
+
+fn ticked(take dance: Dance) -> Dance? {
+  dance.tick()
+  dance
 }
 
 pub fn Dance.tick(edit self) {
@@ -198,7 +227,6 @@ pub fn Dance.tick(edit self) {
   // A hat is won just when a leap lands, and is judged to have won.
   claim @contest.trophies.size - old @contest.trophies.size
     == if lands and is_cheering(@phase) { 1 } else { 0 }
-  claim every round, trophy in old @contest.trophies { identical(@contest.trophies[round], trophy) }
 
   // A leap is carried from each step to the next, first touch and all, and the one that was flown
   // is the one that's judged. Nothing else starts a leap, wins a hat or costs a try.
