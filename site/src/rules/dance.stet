@@ -42,6 +42,7 @@ pub type Dance {
 }
   claim 0 <= @pressed_at <= @time
   claim if @phase is :crouching(since) { @is_held and @pressed_at <= since }
+  claim if @will_rebound { not @is_held and is_about_to_land(@phase) }
   claim match @phase {
     :standing(since) | :crouching(since) => 0 <= since <= @time and not @contest.is_over()
     :hopping(flight) => flight.time_left() > 0 and not @contest.is_over()
@@ -73,6 +74,8 @@ pub fn is_cheering(phase: Phase) -> Bool {
   phase is :recovering(_, attempt) and attempt.outcome() == :won
 }
 
+spec fn is_about_to_land(phase: Phase) -> Bool { phase is :hopping(hop) and hop.time_left() <= 150 }
+
 fn time_aloft(phase: Phase) -> Int { flight_in(phase)?.elapsed else 0 }
 
 pub fn Dance.is_over(self) -> Bool {
@@ -90,6 +93,15 @@ pub fn Dance.tune_time(self) -> Int {
 
 // The jump that letting go would start now, if the dancer is crouching.
 pub fn Dance.aim(self) -> Path? {
+  // A crouch of less than 0.4 s makes a hop. A deep one with the momentum for the hat reaches it.
+  claim (result is none) == (@phase is not :crouching(_))
+  claim if @phase is :crouching(began) and result is some(path) {
+    (path.jump == :leap) == (@time - began >= 400)
+      and if @time - began >= 900 {
+        (crouch.reach_of(path.rise) == @contest.hat_height()) == @is_ready_to_leap()
+      }
+  }
+
   :crouching(since) = @phase else return none
   crouch.spring(@time - since, @time - @pressed_at, @tally.momentum, @contest.hat_height())
 }
@@ -101,13 +113,20 @@ pub fn Dance.next_landing(self) -> Int? {
 }
 
 pub fn Dance.is_ready_to_leap(self) -> Bool {
+  // The first hat takes two hops, and the last takes all eight, so none is out of reach.
+  claim result == (@tally.momentum >= min(@contest.trophies.size, 6) + 2)
+
   @tally.momentum >= crouch.momentum_for(@contest.hat_height())
 }
 
 pub fn Dance.press(edit self) {
   claim only_the_button_changed(old self, self)
   claim @is_held and @pressed_at == if old @is_held { old @pressed_at } else { @time }
-  claim if old @phase is :standing(_) { @phase == :crouching(@time) }
+  claim if old @phase is :standing(_) {
+    @phase == :crouching(@time)
+  } else {
+    identical(@phase, old @phase)
+  }
 
   if not @is_held { @pressed_at = @time }
   @is_held = true
@@ -118,6 +137,7 @@ pub fn Dance.press(edit self) {
 pub fn Dance.release(edit self) {
   spec springs = old @is_held and old @phase is :crouching(_)
   claim only_the_button_changed(old self, self) and @pressed_at == old @pressed_at
+  claim not @is_held
 
   // A quick tap lands a beat after the button went down, however soon it came up. A longer press
   // is timed from its end. Either way, that's the landing that was foretold.
@@ -140,17 +160,26 @@ pub fn Dance.release(edit self) {
     attempt.first_touch is none and attempt.snapshots.is_empty()
   }
 
+  // A press that ends in the last 150 ms of a hop is kept for its landing. One that ends anywhere
+  // else in the air, or in the recovery from a leap, starts nothing.
   claim if not springs { identical(@phase, old @phase) }
+  claim @will_rebound == if old @is_held { is_about_to_land(old @phase) } else { old @will_rebound }
 
   if not @is_held { return }
-  @will_rebound = @phase is :hopping(flight) and flight.time_left() <= rebound_time
   if @aim() is some(path) { @phase = launch(path, @contest.hat_height()) }
   @is_held = false
+  @will_rebound = @phase is :hopping(flight) and flight.time_left() <= rebound_time
 }
 
 // Lets go of the button without a jump.
 pub fn Dance.relax(edit self) {
   claim only_the_button_changed(old self, self) and @pressed_at == old @pressed_at
+  claim not @is_held and @will_rebound == old @will_rebound
+  claim if old @phase is :crouching(_) {
+    @phase == :standing(@time)
+  } else {
+    identical(@phase, old @phase)
+  }
 
   @is_held = false
   if @phase is :crouching(_) { @phase = :standing(@time) }
@@ -199,12 +228,24 @@ fn ticked(take dance: Dance) -> Dance? {
 pub fn Dance.tick(edit self) {
   spec was_flying = flight_in(old @phase)
   spec lands = was_flying is some(flight) and flight.time_left() == 1
-  claim @time == old @time + 1 and @pressed_at == old @pressed_at
+  claim @time == old @time + 1 and @pressed_at == old @pressed_at and @is_held == old @is_held
+  claim @last_landing == if lands { some(@time) } else { old @last_landing }
 
   // Each landing on the beat adds exactly one to the streak, and nothing else adds to it.
   claim if lands and beat.timing(@time) == :on_beat { @tally.streak == old @tally.streak + 1 }
   claim if lands and beat.timing(@time) != :on_beat { @tally.streak == 0 }
   claim if not lands { @tally.streak == old @tally.streak }
+  claim @tally.longest_streak == max(old @tally.longest_streak, @tally.streak)
+
+  // A hop on the beat adds momentum, one that's off it halves it, and a leap spends it. It drains
+  // on each beat after three seconds of standing, and nothing else changes it.
+  spec had = old @tally.momentum
+  claim @tally.momentum == match old @phase {
+    :hopping(_) if lands => if beat.timing(@time) == :on_beat { min(had + 1, 8) } else { had / 2 }
+    :leaping(_) if lands => 0
+    :standing(since) if @time - since >= 3000 and @time % 600 == 0 => max(had - 1, 0)
+    else => had
+  }
 
   // Whether or not the button is held, a flight goes on along the same path until it lands.
   claim if was_flying is some(before) and not lands {
@@ -213,10 +254,36 @@ pub fn Dance.tick(edit self) {
       and after.elapsed == before.elapsed + 1
   }
 
-  // A hop that follows straight on from another also lands a beat after the button went down, but
-  // no sooner than 450 ms after this landing.
+  // Only a press that was kept starts a hop here, and it always does. That hop also lands a beat
+  // after the button went down, but no sooner than 450 ms after this landing.
+  claim @will_rebound == (old @will_rebound and not lands)
+  claim (@phase is :hopping(_)) == (old @phase is :hopping(_) and (not lands or old @will_rebound))
   claim if lands and @phase is :hopping(_) {
     @next_landing() == max(@pressed_at + 600, @time + 450)
+  }
+
+  // Back on his feet, the dancer crouches if the button is down, and otherwise stands.
+  claim if lands and old @phase is :hopping(_) and not old @will_rebound {
+    is_back_on_his_feet(self)
+  }
+
+  claim if old @phase is :recovering(since, _) {
+    if @time - since >= 1800 and not @contest.is_over() {
+      is_back_on_his_feet(self)
+    } else {
+      identical(@phase, old @phase)
+    }
+  }
+
+  // He stays like that, except that a crouch without the momentum for the hat ends by itself.
+  claim if old @phase is :standing(_) { identical(@phase, old @phase) }
+  claim if old @phase is :crouching(since) {
+    @phase
+      == if @time - since >= 1800 and not @is_ready_to_leap() {
+        :standing(@time)
+      } else {
+        :crouching(since)
+      }
   }
 
   // In a leap, holding the button adds to the spin, and nothing else does.
@@ -251,6 +318,14 @@ pub fn Dance.tick(edit self) {
     :hopping(flight) => @hop(flight)
     :leaping(attempt) => @leap(attempt)
     :recovering(since, _) => @recover(since)
+  }
+}
+
+spec fn is_back_on_his_feet(dance: Dance) -> Bool {
+  if dance.is_held {
+    dance.phase == :crouching(dance.time)
+  } else {
+    dance.phase == :standing(dance.time)
   }
 }
 

@@ -119,6 +119,23 @@ test "a quick tap that's held across a landing, or the end of a recovery, is tim
   expect landings_and_streak([(0, 650), (4200, 100)]) == ([2450, 4800], 2)
 }
 
+test "a tap that ends during the recovery from a leap starts nothing, even on a rose" {
+  // The leap lands at 2450, so the dancer is on his feet at 4250.
+  expect play([(0, 650), (3000, 40)]).0 == [2450]
+  expect play([(0, 650), (4200, 49)]).0 == [2450]
+  expect play([(0, 650), (4200, 50)]).0 == [2450, 4800]
+}
+
+test "nor does one that ends as a leap is about to land" {
+  expect play([(0, 650), (2400, 40)]).0 == [2450]
+}
+
+test "after a late hop, a tap on the next rose is held back, or is only a tuck" {
+  // Each first tap lands 600 ms later, and the second is on the rose at 1200.
+  expect [750, 751, 790, 791].map(late => play([(late, 40), (1200, 40)]).0)
+    == [[1350, 1800], [1351, 1801], [1390, 1840], [1391]]
+}
+
 test "a tuck leaves the path of a quick tap's hop alone" {
   var open = Dance()
   hold(edit open, 600, 640)

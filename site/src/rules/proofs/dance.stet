@@ -1,5 +1,5 @@
-// Rules that span several calls. Nothing calls these functions. Each plays its moves on any dance,
-// and is proved to return true.
+// Rules that span several calls. The page calls nothing here. Each public function plays its moves
+// on any dance that it allows, and is proved to return true.
 part of dance
 
 // However the time is cut into frames, the dance comes out the same.
@@ -21,4 +21,77 @@ proof fn ticks_add_up(dance: Dance, first: Int, second: Int) {
   }
 
   if second > 0 { ticks_add_up(dance, first, second - 1) }
+}
+
+// When the dancer is next on his feet, if he isn't in a leap.
+spec fn free_at(dance: Dance) -> Int {
+  match dance.phase {
+    :hopping(hop) => dance.time + hop.time_left()
+    :recovering(since, _) => max(since + 1800, dance.time + 1)
+    else => dance.time
+  }
+}
+
+// Whether a press that ends at `up` is too late to be lost.
+spec fn is_heeded(dance: Dance, up: Int) -> Bool {
+  match dance.phase {
+    :standing(_) | :crouching(_) => true
+    :hopping(_) => free_at(dance) <= up + 150
+    :recovering(_, _) => free_at(dance) <= up and not dance.contest.is_over()
+    :leaping(_) => false
+  }
+}
+
+// A quick tap starts a hop, which lands a beat after the button went down, so a tap on a rose lands
+// on the next. The dancer has to be on his feet by the time that it ends, or else in a hop that
+// lands within 150 ms of when it began.
+pub fn quick_tap_lands_a_beat_later(take dance: Dance, length: Size) -> Bool {
+  proved require length <= 150 and not dance.is_held
+  proved require is_heeded(dance, dance.time + length) and free_at(dance) <= dance.time + 150
+  claim result
+
+  down = dance.time
+  dance.press()
+  proof while_it_is_down(dance, length, length)
+  dance.advance(length)
+  dance.release()
+  proof once_it_is_up(dance, 600 - length, down + 600)
+  dance.advance(600 - length)
+  dance.last_landing == down + 600 and beat.timing(down + 600) == beat.timing(down)
+}
+
+proof fn while_it_is_down(start: Dance, length: Int, count: Int) {
+  require 0 <= count <= length <= 150 and start.is_held and start.phase is not :standing(_)
+  require start.pressed_at == start.time and is_heeded(start, start.time + length)
+  claim if after_ticks(start, count) is some(now) {
+    now.time == start.time + count
+      and now.is_held
+      and now.pressed_at == start.time
+      and now.phase is not :standing(_)
+      and is_heeded(now, start.time + length)
+      and (now.phase is :crouching(_) or free_at(now) == free_at(start))
+  }
+
+  if count > 0 { while_it_is_down(start, length, count - 1) }
+}
+
+// Whether the dancer is in a hop that lands at `due`, or has kept a press for one.
+spec fn is_due(dance: Dance, due: Int) -> Bool {
+  dance.phase is :hopping(_)
+    and due
+      == if dance.will_rebound {
+        max(dance.pressed_at + 600, free_at(dance) + 450)
+      } else {
+        free_at(dance)
+      }
+}
+
+proof fn once_it_is_up(start: Dance, count: Int, due: Int) {
+  require is_due(start, due) and 0 <= count <= due - start.time
+  claim if after_ticks(start, count) is some(now) {
+    now.time == start.time + count
+      and if now.time < due { is_due(now, due) } else { now.last_landing == due }
+  }
+
+  if count > 0 { once_it_is_up(start, count - 1, due) }
 }
