@@ -33,6 +33,18 @@ test "the dancer answers a quick tap at once, and is in the air until it lands" 
   }
 }
 
+test "the body that's drawn in a leap is the one that's tested against the hat, kick and all" {
+  var dance = Dance(), kicks = 0
+  while dance.time < 4200 {
+    teacher.perform(edit dance, 10)
+    :leaping(attempt) = dance.phase else continue
+    if attempt.flight.elapsed >= 90 { expect dancer_body(dance) == Body.in_leap(attempt.flight) }
+    if attempt.flight.kick == folding_time { kicks += 1 }
+  }
+
+  expect kicks > 0
+}
+
 test "a dancer who has fallen lies flat, and is on his feet again in time" {
   var dance = Dance()
   dance.press()

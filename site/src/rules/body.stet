@@ -86,6 +86,11 @@ pub fn Body.in_leap(flight: Flight) -> Body {
 pub fn center_in(flight: Flight) -> Point { at(0.0, center_height + F64(flight.height()) / 10.0) }
 
 pub fn pose_in_leap(flight: Flight) -> Pose {
+  // A kick that's all the way out is a straight leg, square to the body, until it has to land.
+  claim if flight.fold == 0 and flight.kick == 110 and flight.time_left() >= 380 {
+    85.0 <= result.near_leg.upper <= 95.0 and 85.0 <= result.near_leg.lower <= 95.0
+  }
+
   pose.stretch
     .toward(pose.kick, ease(flight.kick, folding_time))
     .toward(pose.touchdown, ease(reaching_time - flight.time_left(), reaching_time))

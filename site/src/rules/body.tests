@@ -1,4 +1,5 @@
 import ./flight { Path, flown }
+import ./helpers { leap }
 
 // The hip is at the origin, and the near leg points straight forward.
 const kicker = Body.from_hip(
@@ -35,4 +36,45 @@ test "the body's center of mass stays on the path, whatever its shape" (from: u8
   tucks = List.filled_by(600, step => 2 * Int(from) <= step < 2 * (Int(from) + length))
   body = Body.in_leap(flown(Path { jump: :leap, rise: 1800 }, tucks))
   expect (body.center() - at(0.0, 260.0)).length() < 1e-6
+}
+
+// Where the kicking leg's ankle is from the hip, as the dancer sees it: x is ahead of him, and y is
+// toward his head. A straight leg is 84 cm long. The button is held from `from` until `to`.
+fn kicking_foot(stop: Int, from: Int, to: Int) -> Point {
+  flight = flown(Path { jump: :leap, rise: 1200 }, List.filled_by(stop, step => from <= step < to))
+  body = Body.in_leap(flight)
+  (body.legs[1].ankle - body.hip).turned(-F64(flight.angle) / 1000.0)
+}
+
+test "letting go sends the foot out ahead, at the end of a straight leg, within 110 ms" {
+  (from, length) = (each(0, 200, 500), each(1, 60, 110, 500, 800))
+  to = from + length
+
+  // It stays there until the last 380 ms of the leap.
+  for stop in [to + 110, 1420] {
+    foot = kicking_foot(stop, from, to)
+    expect foot.x > 83.0 and foot.y.abs() < 5.0
+  }
+}
+
+test "the foot is drawn in during a tuck, and only moves outward once it's let go" {
+  expect kicking_foot(700, 200, 700).length() < 30.0
+  for stop in 700..810 {
+    expect kicking_foot(stop + 1, 200, 700).length() > kicking_foot(stop, 200, 700).length()
+  }
+}
+
+test "a leap that's never tucked has no kick" {
+  for stop in 0..=1800 by 100 { expect kicking_foot(stop, 0, 0).y < -80.0 }
+}
+
+test "the foot comes down to land, however late the tuck is let go" {
+  expect kicking_foot(1800, 200, each(700, 1420, 1690)).y < -80.0
+}
+
+test "it's the leg that's kicked out that reaches the hat" {
+  kick = (leap(1200, 310, 200, 700).first_touch else panic("this leap wins the hat")).flight
+  [far, near] = Body.in_leap(kick).legs
+  expect at(26.0, 310.0).distance_to_line(near.ankle, near.toe) <= 26.0
+  expect at(26.0, 310.0).distance_to_line(far.ankle, far.toe) > 60.0
 }

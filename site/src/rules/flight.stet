@@ -63,6 +63,7 @@ pub type Flight {
 }
   claim 0 <= @elapsed <= @path.jump.duration()
   claim 0 <= @angle <= @elapsed * degree
+  claim @has_tucked == (@fold > 0 or @kick > 0)
 
 pub fn Flight.new(path: Path) -> Flight { Flight { path } }
 
@@ -82,6 +83,17 @@ pub fn Flight.step(edit self, is_tucked: Bool) {
   }
 
   claim if not is_tucked { @landing_angle() == old @landing_angle() }
+  claim if @path.jump is :hop(_) { @angle == old @angle }
+
+  // Holding the button folds the body and draws the leg in. Letting go unfolds it and sends the leg
+  // out, which nothing else does. Each takes 110 ms.
+  claim @fold == if is_tucked { min(old @fold + 1, 110) } else { max(old @fold - 1, 0) }
+  claim @kick
+    == if old @has_tucked and not is_tucked {
+      min(old @kick + 1, 110)
+    } else {
+      max(old @kick - 1, 0)
+    }
 
   @elapsed += 1
   @angle += @path.spin(is_tucked)

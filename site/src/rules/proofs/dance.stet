@@ -95,3 +95,33 @@ proof fn once_it_is_up(start: Dance, count: Int, due: Int) {
 
   if count > 0 { once_it_is_up(start, count - 1, due) }
 }
+
+// Letting go of a tuck, however brief it was, has the kicking leg all the way out within 110 ms. It
+// stays out for as long as the button is left alone.
+pub fn letting_go_extends_the_leg(take dance: Dance, wait: Size) -> Bool {
+  proved require dance.phase is :leaping(tucked)
+    and tucked.flight.fold > 0
+    and 110 <= wait < tucked.flight.time_left()
+  claim result
+
+  dance.release()
+  proof as_the_leg_goes_out(dance, wait)
+  dance.advance(wait)
+  dance.phase is :leaping(attempt) and attempt.flight.fold == 0 and attempt.flight.kick == 110
+}
+
+proof fn as_the_leg_goes_out(start: Dance, count: Int) {
+  require start.phase is :leaping(tucked)
+    and tucked.flight.fold > 0
+    and 0 <= count < tucked.flight.time_left()
+  require not start.is_held
+  claim if after_ticks(start, count) is some(now) and start.phase is :leaping(before) {
+    not now.is_held
+      and now.phase is :leaping(after)
+      and after.flight.time_left() == before.flight.time_left() - count
+      and after.flight.fold == max(before.flight.fold - count, 0)
+      and after.flight.kick == min(before.flight.kick + count, 110)
+  }
+
+  if count > 0 { as_the_leg_goes_out(start, count - 1) }
+}
