@@ -1,113 +1,21 @@
-// The page's state: the dance, the clock that drives it, and who is holding the button.
-import ./rules/dance { Dance, recovery_time }
-import ./rules/teacher
+// The page's state, which is one Session. Every `now` here is on the page's clock.
+import ./rules/session { Holder, Session }
 
-// A longer gap than this between frames is a stall, and the dance waits it out.
-const longest_gap = 1000
+var current = Session()
 
-// The result is up for this long before Space starts again, so that a stray tap can't dismiss it.
-const reading_time = 1500
+pub live mode = @current.mode
+pub live dance = @current.dance
+pub live started_at = @current.started_at
+pub live is_over = @current.is_over()
+pub live can_pause = @current.can_pause()
 
-pub type Mode = watching | playing | paused
-pub type Holder = key | pointer(id: Int)
-
-pub var mode = Mode.watching
-pub var dance = Dance()
-
-pub live is_over = @mode != :watching and @dance.is_over()
-pub live can_pause = @mode == :playing and not @dance.contest.is_over()
-
-// Only the key or the finger that pressed the button can let it go.
-var holder: Holder? = none
-
-// The page's time when the dance's clock read 0. Every `now` here is on the page's clock.
-pub var started_at = 0.0
-
-pub fn start(now: F64) {
-  @dance = Dance()
-  @mode = :playing
-  @holder = none
-  @started_at = now
-}
-
-// Each press and release catches up first, so that its timing doesn't depend on the frame rate.
-pub fn catch_up(now: F64) {
-  gap = (now - @started_at).round().to_int_clamped() - @dance.time
-  if gap > longest_gap {
-    @started_at = now - F64(@dance.time)
-    return
-  }
-
-  match @mode {
-    :paused => return
-    :playing => @dance.advance(gap)
-    :watching => if @dance.is_over() {
-      restart_lesson(now)
-    } else {
-      teacher.perform(edit @dance, gap)
-    }
-  }
-}
-
-fn restart_lesson(now: F64) {
-  @dance = Dance()
-  @started_at = now
-}
-
-pub fn press(by: Holder, now: F64) {
-  if @holder is not none { return }
-  catch_up(now)
-  match @mode {
-    :watching => start(now)
-    :playing if @is_over => if by == :key and has_had_time_to_read() { start(now) }
-    :playing => {
-      @holder = by
-      @dance.press()
-    }
-    // This press only takes up a tuck that the pause broke into, and starts nothing new.
-    :paused => {
-      @holder = by
-      unpause(now)
-    }
-  }
-}
-
-fn has_had_time_to_read() -> Bool {
-  @dance.last_landing is some(landing) and @dance.time - landing >= recovery_time + reading_time
-}
-
-pub fn release(by: Holder, now: F64) {
-  if @holder != by { return }
-  catch_up(now)
-  @holder = none
-  @dance.release()
-}
-
-// The browser has taken a touch for a gesture of its own, which isn't a wish to jump.
-pub fn cancel(by: Holder) {
-  if @holder != by { return }
-  @holder = none
-  @dance.relax()
-}
-
-// The release may never be heard, so the button is given up here. Only a leap keeps its tuck.
-pub fn pause() {
-  @holder = none
-  if not @can_pause { return }
-  @mode = :paused
-  if @dance.phase is not :leaping(_) { @dance.relax() }
-}
-
-pub fn toggle_pause(now: F64) {
-  if @mode != :paused { return pause() }
-  @dance.relax()
-  unpause(now)
-}
-
-fn unpause(now: F64) {
-  @mode = :playing
-  @started_at = now - F64(@dance.time)
-}
+pub fn start(now: F64) { @current.start(now) }
+pub fn catch_up(now: F64) { @current.catch_up(now) }
+pub fn press(by: Holder, now: F64) { @current.press(by, now) }
+pub fn release(by: Holder, now: F64) { @current.release(by, now) }
+pub fn cancel(by: Holder) { @current.cancel(by) }
+pub fn pause() { @current.pause() }
+pub fn toggle_pause(now: F64) { @current.toggle_pause(now) }
 
 task pause_when_left {
   loop {

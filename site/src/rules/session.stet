@@ -1,0 +1,115 @@
+// A dance as it's played on the page: its clock, its pause, and who is holding the button. Every
+// `now` is on the page's clock, and is the time stamp of a frame or of an event.
+import ./dance { Dance, recovery_time }
+import ./teacher
+
+// A longer gap than this between frames is a stall, and the dance waits it out.
+const longest_gap = 1000
+
+// The result is up for this long before Space starts again, so that a stray tap can't dismiss it.
+const reading_time = 1500
+
+pub type Mode = watching | playing | paused
+pub type Holder = key | pointer(id: Int)
+
+pub type Session {
+  pub readonly mode: Mode = :watching,
+  pub readonly dance: Dance = Dance(),
+  // The page's time when the dance's clock read 0.
+  pub readonly started_at: F64 = 0.0,
+  // Only the key or the finger that pressed the button can let it go.
+  holder: Holder? = none,
+}
+
+pub fn Session.new() -> Session { Session {} }
+
+pub fn Session.is_over(self) -> Bool { @mode != :watching and @dance.is_over() }
+pub fn Session.can_pause(self) -> Bool { @mode == :playing and not @dance.contest.is_over() }
+
+pub fn Session.start(edit self, now: F64) { self = Session { mode: :playing, started_at: now } }
+
+// How many milliseconds the dance is behind. It's negative if `now` is older than the last frame.
+fn Session.gap_to(self, now: F64) -> Int {
+  (now - @started_at).round().to_int_clamped() - @dance.time
+}
+
+// Each press and release catches up first, so that its timing doesn't depend on the frame rate.
+pub fn Session.catch_up(edit self, now: F64) {
+  gap = @gap_to(now)
+  if gap > longest_gap {
+    @started_at = now - F64(@dance.time)
+    return
+  }
+
+  match @mode {
+    :paused => return
+    :playing => @dance.advance(gap)
+    :watching => if @dance.is_over() {
+      @restart_lesson(now)
+    } else {
+      teacher.perform(edit @dance, gap)
+    }
+  }
+}
+
+fn Session.restart_lesson(edit self, now: F64) {
+  @dance = Dance()
+  @started_at = now
+}
+
+pub fn Session.press(edit self, by: Holder, now: F64) {
+  if @holder is not none { return }
+  @catch_up(now)
+  match @mode {
+    :watching => @start(now)
+    :playing if @is_over() => if by == :key and @has_had_time_to_read() { @start(now) }
+    :playing => {
+      @holder = by
+      @dance.press()
+    }
+    // This press only takes up a tuck that the pause broke into, and starts nothing new.
+    :paused => {
+      @unpause(now)
+      @holder = by
+    }
+  }
+}
+
+fn Session.has_had_time_to_read(self) -> Bool {
+  @dance.last_landing is some(landing) and @dance.time - landing >= recovery_time + reading_time
+}
+
+pub fn Session.release(edit self, by: Holder, now: F64) {
+  if @holder != by { return }
+  @catch_up(now)
+  @holder = none
+  @dance.release()
+}
+
+// The browser has taken a touch for a gesture of its own, which isn't a wish to jump.
+pub fn Session.cancel(edit self, by: Holder) {
+  if @holder != by { return }
+  @holder = none
+  @dance.relax()
+}
+
+// The release may never be heard, so the button is given up here. Only a leap keeps its tuck.
+pub fn Session.pause(edit self) {
+  if @can_pause() {
+    @mode = :paused
+    if @dance.phase is not :leaping(_) { @dance.relax() }
+  }
+
+  @holder = none
+}
+
+pub fn Session.toggle_pause(edit self, now: F64) {
+  if @mode != :paused { return @pause() }
+  @dance.relax()
+  @unpause(now)
+}
+
+fn Session.unpause(edit self, now: F64) {
+  @mode = :playing
+  @started_at = now - F64(@dance.time)
+}

@@ -1,0 +1,141 @@
+import ./dance { flight_in }
+
+// The page has been open for this long when a dance starts. The helpers take times since then.
+const opening = 5000.25
+
+fn at(time: Int) -> F64 { opening + F64(time) }
+
+fn started() -> Session {
+  var session = Session()
+  session.start(at(0))
+  session
+}
+
+// Draws a frame every 20 ms, from one time until another.
+fn frames(edit session: Session, from: Int, to: Int) {
+  for time in from..=to by 20 { session.catch_up(at(time)) }
+}
+
+fn tap(edit session: Session, down: Int, up: Int) {
+  session.press(:key, at(down))
+  session.release(:key, at(up))
+}
+
+test "a press and a release between frames are timed by their own stamps" {
+  var session = started()
+  frames(edit session, 0, 600)
+  tap(edit session, 607, 864)
+  expect session.dance.next_landing() == 864 + 450
+}
+
+test "a gap of a second is played through, and a longer one is waited out" {
+  for (gap, time) in [(1000, 1600), (1001, 600), (86_400_000, 600)] {
+    var session = started()
+    frames(edit session, 0, 600)
+    session.catch_up(at(600 + gap))
+    expect session.dance.time == time
+
+    // Either way, the next frame goes on from there.
+    session.catch_up(at(620 + gap))
+    expect session.dance.time == time + 20
+  }
+}
+
+test "a leap that's stalled in its tuck can still be won, on the beat" {
+  var session = started()
+  tap(edit session, 0, 40)
+  tap(edit session, 600, 640)
+  session.press(:key, at(1200))
+  frames(edit session, 1200, 2400)
+  session.release(:key, at(2400))
+  session.press(:key, at(2600))
+  frames(edit session, 2600, 2800)
+
+  // The page stalls for 2,345 ms, and the last 300 ms of the tuck come after that.
+  frames(edit session, 5145, 5445)
+  session.release(:key, at(5445))
+  frames(edit session, 5445, 6545)
+  expect (session.dance.last_landing, session.dance.tally.streak) == (some(4200), 3)
+  expect session.dance.contest.trophies.size == 1
+}
+
+test "a press that ends a stall counts from the last frame, and is timed from there" {
+  var session = started()
+  frames(edit session, 0, 600)
+  tap(edit session, 3100, 3350)
+  expect session.dance.next_landing() == 600 + 250 + 450
+}
+
+test "a stall doesn't turn a tap into a leap" {
+  var session = started()
+  tap(edit session, 600, 3100)
+  expect session.dance.phase is :hopping(_) and session.dance.next_landing() == 1200
+}
+
+test "a press that's older than the last frame counts from that frame" {
+  var session = started()
+  frames(edit session, 0, 620)
+  tap(edit session, 605, 645)
+  expect (session.dance.time, session.dance.next_landing()) == (645, some(1220))
+}
+
+test "so does a release that's older than the last frame" {
+  var session = started()
+  session.press(:key, at(600))
+  frames(edit session, 600, 860)
+  session.release(:key, at(845))
+  expect (session.dance.time, session.dance.next_landing()) == (860, some(860 + 450))
+}
+
+test "a whole tap that's older than the last frame still hops, and doesn't move the beat" {
+  var session = started()
+  frames(edit session, 0, 660)
+  tap(edit session, 600, 640)
+  frames(edit session, 680, 1300)
+  expect (session.dance.time, session.dance.last_landing) == (1300, some(1260))
+}
+
+test "a tap that's made in a stall, and heard after it, still hops" {
+  var session = started()
+  frames(edit session, 0, 600)
+  session.catch_up(at(4000))
+  tap(edit session, 1000, 1040)
+  frames(edit session, 4020, 4700)
+  expect (session.dance.time, session.dance.last_landing) == (1300, some(1200))
+}
+
+test "the fractions of a millisecond in each frame don't add up to a drift" {
+  var session = started()
+  for frame in 0..=3600 { session.catch_up(opening + F64(frame) * 1000.0 / 60.0) }
+  expect session.dance.time == 60_000
+}
+
+test "the dance goes on from where it was paused, however long the pause and however it ends" {
+  (length, is_by_button) = (each(100, 900, 5000), each(true, false))
+  var session = started()
+  tap(edit session, 600, 640)
+  frames(edit session, 640, 800)
+  session.pause()
+  frames(edit session, 800, 800 + length)
+  if is_by_button {
+    tap(edit session, 800 + length, 800 + length)
+  } else {
+    session.toggle_pause(at(800 + length))
+  }
+
+  frames(edit session, 800 + length, 1300 + length)
+  expect (session.dance.time, session.dance.last_landing) == (1300, some(1200))
+  expect flight_in(session.dance.phase) is none
+}
+
+test "the teacher starts again once he has won every hat" {
+  var session = Session()
+  var most_hats = 0
+  for frame in 0..120 {
+    session.catch_up(500.0 * F64(frame))
+    most_hats = max(most_hats, session.dance.contest.trophies.size)
+  }
+
+  expect most_hats == 7 and session.dance.contest.trophies.size < 2
+  expect session.mode == :watching and not session.is_over()
+}
