@@ -203,14 +203,26 @@ fn launch(path: Path, hat_height: Int) -> Phase {
 // This is what the page calls. It's exactly that many ticks, so all that's claimed of a tick holds
 // in each of its milliseconds.
 pub fn Dance.advance(edit self, milliseconds: Int) {
-  claim @time == old @time + max(milliseconds, 0)
+  claim @time == old @time + max(milliseconds, 0) and @is_held == old @is_held
+  claim is_end_in_order(old self, self)
   claim identical(after_ticks(old self, milliseconds), some(self))
 
   for count in 0..milliseconds {
-    invariant @time == old @time + count
+    invariant @time == old @time + count and @is_held == old @is_held
+    invariant is_end_in_order(old self, self)
     invariant identical(after_ticks(old self, count), some(self))
 
     @tick()
+  }
+}
+
+// A contest that's over stays as it is. One that ends meanwhile does so at a landing.
+spec fn is_end_in_order(before: Dance, after: Dance) -> Bool {
+  if before.contest.is_over() { return identical(after.contest, before.contest) }
+  if after.contest.is_over() {
+    after.phase is :recovering(since, _) and since > before.time
+  } else {
+    true
   }
 }
 

@@ -1,6 +1,6 @@
 // A dance as it's played on the page: its clock, its pause, and who is holding the button. Every
 // `now` is on the page's clock, and is the time stamp of a frame or of an event.
-import ./dance { Dance, recovery_time }
+import ./dance { Dance, after_ticks, recovery_time }
 import ./teacher
 
 // A longer gap than this between frames is a stall, and the dance waits it out.
@@ -20,13 +20,24 @@ pub type Session {
   // Only the key or the finger that pressed the button can let it go.
   holder: Holder? = none,
 }
+  claim if @holder is not none { @mode == :playing }
+  // The button never sticks. If it's down with nobody holding it, that's the teacher, or a tuck
+  // in a pause.
+  claim if @dance.is_held and @holder is none and not @dance.contest.is_over() {
+    @mode == :watching or (@mode == :paused and @dance.phase is :leaping(_))
+  }
 
 pub fn Session.new() -> Session { Session {} }
 
 pub fn Session.is_over(self) -> Bool { @mode != :watching and @dance.is_over() }
 pub fn Session.can_pause(self) -> Bool { @mode == :playing and not @dance.contest.is_over() }
 
-pub fn Session.start(edit self, now: F64) { self = Session { mode: :playing, started_at: now } }
+pub fn Session.start(edit self, now: F64) {
+  // Nothing is left of the teacher's dance, or of the player's last.
+  claim @mode == :playing and identical(@dance, Dance())
+
+  self = Session { mode: :playing, started_at: now }
+}
 
 // How many milliseconds the dance is behind. It's negative if `now` is older than the last frame.
 fn Session.gap_to(self, now: F64) -> Int {
@@ -35,6 +46,17 @@ fn Session.gap_to(self, now: F64) -> Int {
 
 // Each press and release catches up first, so that its timing doesn't depend on the frame rate.
 pub fn Session.catch_up(edit self, now: F64) {
+  spec behind = (old self).gap_to(now)
+  claim @mode == old @mode and @holder == old @holder
+
+  // A pause, a stall and an old time stamp leave the player's dance as it was. Otherwise it goes on
+  // by just the time that has passed, and the teacher has no hand in it.
+  claim if @mode == :playing and 0 < behind <= 1000 {
+    identical(after_ticks(old @dance, behind), some(@dance))
+  } else if @mode != :watching {
+    identical(@dance, old @dance)
+  }
+
   gap = @gap_to(now)
   if gap > longest_gap {
     @started_at = now - F64(@dance.time)
@@ -58,6 +80,10 @@ fn Session.restart_lesson(edit self, now: F64) {
 }
 
 pub fn Session.press(edit self, by: Holder, now: F64) {
+  // While a dance is under way, no press is lost, whatever its stamp, unless the button is down.
+  claim if old @holder is not none { identical(self, old self) }
+  claim if old @holder is none and old @can_pause() { @holder == by and @dance.is_held }
+
   if @holder is not none { return }
   @catch_up(now)
   match @mode {
@@ -68,10 +94,7 @@ pub fn Session.press(edit self, by: Holder, now: F64) {
       @dance.press()
     }
     // This press only takes up a tuck that the pause broke into, and starts nothing new.
-    :paused => {
-      @unpause(now)
-      @holder = by
-    }
+    :paused => @unpause(by, now)
   }
 }
 
@@ -80,6 +103,12 @@ fn Session.has_had_time_to_read(self) -> Bool {
 }
 
 pub fn Session.release(edit self, by: Holder, now: F64) {
+  claim if old @holder == by {
+    @holder is none and not @dance.is_held
+  } else {
+    identical(self, old self)
+  }
+
   if @holder != by { return }
   @catch_up(now)
   @holder = none
@@ -95,6 +124,13 @@ pub fn Session.cancel(edit self, by: Holder) {
 
 // The release may never be heard, so the button is given up here. Only a leap keeps its tuck.
 pub fn Session.pause(edit self) {
+  // A pause costs no time, no momentum and no try, and starts no jump.
+  claim @dance.time == old @dance.time
+    and identical(@dance.tally, old @dance.tally)
+    and identical(@dance.contest, old @dance.contest)
+  claim identical(@dance.phase, old @dance.phase) or @dance.phase is :standing(_)
+  claim if old @can_pause() { @mode == :paused }
+
   if @can_pause() {
     @mode = :paused
     if @dance.phase is not :leaping(_) { @dance.relax() }
@@ -106,10 +142,13 @@ pub fn Session.pause(edit self) {
 pub fn Session.toggle_pause(edit self, now: F64) {
   if @mode != :paused { return @pause() }
   @dance.relax()
-  @unpause(now)
+  @unpause(none, now)
 }
 
-fn Session.unpause(edit self, now: F64) {
+fn Session.unpause(edit self, by: Holder?, now: F64) {
+  proved require by is not none or not @dance.is_held
+
   @mode = :playing
+  @holder = by
   @started_at = now - F64(@dance.time)
 }

@@ -139,3 +139,69 @@ test "the teacher starts again once he has won every hat" {
   expect most_hats == 7 and session.dance.contest.trophies.size < 2
   expect session.mode == :watching and not session.is_over()
 }
+
+type Wait = Int where 0 <= it <= 1000
+type FrameTime = Int where 1 <= it <= 1000
+
+test "the same presses make the same dance at any frame rate" (
+  waits: [Wait; 10],
+  frame: FrameTime,
+) {
+  var session = started(), plain = Dance(), time = 0
+  for wait in waits {
+    for _ in 0..wait {
+      time += 1
+      plain.tick()
+      if time % frame == 0 { session.catch_up(at(time)) }
+    }
+
+    if plain.is_held {
+      plain.release()
+      session.release(:key, at(time))
+    } else {
+      plain.press()
+      session.press(:key, at(time))
+    }
+
+    expect session.dance == plain
+  }
+}
+
+type Hand = key | thumb | finger
+type Event = frame | down(Hand) | up(Hand) | cancel(Hand) | blur | escape
+
+// An event's stamp may be older than the one before, or a stall later.
+type Jolt = Int where -1500 <= it <= 1500
+
+fn holder_for(hand: Hand) -> Holder {
+  if hand == :key { :key } else { :pointer(Int(hand)) }
+}
+
+test "keys, fingers, pauses and stalls in any order leave a dance that answers" (
+  events: [(Event, Jolt); 16],
+) {
+  var session = started(), time = 0
+  for (event, jolt) in events {
+    before = session.dance.time
+    time += max(jolt, 0)
+    stamp = at(time + min(jolt, 0))
+    match event {
+      :frame => session.catch_up(stamp)
+      :down(hand) => session.press(holder_for(hand), stamp)
+      :up(hand) => session.release(holder_for(hand), stamp)
+      :cancel(hand) => session.cancel(holder_for(hand))
+      :blur => session.pause()
+      :escape => session.toggle_pause(stamp)
+    }
+
+    expect before <= session.dance.time <= before + 1000
+  }
+
+  // Everyone lets go, and there's time for a leap and its recovery. Then a tap has to hop.
+  for hand in Hand.all { session.release(holder_for(hand), at(time)) }
+  if session.mode == :paused { session.toggle_pause(at(time)) }
+  frames(edit session, time, time + 4000)
+  down = session.dance.time
+  tap(edit session, time + 4000, time + 4040)
+  expect session.dance.next_landing() == down + 600
+}
