@@ -42,6 +42,17 @@ test "a key that repeats is one long hold" {
   expect streak(tab) == "1"
 }
 
+test "a shortcut with Space, or a right click, isn't the button" {
+  tab = start_dance()
+  tab.press("ctrl+space")
+  tab.right_click(stage)
+  wait(1200ms)
+  expect streak(tab) == "0"
+  tab.press("space")
+  wait(700ms)
+  expect streak(tab) == "1"
+}
+
 test "the mouse is the button too, even if it's let go off the stage" {
   tab = start_dance()
   tab.point_at(stage, 200.0, 200.0)
@@ -132,6 +143,20 @@ test "leaving the tab in a crouch pauses the dance, and keeps the momentum" {
   wait(200ms)
   expect not tab.is_visible("The fiddler waits")
   expect call(tab) == "Now hold for a deep crouch"
+}
+
+test "a stall between frames is waited out" {
+  // Hiding the tab stops its frames, and doesn't pause the teacher. He wins a hat after 4.2 s.
+  tab = open_tab("/")
+  tab.set_frame_rate(5)
+  wait(3s)
+  tab.hide()
+  wait(20s)
+  tab.show()
+  wait(600ms)
+  expect tab.count(css(".won")) == 0
+  wait(1400ms)
+  expect tab.count(css(".won")) == 1
 }
 
 test "a leap that's paused in its tuck can still be won" {

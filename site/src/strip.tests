@@ -39,6 +39,19 @@ test "a picture shows the kick: a red vest lying back, under a black hat" {
   expect hat.r < 70 and hat.b < 70
 }
 
+test "a picture has two pale poses before the kick, and two after it" {
+  tab = start_dance(frame_rate: 5)
+  win_hats(tab, 1)
+  tab.resize(1250, 520)
+  wait(200ms)
+
+  // The sky is the same all the way across, so the left edge shows what's behind each pose.
+  for (x, y) in [(12.0, 62.0), (37.0, 50.0), (128.0, 50.0), (152.0, 62.0)] {
+    (pose, sky) = (tab.color_at(css(".won canvas"), x, y), tab.color_at(css(".won canvas"), 2.0, y))
+    expect (x, pose.g > sky.g + 40) == (x, true)
+  }
+}
+
 test "the strip can be saved as a picture, with a frame for each hat" {
   tab = start_dance(frame_rate: 2)
   win_hats(tab, 2)

@@ -47,3 +47,7 @@ test "upright reaches 40 degrees to either side, on any turn" {
   angles = [319_999, 320_000, 400_000, 400_001, 720_000]
   expect angles.map(landing_at) == [:short, :upright, :upright, :over, :upright]
 }
+
+test "a foul is called a foul, however the dancer lands" {
+  expect judge(:other, each(Landing.short, Landing.upright, Landing.over)) == :foul
+}

@@ -28,6 +28,38 @@ test "the head, back, hand, thigh and shin aren't feet" {
   }
 }
 
+test "each half of each limb can foul, on the far side as on the near" {
+  // The limbs are spread out, so that a speck on one touches nothing else.
+  body = Body.from_hip(
+    Pose {
+      near_leg: pose.limb(80.0, 20.0),
+      far_leg: pose.limb(-80.0, -20.0),
+      near_arm: pose.limb(110.0, 90.0),
+      far_arm: pose.limb(-110.0, -90.0),
+    },
+    Point {},
+    0.0,
+  )
+  (leg, arm) = (body.legs[each(0, 1)], body.arms[each(0, 1)])
+  bones = [
+    (body.hip, leg.knee),
+    (leg.knee, leg.ankle),
+    (body.shoulder, arm.elbow),
+    (arm.elbow, arm.hand),
+  ]
+  for (from, to) in bones {
+    speck = from.toward(to, 0.65)
+    expect body.other_part_touches(speck, 0.0) and not body.foot_touches(speck, 0.0)
+  }
+}
+
+test "the shin runs right down to the foot, with no gap for the hat to slip through" {
+  // The kicking leg lies along the x axis, with its ankle at 84 and its toe at 100.
+  for x in 20..=100 { expect touches(F64(x), 0.0) != (false, false) }
+  expect [70.0, 75.0, 82.0, 83.0].map(x => touches(x, 0.0))
+    == [(false, true), (true, true), (true, true), (true, false)]
+}
+
 test "a near miss touches nothing" {
   for (x, y) in [(113.0, 0.0), (0.0, 89.0), (60.0, 12.0)] { expect touches(x, y) == (false, false) }
 }

@@ -214,6 +214,11 @@ test "a hat is won by the leap that the button flew, and by no other" {
   expect outcomes.size == Outcome.all.size
 }
 
+test "a leap is remembered until the next hop lands" {
+  expect play([(0, 650)]).1.last_leap is not none
+  expect play([(0, 650), (4800, 40)]).1.last_leap is none
+}
+
 test "a hat that's landed off the beat counts, and ends the streak" {
   var dance = after_hops(2)
   hold(edit dance, 1200, 2200)

@@ -128,6 +128,57 @@ test "the dance goes on from where it was paused, however long the pause and how
   expect flight_in(session.dance.phase) is none
 }
 
+test "a canceled touch doesn't jump, and another finger's being canceled changes nothing" {
+  var session = started()
+  session.press(:pointer(1), at(600))
+  session.cancel(:pointer(2))
+  expect session.dance.phase == :crouching(600)
+  session.cancel(:pointer(1))
+  expect session.dance.phase == :standing(600)
+}
+
+test "a pause keeps a leap's tuck, for the button to take up or for Escape to drop" {
+  is_by_button = each(true, false)
+  var session = started()
+  tap(edit session, 0, 600)
+  session.press(:key, at(800))
+  session.pause()
+  if is_by_button { session.press(:key, at(5000)) } else { session.toggle_pause(at(5000)) }
+  session.catch_up(at(5200))
+  expect flight_in(session.dance.phase)?.fold == if is_by_button { 110 } else { 0 }
+}
+
+// Wins a hat and falls three times. The last fall lands at 16,800, so the result is up at 18,600.
+fn lost() -> Session {
+  var session = started(), time = 0
+  presses = [
+    (0, 40), (600, 640), (1200, 2400), (2600, 3100), (6000, 6600), (10_200, 10_800),
+    (14_400, 15_000),
+  ]
+  for (down, up) in presses {
+    frames(edit session, time, down)
+    session.press(:key, at(down))
+    frames(edit session, down, up)
+    session.release(:key, at(up))
+    time = up
+  }
+
+  frames(edit session, time, 20_000)
+  session
+}
+
+test "only Space dismisses the result, and only once it has been up for a second and a half" {
+  for (by, time, is_dismissed) in [
+    (Holder.key, 20_099, false),
+    (Holder.key, 20_100, true),
+    (Holder.pointer(1), 20_900, false),
+  ] {
+    var session = lost()
+    session.press(by, at(time))
+    expect session.is_over() != is_dismissed
+  }
+}
+
 test "the teacher starts again once he has won every hat" {
   var session = Session()
   var most_hats = 0

@@ -8,6 +8,9 @@ test "the teacher wins every hat, and lands every jump on the beat" {
 
   // There are 2 + 3 + … + 8 hops, and seven leaps.
   expect dance.tally.streak == 42
+
+  // The tune plays on for a champion.
+  expect dance.tune_time() == 55_000
 }
 
 // How much a player's tuck may vary in length, in milliseconds, and still win a round's hat.
