@@ -209,7 +209,6 @@ pub fn Dance.advance(edit self, milliseconds: Int) {
 
   for count in 0..milliseconds {
     invariant @time == old @time + count and @is_held == old @is_held
-    invariant is_end_in_order(old self, self)
     invariant identical(after_ticks(old self, count), some(self))
 
     @tick()

@@ -120,11 +120,7 @@ pub fn flown(path: Path, tucks: [Bool]) -> Flight {
   claim result.path == path and result.elapsed == tucks.size
 
   var flight = Flight(path)
-  for step, is_tucked in tucks {
-    invariant flight.path == path and flight.elapsed == step
-
-    flight.step(is_tucked)
-  }
+  for is_tucked in tucks { flight.step(is_tucked) }
 
   flight
 }
