@@ -45,6 +45,22 @@ test "the body that's drawn in a leap is the one that's tested against the hat, 
   expect kicks > 0
 }
 
+test "a tuck in a hop draws up the knees, and leaves the body's center where it was" {
+  var open = Dance()
+  open.press()
+  open.release()
+  var tucked = copy open
+  tucked.press()
+  open.advance(300)
+  tucked.advance(300)
+  (loose, tight) = (dancer_body(open), dancer_body(tucked))
+  for side in 0..2 {
+    expect tight.legs[side].knee.y > loose.legs[side].knee.y + 10.0
+  }
+
+  expect (tight.center() - loose.center()).length() < 1e-6
+}
+
 test "a dancer who has fallen lies flat, and is on his feet again in time" {
   var dance = Dance()
   dance.press()

@@ -106,6 +106,7 @@ pub fn Attempt.is_kicked(self) -> Bool { @first_touch is some(touch) and touch.p
 
 pub fn Attempt.outcome(self) -> Outcome {
   claim (result == :won) == (@is_kicked() and @landing() == :upright)
+  claim (result == :foul) == (@first_touch?.part == :other)
 
   // A leap that's over is judged by its first touch, and by the angle at which it really came down.
   claim if @flight.time_left() == 0 {

@@ -102,6 +102,10 @@ pub fn Dance.aim(self) -> Path? {
       }
   }
 
+  claim if result is some(leap) and leap.jump == :leap {
+    crouch.reach_of(leap.rise) <= @contest.hat_height()
+  }
+
   :crouching(since) = @phase else return none
   crouch.spring(@time - since, @time - @pressed_at, @tally.momentum, @contest.hat_height())
 }

@@ -28,3 +28,8 @@ test "the leg kicks out only when a tuck is let go" {
 test "a hop stays upright, even in a tuck" {
   expect flown(Path { jump: :hop(600), rise: 300 }, List.filled(600, true)).angle == 0
 }
+
+test "each hat's leap spins faster in the tuck than the one before" {
+  rise = 1200 + 300 * each(0..6)
+  expect Path { jump: :leap, rise: rise + 300 }.spin(true) > Path { jump: :leap, rise }.spin(true)
+}

@@ -32,7 +32,7 @@ spec fn free_at(dance: Dance) -> Int {
   }
 }
 
-// Whether a press that ends at `up` is too late to be lost.
+// Whether a press that ends at `up` starts a jump.
 spec fn is_heeded(dance: Dance, up: Int) -> Bool {
   match dance.phase {
     :standing(_) | :crouching(_) => true
