@@ -126,6 +126,11 @@ test "a tap that ends during the recovery from a leap starts nothing, even on a 
   expect play([(0, 650), (4200, 50)]).0 == [2450, 4800]
 }
 
+test "a quick tap on the third rose after a leap scores, wherever on the beat the leap landed" {
+  (late, length) = (each(-100, 0, 1, 50, 100), each(0, 40, 99, 150))
+  expect landings_and_streak([(0, 600 + late), (4200, length)]) == ([2400 + late, 4800], 2)
+}
+
 test "nor does one that ends as a leap is about to land" {
   expect play([(0, 650), (2400, 40)]).0 == [2450]
 }
