@@ -42,7 +42,7 @@ pub type Dance {
 }
   claim 0 <= @pressed_at <= @time
   claim if @phase is :crouching(since) { @is_held and @pressed_at <= since }
-  claim if @will_rebound { not @is_held and is_about_to_land(@phase) }
+  claim if @will_rebound { not @is_held and is_nearly_free(self) }
   claim match @phase {
     :standing(since) | :crouching(since) => 0 <= since <= @time and not @contest.is_over()
     :hopping(flight) => flight.time_left() > 0 and not @contest.is_over()
@@ -74,7 +74,14 @@ pub fn is_cheering(phase: Phase) -> Bool {
   phase is :recovering(_, attempt) and attempt.outcome() == :won
 }
 
-spec fn is_about_to_land(phase: Phase) -> Bool { phase is :hopping(hop) and hop.time_left() <= 150 }
+// Whether the dancer is within 150 ms of being free to jump again.
+spec fn is_nearly_free(dance: Dance) -> Bool {
+  match dance.phase {
+    :hopping(hop) => hop.time_left() <= 150
+    :recovering(since, _) => since + 1800 - dance.time <= 150 and not dance.contest.is_over()
+    :standing(_) | :crouching(_) | :leaping(_) => false
+  }
+}
 
 fn time_aloft(phase: Phase) -> Int { flight_in(phase)?.elapsed else 0 }
 
@@ -164,10 +171,10 @@ pub fn Dance.release(edit self) {
     attempt.first_touch is none and attempt.snapshots.is_empty()
   }
 
-  // A press that ends in the last 150 ms of a hop is kept for its landing. One that ends anywhere
-  // else in the air, or in the recovery from a leap, starts nothing.
+  // A press that ends in the last 150 ms of a hop, or of the recovery from a leap, is kept until
+  // that's over. One that ends any earlier starts nothing.
   claim if not springs { identical(@phase, old @phase) }
-  claim @will_rebound == if old @is_held { is_about_to_land(old @phase) } else { old @will_rebound }
+  claim @will_rebound == if old @is_held { is_nearly_free(old self) } else { old @will_rebound }
 
   if not @is_held { return }
   if @aim() is some(path) { @phase = launch(path, @contest.hat_height()) }
@@ -243,6 +250,12 @@ fn ticked(take dance: Dance) -> Dance? {
 pub fn Dance.tick(edit self) {
   spec was_flying = flight_in(old @phase)
   spec lands = was_flying is some(flight) and flight.time_left() == 1
+  spec is_freed = match old @phase {
+    :hopping(_) => lands
+    :recovering(since, _) => old @time + 1 - since >= 1800 and not (old @contest).is_over()
+    else => false
+  }
+
   claim @time == old @time + 1 and @pressed_at == old @pressed_at and @is_held == old @is_held
   claim @last_landing == if lands { some(@time) } else { old @last_landing }
 
@@ -270,25 +283,17 @@ pub fn Dance.tick(edit self) {
   }
 
   // Only a press that was kept starts a hop here, and it always does. That hop also lands a beat
-  // after the button went down, but no sooner than 450 ms after this landing.
-  claim @will_rebound == (old @will_rebound and not lands)
-  claim (@phase is :hopping(_)) == (old @phase is :hopping(_) and (not lands or old @will_rebound))
-  claim if lands and @phase is :hopping(_) {
+  // after the button went down, but no sooner than 450 ms from now.
+  claim @will_rebound == (old @will_rebound and not is_freed)
+  claim (@phase is :hopping(_))
+    == if is_freed { old @will_rebound } else { old @phase is :hopping(_) }
+  claim if is_freed and @phase is :hopping(_) {
     @next_landing() == max(@pressed_at + 600, @time + 450)
   }
 
   // Back on his feet, the dancer crouches if the button is down, and otherwise stands.
-  claim if lands and old @phase is :hopping(_) and not old @will_rebound {
-    is_back_on_his_feet(self)
-  }
-
-  claim if old @phase is :recovering(since, _) {
-    if @time - since >= 1800 and not @contest.is_over() {
-      is_back_on_his_feet(self)
-    } else {
-      identical(@phase, old @phase)
-    }
-  }
+  claim if is_freed and not old @will_rebound { is_back_on_his_feet(self) }
+  claim if old @phase is :recovering(_, _) and not is_freed { identical(@phase, old @phase) }
 
   // He stays like that, except that a crouch without the momentum for the hat ends by itself.
   claim if old @phase is :standing(_) { identical(@phase, old @phase) }

@@ -36,15 +36,14 @@ spec fn free_at(dance: Dance) -> Int {
 spec fn is_heeded(dance: Dance, up: Int) -> Bool {
   match dance.phase {
     :standing(_) | :crouching(_) => true
-    :hopping(_) => free_at(dance) <= up + 150
-    :recovering(_, _) => free_at(dance) <= up and not dance.contest.is_over()
+    :hopping(_) | :recovering(_, _) => free_at(dance) <= up + 150 and not dance.contest.is_over()
     :leaping(_) => false
   }
 }
 
 // A quick tap starts a hop, which lands a beat after the button went down, so a tap on a rose lands
-// on the next. The dancer has to be on his feet by the time that it ends, or else in a hop that
-// lands within 150 ms of when it began.
+// on the next. The dancer has to be on his feet within 150 ms of when it began, whether from a hop
+// or from the recovery after a leap.
 pub fn quick_tap_lands_a_beat_later(take dance: Dance, length: Size) -> Bool {
   proved require length <= 150 and not dance.is_held
   proved require is_heeded(dance, dance.time + length) and free_at(dance) <= dance.time + 150
@@ -77,13 +76,11 @@ proof fn while_it_is_down(start: Dance, length: Int, count: Int) {
 
 // Whether the dancer is in a hop that lands at `due`, or has kept a press for one.
 spec fn is_due(dance: Dance, due: Int) -> Bool {
-  dance.phase is :hopping(_)
-    and due
-      == if dance.will_rebound {
-        max(dance.pressed_at + 600, free_at(dance) + 450)
-      } else {
-        free_at(dance)
-      }
+  if dance.will_rebound {
+    due == max(dance.pressed_at + 600, free_at(dance) + 450)
+  } else {
+    dance.phase is :hopping(_) and due == free_at(dance)
+  }
 }
 
 proof fn once_it_is_up(start: Dance, count: Int, due: Int) {
