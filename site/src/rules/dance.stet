@@ -12,7 +12,7 @@ part proofs/dance
 // After a leap, the dancer takes this long to bow or to pick himself up.
 pub const recovery_time = 3 * beat.length
 
-// A tap that ends this close to the end of a hop starts the next hop, so that it isn't lost.
+// A tap that ends this close to the end of a hop or a recovery is kept for the next hop.
 const rebound_time = 150
 
 // Momentum starts to drain once the dancer has stood for this long.
@@ -179,7 +179,12 @@ pub fn Dance.release(edit self) {
   if not @is_held { return }
   if @aim() is some(path) { @phase = launch(path, @contest.hat_height()) }
   @is_held = false
-  @will_rebound = @phase is :hopping(flight) and flight.time_left() <= rebound_time
+  @will_rebound = match @phase {
+    :hopping(flight) => flight.time_left() <= rebound_time
+    :recovering(since, _) =>
+      @time - since >= recovery_time - rebound_time and not @contest.is_over()
+    :standing(_) | :crouching(_) | :leaping(_) => false
+  }
 }
 
 // Lets go of the button without a jump.
@@ -388,7 +393,7 @@ fn Dance.hop(edit self, take flight: Flight) {
   @last_leap = none
   @tally.land_hop(beat.timing(@time) == :on_beat)
   @phase = if @will_rebound {
-    :hopping(Flight(crouch.spring(0, @time - @pressed_at, @tally.momentum, @contest.hat_height())))
+    rebound(@time - @pressed_at, @tally, @contest)
   } else {
     on_the_floor(@time, @is_held)
   }
@@ -417,9 +422,18 @@ fn Dance.recover(edit self, since: Int) {
   proved require @phase is :recovering(_, _)
 
   @time += 1
-  if @time - since >= recovery_time and not @contest.is_over() {
-    @phase = on_the_floor(@time, @is_held)
+  if @time - since < recovery_time or @contest.is_over() { return }
+  @phase = if @will_rebound {
+    rebound(@time - @pressed_at, @tally, @contest)
+  } else {
+    on_the_floor(@time, @is_held)
   }
+
+  @will_rebound = false
+}
+
+fn rebound(since_press: Int, tally: Tally, contest: Contest) -> Phase {
+  :hopping(Flight(crouch.spring(0, since_press, tally.momentum, contest.hat_height())))
 }
 
 fn on_the_floor(time: Int, is_held: Bool) -> Phase {

@@ -119,10 +119,12 @@ test "a quick tap that's held across a landing, or the end of a recovery, is tim
   expect landings_and_streak([(0, 650), (4200, 100)]) == ([2450, 4800], 2)
 }
 
-test "a tap that ends during the recovery from a leap starts nothing, even on a rose" {
+test "a tap that ends with over 150 ms of a recovery to go starts nothing, even on a rose" {
   // The leap lands at 2450, so the dancer is on his feet at 4250.
   expect play([(0, 650), (3000, 40)]).0 == [2450]
-  expect play([(0, 650), (4200, 49)]).0 == [2450]
+  expect play([(0, 650), (4060, 39)]).0 == [2450]
+  expect play([(0, 650), (4060, 40)]).0 == [2450, 4700]
+  expect play([(0, 650), (4200, 49)]).0 == [2450, 4800]
   expect play([(0, 650), (4200, 50)]).0 == [2450, 4800]
 }
 
