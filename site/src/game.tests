@@ -206,6 +206,33 @@ test "three misses end the dance, and only a deliberate press starts another" {
   expect tab.is_visible("Hat 1 of 7") and not tab.is_visible("The tune is over")
 }
 
+// Wins a hat and falls three times, and stops as the result comes up.
+fn lose_dance(tab: BrowserTab) {
+  win_hats(tab, 1)
+  for _ in 0..3 {
+    leap(tab, 100ms)
+    recover()
+  }
+}
+
+fn click_in_place(tab: BrowserTab) {
+  tab.pointer_down()
+  tab.pointer_up()
+}
+
+test "a stray tap where Dance again has just appeared doesn't wipe the strip" {
+  set_time_limit(2m)
+  tab = start_dance(frame_rate: 5)
+  tab.point_at(stage, 90.0, 215.0)
+  lose_dance(tab)
+  wait(200ms)
+  click_in_place(tab)
+  expect tab.count(css(".won")) == 1 and tab.is_visible("The tune is over")
+  wait(1600ms)
+  click_in_place(tab)
+  expect tab.count(css(".won")) == 0 and tab.is_visible("Hat 1 of 7")
+}
+
 test "all seven hats make a champion, even at four frames a second" {
   set_time_limit(2m)
   tab = start_dance(frame_rate: 4)
