@@ -233,7 +233,10 @@ pub fn Dance.advance(edit self, milliseconds: Int) {
 
 // A contest that's over stays as it is. One that ends meanwhile does so at a landing.
 spec fn is_end_in_order(before: Dance, after: Dance) -> Bool {
-  if before.contest.is_over() { return identical(after.contest, before.contest) }
+  if before.contest.is_over() {
+    return identical(after.contest, before.contest) and identical(after.phase, before.phase)
+  }
+
   if after.contest.is_over() {
     after.phase is :recovering(since, _) and since > before.time
   } else {

@@ -26,6 +26,21 @@ pub type Session {
   claim if @dance.is_held and @holder is none and not @dance.contest.is_over() {
     @mode == :watching or (@mode == :paused and @dance.phase is :leaping(_))
   }
+  // No method, even one that's added later, wipes the player's strip while the dance is running, or
+  // just as its result comes up. A call may first catch up by a second.
+  claim every method {
+    if old @mode == :playing and not is_result_read(old @dance, old @dance.time + 1000) {
+      every round, trophy in old @dance.contest.trophies {
+        identical(@dance.contest.trophies[round], trophy)
+      }
+    }
+  }
+
+// Whether the result, which comes up 1.8 s after the last landing, has by then had 1.5 s to be
+// read.
+spec fn is_result_read(dance: Dance, time: Int) -> Bool {
+  dance.contest.is_over() and dance.phase is :recovering(since, _) and time - since >= 1800 + 1500
+}
 
 pub fn Session.new() -> Session { Session {} }
 
@@ -33,8 +48,13 @@ pub fn Session.is_over(self) -> Bool { @mode != :watching and @dance.is_over() }
 pub fn Session.can_pause(self) -> Bool { @mode == :playing and not @dance.contest.is_over() }
 
 pub fn Session.start(edit self, now: F64) {
-  // Nothing is left of the teacher's dance, or of the player's last.
-  claim @mode == :playing and identical(@dance, Dance())
+  // A running dance is left alone until its result has been read. Otherwise nothing is left of the
+  // teacher's dance, or of the player's last.
+  claim if old @mode == :playing and not is_result_read(old @dance, old @dance.time) {
+    identical(self, old self)
+  } else {
+    @mode == :playing and identical(@dance, Dance())
+  }
 
   self = Session { mode: :playing, started_at: now }
 }
