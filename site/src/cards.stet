@@ -65,7 +65,9 @@ pub view Result() {
     </dl>
     <Record/>
     <div class="choices">
-      <SideButton class="call" on.use={game.start(value)}>"Dance again"</SideButton>
+      <SideButton class="call" disabled={not game.can_start} on.use={game.start(value)}>
+        "Dance again"
+      </SideButton>
       <SideButton class="quiet" on.use={strip.save_picture()}>"Save the strip"</SideButton>
     </div>
   </section>

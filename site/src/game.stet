@@ -7,6 +7,7 @@ pub live mode = @current.mode
 pub live dance = @current.dance
 pub live started_at = @current.started_at
 pub live is_over = @current.is_over()
+pub live can_start = @current.can_start()
 pub live can_pause = @current.can_pause()
 
 pub fn start(now: F64) { @current.start(now) }

@@ -228,6 +228,7 @@ test "a stray tap where Dance again has just appeared doesn't wipe the strip" {
   wait(200ms)
   click_in_place(tab)
   expect tab.count(css(".won")) == 1 and tab.is_visible("The tune is over")
+  expect tab.is_disabled("Dance again")
   wait(1600ms)
   click_in_place(tab)
   expect tab.count(css(".won")) == 0 and tab.is_visible("Hat 1 of 7")

@@ -6,7 +6,7 @@ import ./teacher
 // A longer gap than this between frames is a stall, and the dance waits it out.
 const longest_gap = 1000
 
-// The result is up for this long before Space starts again, so that a stray tap can't dismiss it.
+// The result is up for this long before a new dance can start, so that a stray tap can't wipe it.
 const reading_time = 1500
 
 pub type Mode = watching | playing | paused
@@ -47,6 +47,13 @@ pub fn Session.new() -> Session { Session {} }
 pub fn Session.is_over(self) -> Bool { @mode != :watching and @dance.is_over() }
 pub fn Session.can_pause(self) -> Bool { @mode == :playing and not @dance.contest.is_over() }
 
+pub fn Session.can_start(self) -> Bool {
+  @mode != :playing
+    or (@dance.contest.is_over()
+      and @dance.phase is :recovering(since, _)
+      and @dance.time - since >= recovery_time + reading_time)
+}
+
 pub fn Session.start(edit self, now: F64) {
   // A running dance is left alone until its result has been read. Otherwise nothing is left of the
   // teacher's dance, or of the player's last.
@@ -56,7 +63,7 @@ pub fn Session.start(edit self, now: F64) {
     @mode == :playing and identical(@dance, Dance())
   }
 
-  self = Session { mode: :playing, started_at: now }
+  if @can_start() { self = Session { mode: :playing, started_at: now } }
 }
 
 // How many milliseconds the dance is behind. It's negative if `now` is older than the last frame.
@@ -95,6 +102,8 @@ pub fn Session.catch_up(edit self, now: F64) {
 }
 
 fn Session.restart_lesson(edit self, now: F64) {
+  proved require @mode == :watching
+
   @dance = Dance()
   @started_at = now
 }
@@ -108,7 +117,7 @@ pub fn Session.press(edit self, by: Holder, now: F64) {
   @catch_up(now)
   match @mode {
     :watching => @start(now)
-    :playing if @is_over() => if by == :key and @has_had_time_to_read() { @start(now) }
+    :playing if @is_over() => if by == :key { @start(now) }
     :playing => {
       @holder = by
       @dance.press()
@@ -116,10 +125,6 @@ pub fn Session.press(edit self, by: Holder, now: F64) {
     // This press only takes up a tuck that the pause broke into, and starts nothing new.
     :paused => @unpause(by, now)
   }
-}
-
-fn Session.has_had_time_to_read(self) -> Bool {
-  @dance.last_landing is some(landing) and @dance.time - landing >= recovery_time + reading_time
 }
 
 pub fn Session.release(edit self, by: Holder, now: F64) {
