@@ -174,6 +174,19 @@ test "a leap that's paused in its tuck can still be won" {
   expect call(tab) == "The hat is down!"
 }
 
+test "so can one that's paused before its tuck, by doing what the coach says" {
+  tab = start_dance()
+  hop(tab, 2)
+  hold_space(tab, 1200ms)
+  wait(200ms)
+  tab.press("escape")
+  wait(1s)
+  expect call(tab) == "Hold to tuck!"
+  hold_space(tab, 500ms)
+  wait(1300ms)
+  expect call(tab) == "The hat is down!"
+}
+
 test "Start over, in a pause, goes back to the first hat" {
   tab = start_dance()
   win_hats(tab, 1)
