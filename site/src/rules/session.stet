@@ -113,6 +113,16 @@ pub fn Session.press(edit self, by: Holder, now: F64) {
   claim if old @holder is not none { identical(self, old self) }
   claim if old @holder is none and old @can_pause() { @holder == by and @dance.is_held }
 
+  // A press ends a pause. It's a tuck if the dancer was in one, or would land short without one.
+  // It starts no jump, and can't spoil a leap that was going to land upright.
+  claim if old @mode == :paused {
+    @mode == :playing
+      and @holder == by
+      and identical(@dance.phase, old @dance.phase)
+      and @dance.is_held
+        == (old @dance.is_held or (@dance.phase is :leaping(leap) and leap.landing() == :short))
+  }
+
   if @holder is not none { return }
   @catch_up(now)
   match @mode {
