@@ -132,8 +132,10 @@ pub fn Session.press(edit self, by: Holder, now: F64) {
       @holder = by
       @dance.press()
     }
-    // This press only takes up a tuck that the pause broke into, and starts nothing new.
-    :paused => @unpause(by, now)
+    :paused => {
+      @unpause(by, now)
+      if @dance.phase is :leaping(attempt) and attempt.landing() == :short { @dance.press() }
+    }
   }
 }
 

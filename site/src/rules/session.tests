@@ -148,6 +148,15 @@ test "a pause keeps a leap's tuck, for the button to take up or for Escape to dr
   expect flight_in(session.dance.phase)?.fold == if is_by_button { 110 } else { 0 }
 }
 
+test "the press that ends a pause is no tuck once the spark is in the green" {
+  var session = started()
+  tap(edit session, 0, 600)
+  tap(edit session, 800, 1400)
+  session.pause()
+  tap(edit session, 5000, 5300)
+  expect session.dance.phase is :leaping(attempt) and attempt.flight.landing_angle() == 351_000
+}
+
 // Wins a hat and falls three times. The last fall lands at 16,800, so the result is up at 18,600.
 fn lost() -> Session {
   var session = started(), time = 0
