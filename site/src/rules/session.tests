@@ -158,7 +158,7 @@ test "the press that ends a pause is no tuck once the spark is in the green" {
 }
 
 // Wins a hat and falls three times. The last fall lands at 16,800, so the result is up at 18,600.
-fn lost() -> Session {
+fn lost(until: Int = 20_000) -> Session {
   var session = started(), time = 0
   presses = [
     (0, 40), (600, 640), (1200, 2400), (2600, 3100), (6000, 6600), (10_200, 10_800),
@@ -172,7 +172,7 @@ fn lost() -> Session {
     time = up
   }
 
-  frames(edit session, time, 20_000)
+  frames(edit session, time, until)
   session
 }
 
@@ -186,6 +186,13 @@ test "only Space dismisses the result, and only once it has been up for a second
     session.press(by, at(time))
     expect session.is_over() != is_dismissed
   }
+}
+
+test "leaving the window after the last leap lets go of the button" {
+  var session = lost(until: 17_000)
+  session.press(:key, at(17_000))
+  session.pause()
+  expect not session.dance.is_held and session.mode == :playing
 }
 
 test "the teacher starts again once he has won every hat" {
