@@ -23,7 +23,7 @@ pub type Session {
   claim if @holder is not none { @mode == :playing }
   // The button never sticks. If it's down with nobody holding it, that's the teacher, or a tuck
   // in a pause.
-  claim if @dance.is_held and @holder is none and not @dance.contest.is_over() {
+  claim if @dance.is_held and @holder is none {
     @mode == :watching or (@mode == :paused and @dance.phase is :leaping(_))
   }
   // No method, even one that's added later, wipes the player's strip while the dance is running, or
