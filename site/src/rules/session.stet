@@ -168,11 +168,9 @@ pub fn Session.pause(edit self) {
   claim identical(@dance.phase, old @dance.phase) or @dance.phase is :standing(_)
   claim if old @can_pause() { @mode == :paused }
 
-  if @can_pause() {
-    @mode = :paused
-    if @dance.phase is not :leaping(_) { @dance.relax() }
-  }
-
+  if @mode != :playing { return }
+  if @can_pause() { @mode = :paused }
+  if @dance.phase is not :leaping(_) { @dance.relax() }
   @holder = none
 }
 
