@@ -77,7 +77,8 @@ pub fn verdict(attempt: Attempt) -> Advice {
 }
 
 fn lesson(attempt: Attempt) -> Text {
-  is_low = crouch.reach_of(attempt.flight.path.rise) < attempt.hat_height
+  is_low =
+    not attempt.is_kicked() and crouch.reach_of(attempt.flight.path.rise) < attempt.hat_height
   match attempt.outcome() {
     :won => "A clean kick at {in_meters(attempt.hat_height)}."
     :foul => "A foot has to touch the hat first."
