@@ -1,6 +1,6 @@
 // These are about starting, stopping and being interrupted.
 import test_tabs { BrowserTab, css, open_blank_tab, open_tab, wait }
-import ./helpers { hold_space, hop, leap, recover, start_dance, win_hats }
+import ./helpers { hold_space, hop, leap, lose_dance, recover, start_dance, win_hats }
 
 with test_tabs
 
@@ -217,15 +217,6 @@ test "three misses end the dance, and only a deliberate press starts another" {
   wait(2s)
   tab.press("space")
   expect tab.is_visible("Hat 1 of 7") and not tab.is_visible("The tune is over")
-}
-
-// Wins a hat and falls three times, and stops as the result comes up.
-fn lose_dance(tab: BrowserTab) {
-  win_hats(tab, 1)
-  for _ in 0..3 {
-    leap(tab, 100ms)
-    recover()
-  }
 }
 
 fn click_in_place(tab: BrowserTab) {

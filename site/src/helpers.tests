@@ -44,3 +44,12 @@ pub fn win_hats(tab: BrowserTab, count: Int) {
     recover()
   }
 }
+
+// Wins a hat and falls three times, and stops as the result comes up.
+pub fn lose_dance(tab: BrowserTab) {
+  win_hats(tab, 1)
+  for _ in 0..3 {
+    leap(tab, 100ms)
+    recover()
+  }
+}

@@ -1,5 +1,5 @@
 import test_tabs { BrowserTab, becomes_true, css, wait }
-import ./helpers { hop, leap, recover, start_dance, win_hats }
+import ./helpers { hop, leap, lose_dance, recover, start_dance, win_hats }
 
 with test_tabs
 
@@ -68,4 +68,34 @@ test "the strip can be saved as a picture, with a frame for each hat" {
   // A PNG's header gives its width and height.
   expect file.name == "kick-down-the-hat.png"
   expect (file.body.be32(16), file.body.be32(20)) == (some(1032), some(360))
+}
+
+const stage = css("#stage")
+
+fn swipe_up(tab: BrowserTab) {
+  canvas = tab.bounding_box(stage)
+  tab.finger_down(stage, canvas.width - 70.0, canvas.height - 20.0)
+  tab.finger_move(stage, canvas.width - 70.0, canvas.height - 220.0)
+  tab.finger_up()
+  wait(500ms)
+}
+
+fn is_strip_in_view(tab: BrowserTab, window_height: Int) -> Bool {
+  strip = tab.bounding_box(css(".strip"))
+  strip.y + strip.height <= F64(window_height)
+}
+
+test "on a phone that's held sideways, a finger can scroll to the strip when the dance is over" {
+  set_time_limit(2m)
+  tab = start_dance(frame_rate: 2)
+  tab.resize(740, 360)
+  lose_dance(tab)
+  wait(2s)
+  expect not is_strip_in_view(tab, 360)
+  swipe_up(tab)
+  expect is_strip_in_view(tab, 360)
+
+  // The next dance has the whole stage in view again.
+  tab.tap("Dance again")
+  expect tab.bounding_box(stage).y == 0.0
 }
