@@ -74,8 +74,8 @@ const stage = css("#stage")
 
 fn swipe_up(tab: BrowserTab) {
   canvas = tab.bounding_box(stage)
-  tab.finger_down(stage, canvas.width - 70.0, canvas.height - 20.0)
-  tab.finger_move(stage, canvas.width - 70.0, canvas.height - 220.0)
+  tab.finger_down(stage, canvas.width - 70.0, canvas.height - 70.0)
+  tab.finger_move(stage, canvas.width - 70.0, canvas.height - 270.0)
   tab.finger_up()
   wait(500ms)
 }
@@ -98,4 +98,29 @@ test "on a phone that's held sideways, a finger can scroll to the strip when the
   // The next dance has the whole stage in view again.
   tab.tap("Dance again")
   expect tab.bounding_box(stage).y == 0.0
+}
+
+test "in any window, the strip of a finished dance is in view or a swipe away" {
+  set_time_limit(2m)
+  tab = start_dance(frame_rate: 2)
+  lose_dance(tab)
+  for width in [320, 568, 844] {
+    for height in [280, 360, 420, 480, 556, 900] {
+      tab.resize(width, height)
+      tab.scroll_by(stage, 0.0, -1000.0)
+      wait(500ms)
+      expect tab.bounding_box(stage).y == 0.0
+      swipe_up(tab)
+      expect (width, height, is_strip_in_view(tab, height)) == (width, height, true)
+    }
+  }
+}
+
+test "during a dance, a finger that slides is still a press, and scrolls nothing" {
+  tab = start_dance()
+  tab.resize(740, 360)
+  wait(600ms)
+  swipe_up(tab)
+  wait(200ms)
+  expect tab.bounding_box(stage).y == 0.0 and tab.texts(css(".streak dd"))[0] == "1"
 }
