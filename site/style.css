@@ -35,6 +35,9 @@ html, body {
   -webkit-tap-highlight-color: transparent;
 }
 
+/* In a low window the stage fills the screen. Once it's no longer the button, a finger can scroll. */
+.stage:has(.result) #stage { touch-action: pan-y }
+
 button.call, button.quiet {
   height: auto;
   padding: 9px 22px;

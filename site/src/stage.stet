@@ -6,7 +6,7 @@ import ./game
 import ./sound
 
 // The stage fills the window, but for the strip below it. In a low window, the strip is
-// scrolled to.
+// scrolled to, which a finger on the stage can do only once the dance is over.
 const strip_height = 136
 const least_height = 420
 
