@@ -11,3 +11,38 @@ test "on a small phone that's held sideways, Sound isn't on top of Dance again" 
   wait(500ms)
   expect not tab.bounding_box("Sound").overlaps(tab.bounding_box("Dance again"))
 }
+
+fn expect_clear_buttons(tab: BrowserTab, count: Int) {
+  for width in [320, 360, 480, 568, 640, 641, 740, 1024, 1440] {
+    for height in [280, 300, 320, 360, 420, 568, 641, 900] {
+      tab.resize(width, height)
+      (stage, buttons) = (tab.bounding_box(css("#stage")), tab.bounding_boxes(css("button")))
+      expect buttons.size == count
+      for index, button in buttons {
+        is_whole = button.x >= 0.0
+          and button.y >= 0.0
+          and button.x + button.width <= stage.width
+          and button.y + button.height <= stage.height
+        is_covered = buttons[..index].any(other => other.overlaps(button))
+        expect (width, height, index, is_whole, is_covered) == (width, height, index, true, false)
+      }
+    }
+  }
+}
+
+test "in any window, no button of the pause, the result or the title is covered or cut off" {
+  set_time_limit(3m)
+  tab = start_dance(frame_rate: 2)
+  tab.press("escape")
+  expect_clear_buttons(tab, 3)
+
+  tab.resize(360, 520)
+  tab.press("escape")
+  lose_dance(tab)
+  wait(500ms)
+  expect_clear_buttons(tab, 3)
+
+  // The title now has a line for the record too.
+  tab.reload()
+  expect_clear_buttons(tab, 2)
+}
