@@ -76,6 +76,14 @@ button.quiet:hover { background: rgb(255 244 220 / 0.24) }
 @media (max-width: 640px) {
   .tools { inset: 108px auto auto 8px; flex-direction: column-reverse }
 
-  /* A panel is across the top then, so the button goes on the band, over the roses that are past. */
-  .stage:has(.title, .result) .tools { top: auto; bottom: 67px }
+  /* A panel takes that place, so the button goes on the band, over the roses that are past. */
+  .stage:has(.title, .paused) .tools { top: auto; bottom: 67px }
+
+  /* The result has no coach under it. */
+  .stage:has(.result) .tools { inset: auto 16px 9px auto }
+}
+
+/* Here the title comes down over the band, with its own button on the left. */
+@media (max-width: 640px) and (max-height: 350px) {
+  .stage:has(.title) .tools { left: auto; right: 16px }
 }

@@ -75,3 +75,10 @@ dd { margin: 0; font: 700 1.5rem / 1.2 var(--font-heading) }
   ol { font-size: 0.85rem }
   .title .kicker { display: none }
 }
+
+@media (max-height: 340px) {
+  .result { gap: 4px }
+  .result h2 { font-size: 1.15rem }
+  dl { gap: 0 }
+  dd { font-size: 1.1rem }
+}

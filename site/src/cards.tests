@@ -1,5 +1,5 @@
 import test_tabs { BrowserTab, css, wait }
-import ./helpers { lose_dance, start_dance }
+import ./helpers { lose_dance, start_dance, win_hats }
 
 with test_tabs
 
@@ -45,4 +45,12 @@ test "in any window, no button of the pause, the result or the title is covered 
   // The title now has a line for the record too.
   tab.reload()
   expect_clear_buttons(tab, 2)
+}
+
+test "nor is a button of the champion's result, whose words take more lines" {
+  set_time_limit(3m)
+  tab = start_dance(frame_rate: 2)
+  win_hats(tab, 7)
+  wait(500ms)
+  expect_clear_buttons(tab, 3)
 }
