@@ -145,6 +145,16 @@ test "leaving the tab in a crouch pauses the dance, and keeps the momentum" {
   expect call(tab) == "Now hold for a deep crouch"
 }
 
+test "leaving the window pauses the dance, even while it's still in view" {
+  tab = start_dance()
+  tab.focus("Sound")
+  expect not tab.is_visible("The fiddler waits")
+
+  // Sound is the page's last control, so Tab goes on to the browser's own.
+  tab.press("tab")
+  expect tab.is_visible("The fiddler waits")
+}
+
 test "a stall between frames is waited out" {
   // Hiding the tab stops its frames, and doesn't pause the teacher. He wins a hat after 4.2 s.
   tab = open_tab("/")

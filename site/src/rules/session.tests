@@ -66,6 +66,13 @@ test "a press that ends a stall counts from the last frame, and is timed from th
   expect session.dance.next_landing() == 600 + 250 + 450
 }
 
+test "presses that come less than a second apart keep the dance going, even with no frames" {
+  var session = started()
+  for rose in 0..4 { tap(edit session, 600 * rose, 600 * rose + 40) }
+  session.catch_up(at(2500))
+  expect (session.dance.time, session.dance.tally.streak) == (2500, 4)
+}
+
 test "a stall doesn't turn a tap into a leap" {
   var session = started()
   tap(edit session, 600, 3100)
