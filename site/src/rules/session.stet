@@ -1,9 +1,9 @@
 // A dance as it's played on the page: its clock, its pause, and who is holding the button. Every
 // `now` is on the page's clock, and is the time stamp of a frame or of an event.
-import ./dance { Dance, after_ticks, recovery_time }
+import ./dance { Dance, after_ticks, flight_in, recovery_time }
 import ./teacher
 
-// A longer gap than this between frames is a stall, and the dance waits it out.
+// A longer gap than this between frames or events is a stall, and the dance waits it out.
 const longest_gap = 1000
 
 // The result is up for this long before a new dance can start, so that a stray tap can't wipe it.
@@ -108,13 +108,26 @@ fn Session.restart_lesson(edit self, now: F64) {
   @started_at = now
 }
 
+// The player's dance at the moment of an event, before the event does anything to it.
+spec fn dance_at(session: Session, now: F64) -> Dance? {
+  behind = session.gap_to(now)
+  after_ticks(session.dance, if behind <= 1000 { behind } else { 0 })
+}
+
 pub fn Session.press(edit self, by: Holder, now: F64) {
   // While a dance is under way, no press is lost, whatever its stamp, unless the button is down.
   claim if old @holder is not none { identical(self, old self) }
-  claim if old @holder is none and old @can_pause() { @holder == by and @dance.is_held }
+  claim if old @holder is none and old @can_pause() {
+    @holder == by
+      and @dance.is_held
+      and dance_at(old self, now) is some(then)
+      and @dance.time == then.time
+      and identical(flight_in(@dance.phase), flight_in(then.phase))
+      and (@dance.phase is :crouching(_)) == (then.phase is :standing(_) | :crouching(_))
+  }
 
   // A press ends a pause. It's a tuck if the dancer was in one, or would land short without one.
-  // It starts no jump, and can't spoil a leap that was going to land upright.
+  // Anywhere else it does nothing more, so a tap to go on starts no jump and spoils no landing.
   claim if old @mode == :paused {
     @mode == :playing
       and @holder == by
@@ -140,8 +153,17 @@ pub fn Session.press(edit self, by: Holder, now: F64) {
 }
 
 pub fn Session.release(edit self, by: Holder, now: F64) {
+  // Letting go takes effect at its own moment, and a crouch becomes the jump that was aimed then.
   claim if old @holder == by {
-    @holder is none and not @dance.is_held
+    @holder is none
+      and not @dance.is_held
+      and dance_at(old self, now) is some(then)
+      and @dance.time == then.time
+      and if then.aim() is some(path) {
+        flight_in(@dance.phase)?.path == path
+      } else {
+        identical(@dance.phase, then.phase)
+      }
   } else {
     identical(self, old self)
   }
