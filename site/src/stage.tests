@@ -2,6 +2,7 @@
 // pixels to the centimeter, and the dancer's feet are at (600, 770).
 import test_tabs { BrowserTab, css, wait }
 import ./helpers { hold_space, hop, leap, recover, start_dance }
+import ./rules/point { Point, at }
 
 with test_tabs
 
@@ -91,6 +92,41 @@ test "the spark goes round the dial while the dancer is tucked, and stays where 
   hold_space(tab, 250ms)
   wait(400ms)
   expect color(tab, 312.0, 330.0) == "#1b1730" and color(tab, 600.0, 618.0) != "#1b1730"
+}
+
+// The pixel that's so many degrees past the top of the dial, in a full leap at the first hat.
+fn on_dial(degrees: F64, radius: F64 = 264.0) -> Point {
+  at(600.0, 330.0) - at(0.0, radius).turned(-degrees)
+}
+
+// This looks at a petal, since a rose has a hole in the middle.
+fn spark_color(tab: BrowserTab, degrees: F64) -> Text {
+  color(tab, on_dial(degrees).x + 5.0, on_dial(degrees).y - 12.0)
+}
+
+// Leaps at the first hat, and starts a tuck some time after the takeoff.
+fn tuck_after(delay: Duration) -> BrowserTab {
+  tab = start_dance(frame_rate: 5)
+  hop(tab, 2)
+  hold_space(tab, 1200ms)
+  tab.resize(1200, 1038)
+  tab.set_frame_rate(20)
+  wait(delay)
+  tab.key_down("space")
+  tab
+}
+
+test "after a slow tuck, the spark is green if he'll win the hat, and not if he'll only land" {
+  set_time_limit(2m)
+  (length, degrees, is_green, verdict) =
+    each((450ms, -18.0, true, "The hat is down!"), (550ms, 18.0, false, "Missed!"))
+  tab = tuck_after(500ms)
+  wait(length)
+  tab.key_up("space")
+  wait(50ms)
+  expect (spark_color(tab, degrees) == green) == is_green
+  wait(1s)
+  expect tab.texts(css(".coach strong")) == [verdict]
 }
 
 test "each point of momentum lights one rose of the ladder, from the bottom" {
