@@ -6,6 +6,7 @@ import ../rules/body { center_height }
 import ../rules/crouch
 import ../rules/dance { Dance }
 import ../rules/flight { Path, degree }
+import ../rules/green { is_spark_green }
 import ../rules/point { Point, at }
 import ../rules/pose { ease }
 import ./ink { Pen }
@@ -62,7 +63,7 @@ fn draw_dial(pen: Pen, attempt: Attempt) {
 
   spark = center + at(0.0, dial_radius).turned(angle)
   ink.disc(pen, spark, 13.0, ink.night)
-  ink.rose(pen, spark, 10.5, if attempt.landing() == :upright { ink.green } else { ink.gold })
+  ink.rose(pen, spark, 10.5, if is_spark_green(attempt) { ink.green } else { ink.gold })
 }
 
 fn draw_timing(pen: Pen, landing: Int, since: Int) {

@@ -122,3 +122,15 @@ proof fn as_the_leg_goes_out(start: Dance, count: Int) {
 
   if count > 0 { as_the_leg_goes_out(start, count - 1) }
 }
+
+// At any moment of any leap, a player who lets go, and presses no more, wins the hat if the spark
+// was green, and otherwise doesn't.
+pub fn green_means_the_hat(take dance: Dance, leap: Attempt) -> Bool {
+  proved require dance.phase == :leaping(leap)
+  claim result
+
+  hats = dance.contest.trophies.size
+  dance.release()
+  dance.advance(leap.flight.time_left())
+  dance.contest.trophies.size == hats + if is_spark_green(leap) { 1 } else { 0 }
+}
