@@ -63,7 +63,12 @@ fn draw_dial(pen: Pen, attempt: Attempt) {
 
   spark = center + at(0.0, dial_radius).turned(angle)
   ink.disc(pen, spark, 13.0, ink.night)
-  ink.rose(pen, spark, 10.5, if is_spark_green(attempt) { ink.green } else { ink.gold })
+  ink.rose(pen, spark, 10.5, spark_color(attempt))
+}
+
+fn spark_color(attempt: Attempt) -> Literal {
+  if is_spark_green(attempt) { return ink.green }
+  if attempt.landing() == :upright { ink.white } else { ink.gold }
 }
 
 fn draw_timing(pen: Pen, landing: Int, since: Int) {

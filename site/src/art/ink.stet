@@ -7,6 +7,7 @@ pub type Pen = CanvasRenderingContext2D
 
 pub const night = "#1b1730"
 pub const black = "#211c2b"
+pub const white = "#ffffff"
 pub const cream = "#fff4dc"
 pub const gold = "#ffc857"
 pub const red = "#d2352f"

@@ -5,7 +5,7 @@ import ./beat
 import ./contest { Contest, Trophy }
 import ./crouch
 import ./flight { Flight, Path }
-import ./green { is_spark_green }
+import ./green { is_spark_green, left_alone }
 import ./tally { Tally }
 
 part proofs/dance

@@ -131,6 +131,26 @@ pub fn green_means_the_hat(take dance: Dance, leap: Attempt) -> Bool {
 
   hats = dance.contest.trophies.size
   dance.release()
+  proof with_the_button_up(dance, leap, leap.flight.time_left())
   dance.advance(leap.flight.time_left())
   dance.contest.trophies.size == hats + if is_spark_green(leap) { 1 } else { 0 }
+}
+
+proof fn with_the_button_up(start: Dance, leap: Attempt, count: Int) {
+  require start.phase == :leaping(leap) and not start.is_held
+  require 0 <= count <= leap.flight.time_left()
+
+  spec hats = start.contest.trophies.size
+  claim if after_ticks(start, count) is some(now) {
+    not now.is_held
+      and left_alone(leap, count) is some(flown)
+      and flown.flight.time_left() == leap.flight.time_left() - count
+      and if count < leap.flight.time_left() {
+        now.phase == :leaping(flown) and now.contest.trophies.size == hats
+      } else {
+        now.contest.trophies.size == hats + if flown.outcome() == :won { 1 } else { 0 }
+      }
+  }
+
+  if count > 0 { with_the_button_up(start, leap, count - 1) }
 }
