@@ -20,6 +20,7 @@ fn color(tab: BrowserTab, x: F64, y: F64) -> Text {
 
 const hat_black = "#211c2b"
 const green = "#6fe0a0"
+const white = "#ffffff"
 const cream = "#fff4dc"
 const patch = "#a92c2f"
 const cloth = "#7d1f27"
@@ -99,6 +100,11 @@ fn on_dial(degrees: F64, radius: F64 = 264.0) -> Point {
   at(600.0, 330.0) - at(0.0, radius).turned(-degrees)
 }
 
+fn dial_color(tab: BrowserTab, degrees: F64, radius: F64 = 264.0) -> Text {
+  pixel = on_dial(degrees, radius: radius)
+  color(tab, pixel.x, pixel.y)
+}
+
 // This looks at a petal, since a rose has a hole in the middle.
 fn spark_color(tab: BrowserTab, degrees: F64) -> Text {
   color(tab, on_dial(degrees).x + 5.0, on_dial(degrees).y - 12.0)
@@ -127,6 +133,20 @@ test "after a slow tuck, the spark is green if he'll win the hat, and not if he'
   expect (spark_color(tab, degrees) == green) == is_green
   wait(1s)
   expect tab.texts(css(".coach strong")) == [verdict]
+}
+
+test "after a slow tuck, the green ends just past the top, and then the coach calls the white" {
+  set_time_limit(2m)
+  tab = tuck_after(500ms)
+  wait(50ms)
+  expect [-39.0, 1.0, 3.0, 39.0].map(degrees => dial_color(tab, degrees))
+    == [green, green, white, white]
+  wait(400ms)
+  expect tab.texts(css(".coach strong")) == ["Let go in the green!"]
+  expect spark_color(tab, -18.0) == green
+  wait(100ms)
+  expect tab.texts(css(".coach strong")) == ["Let go in the white, to land"]
+  expect spark_color(tab, 18.0) == white and dial_color(tab, -18.0) == green
 }
 
 test "each point of momentum lights one rose of the ladder, from the bottom" {
