@@ -2,6 +2,7 @@
 // pixels to the centimeter, and the dancer's feet are at (600, 770).
 import test_tabs { BrowserTab, css, wait }
 import ./helpers { hold_space, hop, leap, recover, start_dance }
+import ./rules/helpers as model
 import ./rules/point { Point, at }
 
 with test_tabs
@@ -147,6 +148,35 @@ test "after a slow tuck, the green ends just past the top, and then the coach ca
   wait(100ms)
   expect tab.texts(css(".coach strong")) == ["Let go in the white, to land"]
   expect spark_color(tab, 18.0) == white and dial_color(tab, -18.0) == green
+}
+
+test "each part of the dial shows what letting go there would do, however late the tuck" {
+  set_time_limit(3m)
+  delay = each(0, 200, 700, 900)
+  tab = tuck_after(Duration.from_ms(delay))
+  wait(50ms)
+
+  // Each millisecond of tuck moves the spark by 0.36 degrees, so this goes 41 degrees to each side.
+  for length in 386..=614 by 12 {
+    attempt = model.leap(1200, 310, delay, delay + length)
+    (is_won, is_upright) = (attempt.outcome() == :won, attempt.landing() == :upright)
+    degrees = 0.36 * F64(length - 500)
+    shown = dial_color(tab, degrees)
+    expect (length, shown == green, shown == white) == (length, is_won, is_upright and not is_won)
+
+    // The green is the wider, so it can be told from the white without its color.
+    edge = dial_color(tab, degrees, radius: 274.0)
+    expect (length, edge == shown and is_upright) == (length, is_won)
+  }
+}
+
+test "the dial promises nothing before a tuck, or after one" {
+  set_time_limit(2m)
+  tab = tuck_after(200ms)
+  wait(each(0ms, 200ms))
+  tab.key_up("space")
+  wait(50ms)
+  expect [-30.0, 0.0, 35.0].all(degrees => not [green, white].has(dial_color(tab, degrees)))
 }
 
 test "each point of momentum lights one rose of the ladder, from the bottom" {
