@@ -69,7 +69,7 @@ pub spec fn is_next_step(before: Attempt, after: Attempt, is_tucked: Bool) -> Bo
       }
 }
 
-fn touch(flight: Flight, hat_height: Int) -> Touch? {
+pub fn touch(flight: Flight, hat_height: Int) -> Touch? {
   spec by_foot = Body.in_leap(flight).foot_touches(hat_position(hat_height), hat_radius)
   spec by_other = Body.in_leap(flight).other_part_touches(hat_position(hat_height), hat_radius)
   claim (result is none) == (not by_foot and not by_other)

@@ -116,3 +116,48 @@ pub fn Body.other_part_touches(self, center: Point, radius: F64) -> Bool {
 fn is_near_limb(point: Point, reach: F64, root: Point, joint: Point, end: Point) -> Bool {
   point.distance_to_line(root, joint) <= reach or point.distance_to_line(joint, end) <= reach
 }
+
+// Nearly every tuck opens through the same 111 poses. This keeps the body of each, upright and
+// centered on the origin, by how far its kick is out.
+pub type Shapes { by_kick: List<Body?> }
+
+pub fn Shapes.new() -> Shapes {
+  Shapes { by_kick: List<Body?>.filled(folding_time + 1, none) }
+}
+
+// How far a point is from the nearest part of a dancer in a leap.
+pub fn Shapes.distance(edit self, flight: Flight, point: Point) -> F64 {
+  is_usual = flight.fold + flight.kick == folding_time and flight.time_left() >= reaching_time
+  if not is_usual { return Body.in_leap(flight).distance_to(point) }
+
+  from_center = (point - center_in(flight)).turned(-F64(flight.angle) / F64(degree))
+  if @by_kick[flight.kick] is some(known) { return known.distance_to(from_center) }
+  shape = Body.around(Point {}, pose_in_leap(flight), 0.0)
+  @by_kick[flight.kick] = shape
+  shape.distance_to(from_center)
+}
+
+fn Body.distance_to(self, point: Point) -> F64 {
+  var nearest = (point - @head).length() - head_radius
+  nearest = min(nearest, point.distance_to_line(@hip, @shoulder) - back_radius)
+  for leg in @legs {
+    nearest = min(nearest, distance_to_limb(point, @hip, leg.knee, leg.ankle))
+    nearest = min(nearest, point.distance_to_line(leg.ankle, leg.toe) - foot_radius)
+  }
+
+  for arm in @arms {
+    nearest = min(nearest, distance_to_limb(point, @shoulder, arm.elbow, arm.hand))
+  }
+
+  nearest
+}
+
+fn distance_to_limb(point: Point, root: Point, joint: Point, end: Point) -> F64 {
+  min(point.distance_to_line(root, joint), point.distance_to_line(joint, end)) - limb_radius
+}
+
+// With no more tucking, no joint will move by more centimeters than this in a millisecond. The
+// fastest is the foot that kicks, until the leg is out.
+pub fn top_speed(flight: Flight) -> F64 {
+  if flight.fold == 0 and flight.kick == folding_time { 1.5 } else { 4.5 }
+}

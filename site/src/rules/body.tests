@@ -110,3 +110,27 @@ test "it's the leg that's kicked out that reaches the hat" {
   expect at(26.0, 310.0).distance_to_line(near.ankle, near.toe) <= 26.0
   expect at(26.0, 310.0).distance_to_line(far.ankle, far.toe) > 60.0
 }
+
+fn joints_from_center(flight: Flight) -> List<Point> {
+  body = Body.in_leap(flight)
+  var joints: List<Point> = [body.hip, body.shoulder, body.head]
+  for leg in body.legs { joints.extend([leg.knee, leg.ankle, leg.toe]) }
+  for arm in body.arms { joints.extend([arm.elbow, arm.hand]) }
+  joints.map(joint => joint - center_in(flight))
+}
+
+test "no joint beats the top speed, after a tuck of any length, early or late in a leap" {
+  set_time_limit(2m)
+  (start, length) = (each(1150, 1400, 1450, 1500, 1550, 1600, 1680), each(0..=110))
+  var flight = Flight(Path { jump: :leap, rise: 3000 })
+  for step in 0..start + length { flight.step(step >= start) }
+  while flight.time_left() > 0 {
+    (joints, limit) = (joints_from_center(flight), top_speed(flight))
+    flight.step(false)
+
+    // The center of the highest leap moves by up to 0.7 cm, which could be in the same direction.
+    for index, joint in joints_from_center(flight) {
+      expect (joint - joints[index]).length() + 0.7 <= limit
+    }
+  }
+}

@@ -110,6 +110,25 @@ pub fn Flight.stepped(take self, is_tucked: Bool) -> Flight {
   self
 }
 
+// The flight after some more milliseconds with the button up, without a step for each.
+pub fn Flight.opened_for(self, time: Int) -> Flight {
+  require 0 <= time <= @time_left()
+
+  Flight {
+    ..self,
+    elapsed: @elapsed + time,
+    angle: @angle + @path.spin(false) * time,
+    fold: max(@fold - time, 0),
+    kick: if @has_tucked { min(@kick + time, folding_time) } else { 0 },
+  }
+}
+
+pub proof fn opening_is_stepping(flight: Flight, time: Int) {
+  require 0 <= time < flight.time_left()
+  claim flight.opened_for(0) == flight
+  claim flight.opened_for(time).stepped(false) == flight.opened_for(time + 1)
+}
+
 fn eased(amount: Folding, is_growing: Bool) -> Folding {
   if is_growing { min(amount + 1, folding_time) } else { max(amount - 1, 0) }
 }

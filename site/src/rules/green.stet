@@ -1,5 +1,7 @@
 // When letting go of a tuck would win the hat. The spark, the dial and the coach call that green.
-import ./attempt { Attempt }
+import ./attempt { Attempt, Touch, hat_position, hat_radius, touch, upright_leeway }
+import ./body { Shapes, top_speed }
+import ./flight { full_turn }
 
 // This flies the rest of the leap, with no more tucking, until its outcome is settled.
 pub fn is_spark_green(attempt: Attempt) -> Bool {
@@ -44,4 +46,54 @@ proof fn it_stays_settled(attempt: Attempt, from: Int, to: Int) {
   }
 
   if to > from { it_stays_settled(attempt, from, to - 1) }
+}
+
+// A pass of the spark over the top of the dial. `tuck` is the leap as its tuck began, and `turns`
+// is how many somersaults the dancer makes if he lets go on this pass.
+pub data Pass { tuck: Attempt, turns: Int }
+
+// The turns of the pass that the spark is on, or else of its next.
+pub fn turns_ahead(attempt: Attempt) -> Int {
+  spec angle = attempt.flight.landing_angle()
+  claim 360_000 * result - 320_000 < angle <= 360_000 * result + 40_000
+
+  (attempt.flight.landing_angle() - upright_leeway).ceil_div(full_turn)
+}
+
+// The first and the last of a run of the spark's angles, which go on counting past a full turn.
+pub data Stretch { from: Int, to: Int }
+
+// Where the spark is green on a pass. Every millisecond is tried, since a foot that only grazes the
+// hat can leave gaps of just one.
+pub fn forecast(pass: Pass) -> List<Stretch> {
+  var ahead = copy pass.tuck, shapes = Shapes(), green = List<Stretch>(), was_green = false
+  while ahead.flight.time_left() > 0 and turns_ahead(ahead) <= pass.turns {
+    angle = ahead.flight.landing_angle()
+    is_green = turns_ahead(ahead) == pass.turns
+      and ahead.landing() == :upright
+      and foreseen_touch(ahead, edit shapes)?.part == :foot
+    if is_green and not was_green { green.push(Stretch { from: angle, to: angle }) }
+    if is_green { green[green.size - 1].to = angle }
+    was_green = is_green
+    ahead.step(true)
+  }
+
+  green
+}
+
+// The leap's first touch, with no more tucking. A forecast needs hundreds of these within a frame,
+// so this skips the milliseconds in which no part could get to the hat.
+fn foreseen_touch(attempt: Attempt, edit shapes: Shapes) -> Touch? {
+  if attempt.first_touch is not none { return attempt.first_touch }
+  var flight = copy attempt.flight, stride = 1
+  while stride <= flight.time_left() {
+    flight = flight.opened_for(stride)
+    gap = shapes.distance(flight, hat_position(attempt.hat_height)) - hat_radius
+
+    // The gap is rounded differently from a touch, so it only says when to look for one.
+    if gap < 0.01 and touch(flight, attempt.hat_height) is some(first) { return first }
+    stride = max((gap / top_speed(flight)).ceil().to_int_clamped(), 1)
+  }
+
+  none
 }
