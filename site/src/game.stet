@@ -1,4 +1,5 @@
 // The page's state, which is one Session. Every `now` here is on the page's clock.
+import ./rules/green { forecast }
 import ./rules/session { Holder, Session }
 
 var current = Session()
@@ -9,6 +10,10 @@ pub live started_at = @current.started_at
 pub live is_over = @current.is_over()
 pub live can_start = @current.can_start()
 pub live can_pause = @current.can_pause()
+
+// A forecast is too slow for every frame, so it follows the pass and not the dance.
+live pass = @current.dance.pass()
+pub live dial_green = @pass.map(forecast) else []
 
 pub fn start(now: F64) { @current.start(now) }
 pub fn catch_up(now: F64) { @current.catch_up(now) }

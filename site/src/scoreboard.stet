@@ -31,7 +31,7 @@ pub view Scoreboard() {
 }
 
 pub view Coach() {
-  live advice = coach.advise(game.dance)
+  live advice = coach.advise(game.dance, game.dial_green)
   live verdict = game.dance.last_leap.map(attempt => coach.verdict(attempt))
 
   <p class="coach {@advice.tone.name}">

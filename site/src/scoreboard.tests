@@ -43,7 +43,10 @@ test "on a phone, nothing hides the leap at the seventh hat" {
   hop(tab, 8)
   hold_space(tab, 1200ms)
   tab.set_frame_rate(20)
-  wait(500ms)
+  wait(450ms)
+
+  // The dial has its green only in a tuck.
+  tab.key_down("space")
   for (width, height) in [(390, 740), (360, 640)] {
     tab.resize(width, height)
     wait(100ms)

@@ -6,7 +6,7 @@ import ../rules/body { center_height }
 import ../rules/crouch
 import ../rules/dance { Dance }
 import ../rules/flight { Path, degree }
-import ../rules/green { is_spark_green }
+import ../rules/green { Stretch, is_spark_green }
 import ../rules/point { Point, at }
 import ../rules/pose { ease }
 import ./ink { Pen }
@@ -15,12 +15,13 @@ import ./motion { pulse }
 const ladder_x = -52.0
 const dial_radius = 132.0
 
-pub fn draw(pen: Pen, dance: Dance) {
+pub fn draw(pen: Pen, dance: Dance, dial_green: [Stretch]) {
   match dance.phase {
     :standing(_) | :crouching(_) | :hopping(_) => draw_ladder(pen, dance)
-    :leaping(attempt) => draw_dial(pen, attempt)
+    :leaping(attempt) if dance.is_held => draw_dial(pen, attempt, dial_green)
+    :leaping(attempt) => draw_dial(pen, attempt, none)
     :recovering(since, attempt) => {
-      ink.faded(pen, 1.0 - ease(dance.time - since - 400, 500), () => draw_dial(pen, attempt))
+      ink.faded(pen, 1.0 - ease(dance.time - since - 400, 500), () => draw_dial(pen, attempt, none))
     }
   }
 
@@ -52,19 +53,32 @@ fn draw_reach(pen: Pen, path: Path, hat_height: Int) {
   ink.line(pen, ends, 3.5, if reach >= hat_height { ink.green } else { ink.cream })
 }
 
-// The spark shows where the dancer's head will point when he lands, if he tucks no more.
-fn draw_dial(pen: Pen, attempt: Attempt) {
+// The spark shows where the dancer's head will point when he lands, if he tucks no more. The green
+// and the white belong to a tuck, so outside one, two notches just mark where he'd be upright.
+fn draw_dial(pen: Pen, attempt: Attempt, dial_green: [Stretch]?) {
   center = at(0.0, center_height + F64(attempt.flight.path.rise) / 10.0)
-  (angle, leeway) =
-    (F64(attempt.flight.landing_angle()) / F64(degree), F64(upright_leeway / degree))
+  (angle, leeway) = (in_degrees(attempt.flight.landing_angle()), in_degrees(upright_leeway))
   ink.arc(pen, center, dial_radius, (0.0, 360.0), 13.0, "rgb(27 23 48 / 0.28)")
-  ink.arc(pen, center, dial_radius, (-leeway, leeway), 9.0, ink.green)
   ink.arc(pen, center, dial_radius, (max(180.0, angle - 180.0), angle), 4.0, ink.gold)
+  if dial_green is some(stretches) {
+    ink.arc(pen, center, dial_radius, (-leeway, leeway), 13.0, ink.night)
+    ink.arc(pen, center, dial_radius, (-leeway, leeway), 4.5, ink.white)
+    for stretch in stretches {
+      ends = (in_degrees(stretch.from), in_degrees(stretch.to))
+      ink.arc(pen, center, dial_radius, ends, 13.0, ink.green)
+    }
+  } else {
+    for end in [-leeway, leeway] {
+      ink.arc(pen, center, dial_radius, (end - 0.7, end + 0.7), 13.0, ink.gold)
+    }
+  }
 
   spark = center + at(0.0, dial_radius).turned(angle)
   ink.disc(pen, spark, 13.0, ink.night)
   ink.rose(pen, spark, 10.5, spark_color(attempt))
 }
+
+fn in_degrees(angle: Int) -> F64 { F64(angle) / F64(degree) }
 
 fn spark_color(attempt: Attempt) -> Literal {
   if is_spark_green(attempt) { return ink.green }

@@ -77,12 +77,12 @@ pub fn faded(pen: Pen, opacity: F64, draw: fn()) {
   pen.restore()
 }
 
-// Part of a circle. The angles are in degrees, clockwise from its top.
+// Part of a circle, which ends just at its angles. They're in degrees, clockwise from its top.
 pub fn arc(pen: Pen, center: Point, radius: F64, angles: (F64, F64), width: F64, color: Str) {
   (from, to) = ((90.0 - angles.0).to_radians(), (90.0 - angles.1).to_radians())
   pen.begin_path()
   pen.arc(center.x, center.y, radius, from, to, counterclockwise: true)
-  pen.line_cap = :round
+  pen.line_cap = :butt
   pen.line_width = width
   pen.stroke_style = color
   pen.stroke()

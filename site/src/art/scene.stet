@@ -1,6 +1,7 @@
 // Paints one frame. It depends on nothing but the dance, so a paused dance is a still picture.
 import browser
 import ../rules/dance { Dance }
+import ../rules/green { Stretch }
 import ../rules/point { at }
 import ./beat_band
 import ./camera { Camera, Screen, apron_height }
@@ -15,7 +16,7 @@ import ./ink { Pen }
 import ./landscape
 import ./motion
 
-pub fn paint(pen: Pen, screen: Screen, dance: Dance) {
+pub fn paint(pen: Pen, screen: Screen, dance: Dance, dial_green: [Stretch]) {
   pole_height = hat.pole_height(dance)
   dusk = landscape.dusk_at(pole_height)
   (far, near) = (Camera.for_distance(screen), Camera(screen, pole_height))
@@ -30,7 +31,7 @@ pub fn paint(pen: Pen, screen: Screen, dance: Dance) {
   hat.draw_halo(pen, dance)
   folk.draw(pen, dance)
   holder.draw(pen, hat.pole_tip(dance))
-  guides.draw(pen, dance)
+  guides.draw(pen, dance, dial_green)
   draw_dancer(pen, dance)
 
   near.use_pixels(pen)

@@ -4,15 +4,17 @@ import ./contest { in_meters }
 import ./crouch
 import ./dance { Dance }
 import ./flight { full_turn }
+import ./green { Stretch }
 
 pub type Tone = plain | good | bad
 pub data Advice { call: Text, detail: Text = "", tone: Tone = :plain }
 
-pub fn advise(dance: Dance) -> Advice {
+pub fn advise(dance: Dance, dial_green: [Stretch]) -> Advice {
   match dance.phase {
     :standing(_) | :hopping(_) => on_the_floor(dance)
     :crouching(_) => in_a_crouch(dance)
-    :leaping(attempt) => in_the_air(attempt, dance.is_held)
+    :leaping(attempt) if dance.is_held => in_a_tuck(attempt, dial_green)
+    :leaping(attempt) => in_the_air(attempt)
     :recovering(_, attempt) => verdict(attempt)
   }
 }
@@ -54,8 +56,14 @@ fn in_a_crouch(dance: Dance) -> Advice {
   Advice { call: "Let go on a rose!", detail: "Then hold again at once, to tuck.", tone: :good }
 }
 
-fn in_the_air(attempt: Attempt, is_tucked: Bool) -> Advice {
-  if is_tucked { return Advice { call: "Let go in the green!" } }
+fn in_a_tuck(attempt: Attempt, dial_green: [Stretch]) -> Advice {
+  is_green_left = dial_green.any(stretch => stretch.to >= attempt.flight.landing_angle())
+  Advice {
+    call: if is_green_left { "Let go in the green!" } else { "Let go in the white, to land" },
+  }
+}
+
+fn in_the_air(attempt: Attempt) -> Advice {
   if attempt.landing() == :upright { return Advice { call: "Stretch, and land", tone: :good } }
   if attempt.landing() == :short { return Advice { call: "Hold to tuck!" } }
   Advice { call: "Too far!", tone: :bad }

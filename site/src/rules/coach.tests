@@ -1,4 +1,6 @@
+import ./green { Pass, forecast, is_spark_green }
 import ./helpers { leap }
+import ./teacher
 
 test "a foul and a late kick each get their own lesson" {
   expect lesson(leap(1200, 310, 0, 800)) == "A foot has to touch the hat first."
@@ -30,4 +32,42 @@ test "each lesson is about something that really went wrong" {
   }
 
   expect is_true
+}
+
+// The teacher dances up to the takeoff for a hat. The first is 0.
+fn at_takeoff(round: Int) -> Dance {
+  var dance = Dance()
+  while dance.contest.round() < round or dance.phase is not :leaping(_) {
+    teacher.perform(edit dance, 1)
+  }
+
+  dance
+}
+
+test "in a tuck, the coach calls the green just while some is left on the spark's pass" {
+  set_time_limit(2m)
+  (round, delay, earlier_tuck) = (each(0, 3, 6), each(0, 500, 900), each(0, 50, 300))
+  var dance = at_takeoff(round)
+  dance.press()
+  dance.advance(earlier_tuck)
+  dance.release()
+  dance.advance(delay)
+  dance.press()
+
+  var calls = List<(Int, Text)>(), green_angles = List<Int>()
+  var last_pass: Pass? = none, dial_green = List<Stretch>()
+  while dance.phase is :leaping(attempt) {
+    pass = dance.pass() else panic("he's tucked")
+    if last_pass != pass { dial_green = forecast(pass) }
+    last_pass = pass
+    calls.push((attempt.flight.landing_angle(), advise(dance, dial_green).call))
+    if is_spark_green(attempt) { green_angles.push(attempt.flight.landing_angle()) }
+    dance.tick()
+  }
+
+  for (angle, call) in calls {
+    end_of_pass = angle + (40_000 - angle).floor_mod(360_000)
+    is_left = green_angles.any(later => angle <= later <= end_of_pass)
+    expect call == if is_left { "Let go in the green!" } else { "Let go in the white, to land" }
+  }
 }

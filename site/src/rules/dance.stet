@@ -5,7 +5,7 @@ import ./beat
 import ./contest { Contest, Trophy }
 import ./crouch
 import ./flight { Flight, Path }
-import ./green { is_spark_green, left_alone }
+import ./green { Pass, is_spark_green, left_alone, turns_ahead }
 import ./tally { Tally }
 
 part proofs/dance
@@ -40,10 +40,17 @@ pub type Dance {
   pub readonly last_leap: Attempt? = none,
   pressed_at: Int = 0,
   will_rebound: Bool = false,
+  // The leap as it was when the latest tuck began.
+  tuck: Attempt? = none,
 }
   claim 0 <= @pressed_at <= @time
   claim if @phase is :crouching(since) { @is_held and @pressed_at <= since }
   claim if @will_rebound { not @is_held and is_nearly_free(self) }
+  claim if @is_held and @phase is :leaping(attempt) {
+    @tuck is some(tuck)
+      and tuck.flight.path == attempt.flight.path
+      and attempt.flight.elapsed - tuck.flight.elapsed == @time - @pressed_at
+  }
   claim match @phase {
     :standing(since) | :crouching(since) => 0 <= since <= @time and not @contest.is_over()
     :hopping(flight) => flight.time_left() > 0 and not @contest.is_over()
@@ -124,6 +131,15 @@ pub fn Dance.next_landing(self) -> Int? {
   @time + (try @aim()).jump.duration()
 }
 
+// The spark's present or next pass over the top, while the dancer is tucked in a leap.
+pub fn Dance.pass(self) -> Pass? {
+  claim (result is not none) == (@is_held and @phase is :leaping(_))
+
+  :leaping(attempt) = @phase else return none
+  if not @is_held { return none }
+  Pass { tuck: try @tuck, turns: turns_ahead(attempt) }
+}
+
 pub fn Dance.is_ready_to_leap(self) -> Bool {
   // The first hat takes two hops, and the last takes all eight, so none is out of reach.
   claim result == (@tally.momentum >= min(@contest.trophies.size, 6) + 2)
@@ -141,6 +157,7 @@ pub fn Dance.press(edit self) {
   }
 
   if not @is_held { @pressed_at = @time }
+  if not @is_held and @phase is :leaping(attempt) { @tuck = attempt }
   @is_held = true
   @will_rebound = false
   if @phase is :standing(_) { @phase = :crouching(@time) }
@@ -372,6 +389,8 @@ spec fn is_judged(flown: Attempt, time: Int, before: Contest, after: Contest) ->
 }
 
 fn Dance.stand(edit self, since: Int) {
+  proved require @phase == :standing(since)
+
   @time += 1
   if @time - since >= rest_time and @time % beat.length == 0 { @tally.cool_down() }
 }

@@ -155,7 +155,7 @@ test "a pause keeps a leap's tuck, for the button to take up or for Escape to dr
   expect flight_in(session.dance.phase)?.fold == if is_by_button { 110 } else { 0 }
 }
 
-test "the press that ends a pause is no tuck once the spark is in the green" {
+test "the press that ends a pause is no tuck once he would land upright" {
   var session = started()
   tap(edit session, 0, 600)
   tap(edit session, 800, 1400)
