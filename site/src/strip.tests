@@ -70,6 +70,16 @@ test "the strip can be saved as a picture, with a frame for each hat" {
   expect (file.body.be32(16), file.body.be32(20)) == (some(1032), some(360))
 }
 
+test "seven hats outlast a player who goes on tapping Space to the tune" {
+  set_time_limit(3m)
+  tab = start_dance(frame_rate: 2)
+  win_hats(tab, 7)
+  won = captions(tab)
+  hop(tab, 4)
+  expect tab.is_visible("Hat 1 of 7")
+  expect won.size == 7 and captions(tab) == won and tab.is_visible("Last dance")
+}
+
 const stage = css("#stage")
 
 fn swipe_up(tab: BrowserTab) {
