@@ -80,6 +80,39 @@ test "seven hats outlast a player who goes on tapping Space to the tune" {
   expect won.size == 7 and captions(tab) == won and tab.is_visible("Last dance")
 }
 
+type Exit = start_over | reload | reload_and_watch | reload_and_dance
+
+fn leave(tab: BrowserTab, exit: Exit) {
+  if exit != :start_over { tab.reload() }
+  match exit {
+    :start_over => {
+      if tab.is_visible("Start dancing") { tab.click("Start dancing") }
+      tab.click("Pause")
+      tab.click("Start over")
+    }
+    :reload => {}
+    :reload_and_watch => wait(5s)
+    :reload_and_dance => {
+      tab.press("space")
+      leap(tab, 100ms)
+      recover()
+    }
+  }
+}
+
+test "no two ways of leaving a dance lose its hat" {
+  set_time_limit(3m)
+  tab = start_dance(frame_rate: 2)
+  hop(tab, 2)
+  wait(200ms)
+  leap(tab, 500ms)
+  wait(500ms)
+  for exit in [each(Exit.all), each(Exit.all)] {
+    leave(tab, exit)
+    expect captions(tab) == ["3.10 m late"] and tab.is_visible("Last dance")
+  }
+}
+
 const stage = css("#stage")
 
 fn swipe_up(tab: BrowserTab) {

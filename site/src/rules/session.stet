@@ -1,5 +1,6 @@
 // A dance as it's played on the page: its clock, its pause, and who is holding the button. Every
 // `now` is on the page's clock, and is the time stamp of a frame or of an event.
+import ./contest { Contest }
 import ./dance { Dance, after_ticks, flight_in, recovery_time }
 import ./teacher
 
@@ -35,6 +36,14 @@ pub type Session {
       }
     }
   }
+  // The player's latest hats stay until the player wins another, and are never the teacher's.
+  claim every method {
+    if @mode != :watching and @dance.contest.trophies.size > old @dance.contest.trophies.size {
+      identical(@latest_hats().trophies, @dance.contest.trophies)
+    } else {
+      identical(@latest_hats().trophies, old @latest_hats().trophies)
+    }
+  }
 
 // Whether the result, which comes up 1.8 s after the last landing, has by then had 1.5 s to be
 // read.
@@ -43,6 +52,10 @@ spec fn is_result_read(dance: Dance, time: Int) -> Bool {
 }
 
 pub fn Session.new() -> Session { Session {} }
+
+pub fn Session.latest_hats(self) -> Contest {
+  if @mode == :watching { Contest() } else { @dance.contest }
+}
 
 pub fn Session.is_over(self) -> Bool { @mode != :watching and @dance.is_over() }
 pub fn Session.can_pause(self) -> Bool { @mode == :playing and not @dance.contest.is_over() }
