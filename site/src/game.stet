@@ -1,4 +1,5 @@
 // The page's state, which is one Session. Every `now` here is on the page's clock.
+import ./rules/contest { Contest }
 import ./rules/green { forecast }
 import ./rules/session { Holder, Session }
 
@@ -10,6 +11,9 @@ pub live started_at = @current.started_at
 pub live is_over = @current.is_over()
 pub live can_start = @current.can_start()
 pub live can_pause = @current.can_pause()
+pub live hats_won = @current.hats_won()
+pub live strip = @current.strip()
+pub live shows_last_dance = @current.shows_last_dance()
 
 // A forecast is too slow for every frame, so it follows the pass and not the dance.
 live pass = @current.dance.pass()
@@ -22,6 +26,7 @@ pub fn release(by: Holder, now: F64) { @current.release(by, now) }
 pub fn cancel(by: Holder) { @current.cancel(by) }
 pub fn pause() { @current.pause() }
 pub fn toggle_pause(now: F64) { @current.toggle_pause(now) }
+pub fn recall(kept: Contest) { @current.recall(kept) }
 
 task pause_when_left {
   loop {

@@ -234,7 +234,7 @@ fn click_in_place(tab: BrowserTab) {
   tab.pointer_up()
 }
 
-test "a stray tap where Dance again has just appeared doesn't wipe the strip" {
+test "a stray tap where Dance again has just appeared doesn't dismiss the result" {
   set_time_limit(2m)
   tab = start_dance(frame_rate: 5)
   tab.point_at(stage, 90.0, 215.0)
@@ -245,7 +245,7 @@ test "a stray tap where Dance again has just appeared doesn't wipe the strip" {
   expect tab.is_disabled("Dance again")
   wait(1600ms)
   click_in_place(tab)
-  expect tab.count(css(".won")) == 0 and tab.is_visible("Hat 1 of 7")
+  expect tab.count(css(".last-dance .won")) == 1 and tab.is_visible("Hat 1 of 7")
 }
 
 test "all seven hats make a champion, even at four frames a second" {

@@ -1,7 +1,8 @@
-// The player's best figures, which this browser keeps between visits.
+// The player's best figures and latest hats, which this browser keeps between visits.
 import json { Json }
 import storage
 import ./game
+import ./rules/contest { Contest }
 
 pub data Best { hats: Int = 0, streak: Int = 0 }
 Best is Json
@@ -25,4 +26,19 @@ task keep_best {
   if hats > @best.hats or streak > @best.streak {
     @saved.change(it => it = Best { hats: max(it.hats, hats), streak: max(it.streak, streak) })
   }
+}
+
+live kept_strip = storage.slot("strip", Contest(), shows_notice: false)
+
+// Only a win saves, so a tab that's left open never replaces the hats that another won later.
+task keep_strip {
+  restart on game.hats_won
+
+  if game.hats_won > 0 { @kept_strip.set(game.dance.contest) }
+}
+
+task recall_strip {
+  restart on @kept_strip.value
+
+  game.recall(@kept_strip.value)
 }

@@ -27,6 +27,21 @@
 .next { color: var(--cream) }
 .next .frame { border-color: var(--gold) }
 
+/* The last dance's pictures make room for their mark, and lose their gold. */
+.shelf { position: relative }
+.last-dance .strip { padding-top: 20px }
+.last-dance .won .frame { box-shadow: 0 0 0 1.5px #4a4266 }
+
+h2 {
+  position: absolute;
+  inset: 0 0 auto;
+  margin: 0;
+  color: var(--gold);
+  font: 700 0.75rem / 19px var(--font-sans);
+  letter-spacing: 0.12em;
+  text-align: center;
+}
+
 p {
   margin: 5px 0 0;
   font: 700 0.95rem / 1.3 var(--font-heading);

@@ -5,20 +5,25 @@ import ./game
 import ./rules/contest { Trophy, hat_height_in, in_meters, rounds }
 
 pub view Strip() {
-  live trophies = game.dance.contest.trophies
-
-  <ol class="strip" aria-label="Hats won">
-    for round in 0..rounds {
-      if @trophies.get(round) is some(trophy) {
-        <Keepsake trophy={trophy}/>
-      } else {
-        <li class="waiting" class.next={round == @trophies.size}>
-          <div class="frame"></div>
-          <p>{in_meters(hat_height_in(round))}</p>
-        </li>
+  <div class="shelf" class.last-dance={game.shows_last_dance}>
+    if game.shows_last_dance { <h2>"Last dance"</h2> }
+    <ol
+      class="strip"
+      aria-label={if game.shows_last_dance { "Hats won in the last dance" } else { "Hats won" }}
+    >
+      for round in 0..rounds {
+        if game.strip.get(round) is some(trophy) {
+          // A picture is painted once, so another leap in the same place needs a new one.
+          <Keepsake key={trophy} trophy={trophy}/>
+        } else {
+          <li class="waiting" class.next={round == game.strip.size and not game.shows_last_dance}>
+            <div class="frame"></div>
+            <p>{in_meters(hat_height_in(round))}</p>
+          </li>
+        }
       }
-    }
-  </ol>
+    </ol>
+  </div>
 }
 
 view Keepsake(trophy: Trophy) {

@@ -22,8 +22,10 @@ test "the strip records each success, with its height and its timing, and no fai
   expect tab.texts(css(".waiting p")) == ["3.70 m", "4.00 m", "4.30 m", "4.60 m", "4.90 m"]
 
   tab.click("Pause")
+  expect not tab.is_visible("Last dance")
   tab.click("Start over")
-  expect captions(tab) == []
+  expect captions(tab) == ["3.10 m on beat", "3.40 m late"] and tab.is_visible("Last dance")
+  expect tab.count(css(".next")) == 0
 }
 
 test "a picture shows the kick: a red vest lying back, under a black hat" {

@@ -1,4 +1,5 @@
 // One leap at the hat, and how it's judged.
+import json { Json }
 import ./body { Body }
 import ./flight { Flight, Path, Rise, degree, full_turn }
 import ./point { Point, at }
@@ -27,6 +28,8 @@ pub type Attempt {
   // The kick and the poses that the strip shows are moments of this same leap.
   claim if @first_touch is some(first) { is_moment_of(first.flight, @flight) }
   claim every snapshot in @snapshots { is_moment_of(snapshot, @flight) }
+
+pub Attempt is Json
 
 spec fn is_moment_of(moment: Flight, flight: Flight) -> Bool {
   moment.path == flight.path and moment.elapsed <= flight.elapsed

@@ -1,4 +1,5 @@
 // The rounds of a dance. As in the high jump, three misses at one height end it.
+import json { Json }
 import ./attempt { Attempt, landing_at }
 import ./beat { Timing }
 import ./flight { full_turn }
@@ -24,6 +25,9 @@ pub type Contest {
   }
   // The first was won at 3.10 m, and each of the others 30 cm above the one before.
   claim every round, trophy in @trophies { trophy.attempt.hat_height == 310 + 30 * round }
+
+// The browser keeps the trophies, for the strip.
+pub Contest is Json { skip misses }
 
 pub fn Contest.new() -> Contest { Contest {} }
 

@@ -1,5 +1,6 @@
 // A dancer in the air, a millisecond at a time. Heights are in millimeters and angles are in
 // thousandths of a degree, so that a spin in degrees a second is also the turn in one step.
+import json { Json }
 import ./beat
 
 // A hop is in the air for at least this long, and at most for a beat.
@@ -64,6 +65,8 @@ pub type Flight {
   claim 0 <= @elapsed <= @path.jump.duration()
   claim 0 <= @angle <= @elapsed * degree
   claim @has_tucked == (@fold > 0 or @kick > 0)
+
+pub Flight is Json
 
 pub fn Flight.new(path: Path) -> Flight { Flight { path } }
 

@@ -1,6 +1,6 @@
 // A dance as it's played on the page: its clock, its pause, and who is holding the button. Every
 // `now` is on the page's clock, and is the time stamp of a frame or of an event.
-import ./contest { Contest }
+import ./contest { Contest, Trophy }
 import ./dance { Dance, after_ticks, flight_in, recovery_time }
 import ./teacher
 
@@ -18,6 +18,8 @@ pub type Session {
   pub readonly dance: Dance = Dance(),
   // The page's time when the dance's clock read 0.
   pub readonly started_at: F64 = 0.0,
+  // The player's latest dance that won a hat, as it was at its last win.
+  pub readonly latest_hats: Contest = Contest(),
   // Only the key or the finger that pressed the button can let it go.
   holder: Holder? = none,
 }
@@ -37,11 +39,11 @@ pub type Session {
     }
   }
   // The player's latest hats stay until the player wins another, and are never the teacher's.
-  claim every method {
+  claim every method except [recall] {
     if @mode != :watching and @dance.contest.trophies.size > old @dance.contest.trophies.size {
-      identical(@latest_hats().trophies, @dance.contest.trophies)
+      identical(@latest_hats.trophies, @dance.contest.trophies)
     } else {
-      identical(@latest_hats().trophies, old @latest_hats().trophies)
+      identical(@latest_hats.trophies, old @latest_hats.trophies)
     }
   }
 
@@ -53,8 +55,28 @@ spec fn is_result_read(dance: Dance, time: Int) -> Bool {
 
 pub fn Session.new() -> Session { Session {} }
 
-pub fn Session.latest_hats(self) -> Contest {
-  if @mode == :watching { Contest() } else { @dance.contest }
+pub fn Session.hats_won(self) -> Int {
+  if @mode == :watching { 0 } else { @dance.contest.trophies.size }
+}
+
+pub fn Session.shows_last_dance(self) -> Bool {
+  claim result
+    == (@latest_hats.trophies.size > 0
+      and (@mode == :watching or @dance.contest.trophies.is_empty()))
+
+  @hats_won() == 0 and not @latest_hats.trophies.is_empty()
+}
+
+pub fn Session.strip(self) -> List<Trophy> {
+  if @shows_last_dance() { @latest_hats.trophies } else { @dance.contest.trophies }
+}
+
+// Takes the hats that the browser has kept, from an earlier visit or from another tab.
+pub fn Session.recall(edit self, kept: Contest) {
+  claim identical(self, Session { ..old self, latest_hats: @latest_hats })
+  claim identical(@latest_hats, if kept.trophies.is_empty() { old @latest_hats } else { kept })
+
+  if not kept.trophies.is_empty() { @latest_hats = kept }
 }
 
 pub fn Session.is_over(self) -> Bool { @mode != :watching and @dance.is_over() }
@@ -68,15 +90,17 @@ pub fn Session.can_start(self) -> Bool {
 }
 
 pub fn Session.start(edit self, now: F64) {
-  // A running dance is left alone until its result has been read. Otherwise nothing is left of the
-  // teacher's dance, or of the player's last.
+  // A running dance is left alone until its result has been read. Otherwise the new one has
+  // nothing from the teacher's, or from the player's last.
   claim if old @mode == :playing and not is_result_read(old @dance, old @dance.time) {
     identical(self, old self)
   } else {
     @mode == :playing and identical(@dance, Dance())
   }
 
-  if @can_start() { self = Session { mode: :playing, started_at: now } }
+  if @can_start() {
+    self = Session { mode: :playing, started_at: now, latest_hats: @latest_hats }
+  }
 }
 
 // How many milliseconds the dance is behind. It's negative if `now` is older than the last frame.
@@ -105,7 +129,11 @@ pub fn Session.catch_up(edit self, now: F64) {
 
   match @mode {
     :paused => return
-    :playing => @dance.advance(gap)
+    :playing => {
+      hats = @dance.contest.trophies.size
+      @dance.advance(gap)
+      if @dance.contest.trophies.size > hats { @latest_hats = @dance.contest }
+    }
     :watching => if @dance.is_over() {
       @restart_lesson(now)
     } else {
@@ -216,7 +244,7 @@ pub fn Session.toggle_pause(edit self, now: F64) {
 }
 
 fn Session.unpause(edit self, by: Holder?, now: F64) {
-  proved require by is not none or not @dance.is_held
+  proved require @mode == :paused and (by is not none or not @dance.is_held)
 
   @mode = :playing
   @holder = by
