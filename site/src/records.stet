@@ -1,4 +1,5 @@
 // The player's best figures and latest hats, which this browser keeps between visits.
+import crc
 import json { Json }
 import storage
 import ./game
@@ -28,7 +29,20 @@ task keep_best {
   }
 }
 
-live kept_strip = storage.slot("strip", Contest(), shows_notice: false)
+live kept_strip =
+  storage.slot("strip", Contest(), from_text: unsealed, to_text: sealed, shows_notice: false)
+
+// A changed digit could still read as a leap, with another picture, so the text has a checksum.
+fn sealed(hats: Contest) -> Text {
+  text = json.encode(hats)
+  "{crc.crc32(0, text)} {text}"
+}
+
+fn unsealed(kept: Str) -> Contest? {
+  (sum, some(text)) = kept.cut(' ') else return none
+  if sum != "{crc.crc32(0, text)}" { return none }
+  json.try_decode<Contest>(text)
+}
 
 // Only a win saves, so a tab that's left open never replaces the hats that another won later.
 task keep_strip {

@@ -1,5 +1,6 @@
 import test_tabs { BrowserTab, TestColor, css, open_tab, wait }
 import ./helpers { hop, leap, start_dance, win_hats }
+import ./rules/helpers as model
 
 with test_tabs
 
@@ -146,4 +147,45 @@ test "of two tabs that dance at once, the one that won a hat last has its strip 
   start_over(first)
   second.reload()
   expect last_dance(first) == ["3.10 m late"] and last_dance(second) == ["3.10 m late"]
+}
+
+fn one_hat() -> Contest {
+  var contest = Contest()
+  contest.record(model.leap(1200, 310, 200, 700), :early)
+  contest
+}
+
+test "a kept strip reads back, but not once it's cut short or any of its bytes is changed" {
+  text = sealed(one_hat())
+  expect unsealed(text) == one_hat()
+  for at in 0..text.size {
+    other = if text[at] == '1' { "2" } else { "1" }
+    expect unsealed(text[..at]) is none
+    expect unsealed("{text[..at]}{other}{text[at + 1..]}") is none
+  }
+}
+
+test "nor does one with the right checksum, if its hat wasn't won" {
+  (from, to) = each((`"foot"`, `"other"`), (`"first_touch"`, `"gone"`), (":310,", ":490,"))
+  text = json.encode(one_hat()).replace(from, to)
+  expect unsealed("{crc.crc32(0, text)} {text}") is none
+}
+
+test "a damaged strip is left out, the best figures stay, and the next hat is kept" {
+  set_time_limit(2m)
+  tab = start_dance(frame_rate: 2)
+  win_hats(tab, 1)
+  kept = tab.stored(:local, "strip") else panic("the hat was kept")
+  damaged: Text = each("{kept[..200]}", kept.replace("on_beat", "early"))
+  tab.store(:local, "strip", damaged)
+  tab.reload()
+  expect tab.count(css(".won")) == 0
+  wait(5s)
+  expect tab.count(css(".won")) == 1 and not tab.is_visible("Last dance")
+  expect tab.texts(css(".record")) == ["Your best: 1 hat, and a streak of 3."]
+
+  tab.press("space")
+  win_first_hat_late(tab)
+  tab.reload()
+  expect last_dance(tab) == ["3.10 m late"]
 }
