@@ -86,4 +86,7 @@ button.quiet:hover { background: rgb(255 244 220 / 0.24) }
 /* Here the title comes down over the band, with its own button on the left. */
 @media (max-width: 640px) and (max-height: 350px) {
   .stage:has(.title) .tools { left: auto; right: 16px }
+
+  /* Save the strip takes the right too. */
+  .stage:has(.title .quiet) .tools { top: 14px; bottom: auto }
 }

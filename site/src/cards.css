@@ -43,14 +43,21 @@ b, li::marker { color: var(--gold) }
   top: 42%;
   left: 50%;
   width: max-content;
+  max-width: calc(100% - 8px);
   translate: -50% -50%;
   justify-items: center;
 }
 
 .choices { display: flex; flex-wrap: wrap; align-items: center; gap: 10px 12px }
 .choices .hint { flex: 1 1 120px; margin: 0 }
+.paused .choices { justify-content: center }
 .result .choices button { padding-inline: 16px }
 .record { color: var(--gold) }
+
+/* Start and Save share a row, since a low window has no room for two. */
+.title .choices:has(.quiet) { display: grid; grid-template-columns: 1fr 1fr; column-gap: 6px; width: 100% }
+.title .choices:has(.quiet) button { padding-inline: 0; font-size: 0.9rem; white-space: nowrap }
+.title .choices .hint { grid-column: 1 / -1 }
 
 dl { display: grid; gap: 6px; width: 100% }
 dl div { display: flex; align-items: baseline; justify-content: space-between }

@@ -32,6 +32,7 @@ pub view Title() {
     </ol>
     <div class="choices">
       <SideButton class="call" on.use={game.start(value)}>"Start dancing"</SideButton>
+      <SaveButton/>
       <p class="hint">"One button: " <kbd>"Space"</kbd> ", a click or a touch."</p>
     </div>
     <Record/>
@@ -45,6 +46,7 @@ pub view Paused() {
     <div class="choices">
       <SideButton class="call" on.use={game.toggle_pause(value)}>"Dance on"</SideButton>
       <SideButton class="quiet" on.use={game.start(value)}>"Start over"</SideButton>
+      <SaveButton/>
     </div>
   </section>
 }
@@ -68,9 +70,15 @@ pub view Result() {
       <SideButton class="call" disabled={not game.can_start} on.use={game.start(value)}>
         "Dance again"
       </SideButton>
-      <SideButton class="quiet" on.use={strip.save_picture()}>"Save the strip"</SideButton>
+      <SaveButton/>
     </div>
   </section>
+}
+
+view SaveButton() {
+  if game.hats_won > 0 or game.shows_last_dance {
+    <SideButton class="quiet" on.use={strip.save_picture()}>"Save the strip"</SideButton>
+  }
 }
 
 view Record() {

@@ -42,9 +42,20 @@ test "in any window, no button of the pause, the result or the title is covered 
   wait(500ms)
   expect_clear_buttons(tab, 3)
 
-  // The title now has a line for the record too.
+  // The title now has a line for the record too, and with no strip kept, nothing to save.
+  tab.store(:local, "strip", none)
   tab.reload()
   expect_clear_buttons(tab, 2)
+}
+
+test "nor is one of the pause or the title, when there's a strip to save" {
+  set_time_limit(3m)
+  tab = start_dance(frame_rate: 2)
+  win_hats(tab, 1)
+  tab.press("escape")
+  expect_clear_buttons(tab, 4)
+  tab.reload()
+  expect_clear_buttons(tab, 3)
 }
 
 test "nor is a button of the champion's result, whose words take more lines" {

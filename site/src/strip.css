@@ -1,9 +1,10 @@
+.shelf { position: relative; max-width: 1320px; margin: 0 auto }
+
 /* stage.stet leaves this much of the window for the strip. */
 .strip {
   box-sizing: border-box;
   height: 136px;
-  max-width: 1320px;
-  margin: 0 auto;
+  margin: 0;
   padding: 14px 16px 0;
   display: grid;
   grid-template-columns: repeat(7, minmax(0, 1fr));
@@ -28,18 +29,17 @@
 .next .frame { border-color: var(--gold) }
 
 /* The last dance's pictures make room for their mark, and lose their gold. */
-.shelf { position: relative }
 .last-dance .strip { padding-top: 20px }
 .last-dance .won .frame { box-shadow: 0 0 0 1.5px #4a4266 }
 
 h2 {
   position: absolute;
-  inset: 0 0 auto;
+  top: 0;
+  left: 16px;
   margin: 0;
   color: var(--gold);
   font: 700 0.75rem / 19px var(--font-sans);
   letter-spacing: 0.12em;
-  text-align: center;
 }
 
 p {
@@ -62,6 +62,7 @@ small.on-beat { color: var(--green) }
 
 @media (max-width: 1000px) {
   .strip { padding: 10px 8px 0 }
+  h2 { left: 8px }
   .frame { height: 82px }
   p { font-size: 0.8rem }
   small { display: block; margin: 0; font-size: 0.65rem }

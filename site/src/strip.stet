@@ -49,7 +49,7 @@ view Keepsake(trophy: Trophy) {
 pub action save_picture() {
   skip if running
 
-  trophies = game.dance.contest.trophies
+  trophies = game.strip
   sheet = document.create_element("canvas")
   sheet.width = keepsake.sheet_width(trophies.size)
   sheet.height = keepsake.sheet_height

@@ -1,4 +1,4 @@
-import test_tabs { BrowserTab, becomes_true, css, wait }
+import test_tabs { BrowserTab, becomes_true, css, open_tab, wait }
 import ./helpers { hop, leap, lose_dance, recover, start_dance, win_hats }
 
 with test_tabs
@@ -72,6 +72,38 @@ test "the strip can be saved as a picture, with a frame for each hat" {
   expect (file.body.be32(16), file.body.be32(20)) == (some(1032), some(360))
 }
 
+// Clicks the button, and gives the file that comes.
+fn save(tab: BrowserTab) -> List<u8> {
+  count = tab.downloads().size
+  tab.click("Save the strip")
+  expect becomes_true(5s, () => tab.downloads().size > count)
+  tab.downloads()[count].body
+}
+
+test "the strip that's shown can be saved in a pause and on the title, and nothing starts" {
+  set_time_limit(2m)
+  tab = start_dance(frame_rate: 2)
+  win_hats(tab, 2)
+  tab.click("Pause")
+  picture = save(tab)
+  expect picture.be32(16) == 1032 and tab.is_visible("The fiddler waits")
+
+  // By now the teacher has a hat of his own.
+  tab.reload()
+  wait(5s)
+  expect save(tab) == picture and tab.is_visible("Start dancing")
+}
+
+test "on a first visit there's nothing to save, whatever the teacher wins" {
+  tab = open_tab("/")
+  tab.set_frame_rate(2)
+  wait(5s)
+  expect tab.count(css(".won")) == 1 and not tab.is_visible("Save the strip")
+  tab.click("Start dancing")
+  tab.click("Pause")
+  expect tab.count(css(".won")) == 0 and not tab.is_visible("Save the strip")
+}
+
 test "seven hats outlast a player who goes on tapping Space to the tune" {
   set_time_limit(3m)
   tab = start_dance(frame_rate: 2)
@@ -80,6 +112,16 @@ test "seven hats outlast a player who goes on tapping Space to the tune" {
   hop(tab, 4)
   expect tab.is_visible("Hat 1 of 7")
   expect won.size == 7 and captions(tab) == won and tab.is_visible("Last dance")
+
+  // Each picture takes 504 pixels of the file's width, and the margin 24.
+  tab.click("Pause")
+  expect save(tab).be32(16) == 3552
+  tab.click("Dance on")
+  wait(600ms)
+  win_hats(tab, 1)
+  expect captions(tab) == ["3.10 m on beat"] and not tab.is_visible("Last dance")
+  tab.click("Pause")
+  expect save(tab).be32(16) == 528
 }
 
 type Exit = start_over | reload | reload_and_watch | reload_and_dance
