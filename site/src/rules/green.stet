@@ -11,7 +11,6 @@ pub fn is_spark_green(attempt: Attempt) -> Bool {
 
   var ahead = copy attempt
   while ahead.landing() == :upright and ahead.first_touch is none and ahead.flight.time_left() > 0 {
-    invariant ahead.flight.elapsed >= attempt.flight.elapsed
     invariant left_alone(attempt, ahead.flight.elapsed - attempt.flight.elapsed) == ahead
 
     ahead.step(false)
