@@ -3,6 +3,7 @@ import json { Json }
 import ./attempt { Attempt, landing_at }
 import ./beat { Timing }
 import ./flight { full_turn }
+import ./marks { Figure, figure_for, is_steady, on_beat_marks, steady_marks }
 
 pub const rounds = 7
 pub const tries = 3
@@ -44,6 +45,14 @@ pub fn Contest.is_over(self) -> Bool {
   @is_won() or @misses == tries
 }
 
+// This is worked out from the trophies, and never kept, so it can't get out of step with them.
+pub fn Contest.score(self) -> Int {
+  claim result == @trophies.sum(marks_due)
+  claim 10 * @trophies.size <= result <= 28 * @trophies.size
+
+  @trophies.sum(trophy => trophy.marks())
+}
+
 pub fn Contest.record(edit self, attempt: Attempt, timing: Timing) {
   require not @is_over() and attempt.flight.time_left() == 0
   require attempt.hat_height == @hat_height()
@@ -56,6 +65,7 @@ pub fn Contest.record(edit self, attempt: Attempt, timing: Timing) {
     @misses == 0 and (@is_won() or @hat_height() > old @hat_height())
   }
 
+  claim @score() == old @score() + if is_won { marks_due(Trophy { attempt, timing }) } else { 0 }
   claim if not is_won { identical(@trophies, old @trophies) }
   claim if not is_won and not @trophies.is_empty() { @misses == old @misses + 1 }
 
@@ -65,6 +75,35 @@ pub fn Contest.record(edit self, attempt: Attempt, timing: Timing) {
   } else if not @trophies.is_empty() {
     @misses += 1
   }
+}
+
+pub fn Trophy.figure(self) -> Figure {
+  kick = @attempt.first_touch else panic("a trophy's hat was kicked")
+  figure_for(kick.flight.angle, @attempt.flight.angle)
+}
+
+pub fn Trophy.is_steady(self) -> Bool { is_steady(@attempt.flight.angle) }
+
+pub fn Trophy.marks(self) -> Int {
+  claim result == marks_due(self)
+
+  for_beat = if @timing == :on_beat { on_beat_marks } else { 0 }
+  @figure().marks + for_beat + if @is_steady() { steady_marks } else { 0 }
+}
+
+// These are README.md's own figures, so that a change to a table can't change the rule too.
+pub spec fn marks_due(trophy: Trophy) -> Int {
+  (kick, landing) = (trophy.attempt.first_touch?.flight.angle else 0, trophy.attempt.flight.angle)
+  for_figure = if landing < 540_000 {
+    10
+  } else if landing < 900_000 {
+    if kick < 360_000 { 14 } else { 18 }
+  } else {
+    22
+  }
+
+  for_beat = if trophy.timing == :on_beat { 3 } else { 0 }
+  for_figure + for_beat + if (landing + 10_000).floor_mod(360_000) <= 20_000 { 3 } else { 0 }
 }
 
 // How the landing was timed, and whether there were two somersaults before it.

@@ -140,6 +140,7 @@ fn eased(amount: Folding, is_growing: Bool) -> Folding {
 pub fn flown(path: Path, tucks: [Bool]) -> Flight {
   require tucks.size <= path.jump.duration()
   claim result.path == path and result.elapsed == tucks.size
+  claim if path.jump == :leap { 100 * tucks.size <= result.angle <= 685 * tucks.size }
 
   var flight = Flight(path)
   for is_tucked in tucks { flight.step(is_tucked) }
