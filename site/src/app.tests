@@ -1,10 +1,11 @@
 import test_tabs { BrowserTab, css, role, wait }
-import ./helpers { hold_space, hop, leap, recover, start_dance, win_hats }
+import ./helpers { hold_space, hop, leap, leap_with, recover, start_dance, win_hats }
 
 with test_tabs
 
 fn hat(tab: BrowserTab) -> List<Text> { tab.texts(css(".hat > *")) }
 fn streak(tab: BrowserTab) -> List<Text> { tab.texts(css(".streak dd")) }
+fn score(tab: BrowserTab) -> List<Text> { tab.texts(css(".score > *")) }
 fn coach(tab: BrowserTab) -> List<Text> { tab.texts(css(".coach > *")) }
 
 test "hops on the beat build the streak and momentum, and one that's off it breaks them" {
@@ -38,9 +39,28 @@ test "doing what the coach says wins the first hat" {
   tab.key_up("space")
   expect coach(tab)[0] == "Stretch, and land"
   wait(1200ms)
-  expect tab.texts(role(:status)) == ["The hat is down! A clean kick at 3.10 m."]
+  expect tab.texts(role(:status)) == ["The hat is down! Single 10, on beat 3, steady 3: 16 marks"]
+  expect coach(tab) == ["The hat is down!", "Single 10, on beat 3, steady 3: 16 marks"]
+  expect score(tab) == ["Score", "16"]
   expect hat(tab) == ["Hat 2 of 7", "3.40 m", "3 tries left"]
   expect streak(tab) == ["3", "Momentum 0 of 8"]
+}
+
+test "a second tuck earns more marks if it's landed, and costs only a try if it isn't" {
+  set_time_limit(2m)
+  (delay, end, detail, total, tries) = each(
+    (0ms, 1755, "Kick and turn 14, on beat 3, steady 3: 20 marks", "36", "3 tries left"),
+    (200ms, 1755, "Kick and turn 14, steady 3: 17 marks", "33", "3 tries left"),
+    (0ms, 1600, "That spun too far. Let go of the tuck sooner.", "16", "2 tries left"),
+  )
+  tab = start_dance(frame_rate: 5)
+  expect score(tab)[1] == "0"
+  win_hats(tab, 1)
+  hop(tab, 3)
+  wait(delay)
+  leap_with(tab, [(200, 650), (850, end)])
+  wait(400ms)
+  expect (coach(tab)[1], score(tab)[1], hat(tab)[2]) == (detail, total, tries)
 }
 
 test "each way of losing the hat is named, and its lesson stays up afterward" {

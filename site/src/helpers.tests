@@ -32,15 +32,28 @@ pub fn leap(tab: BrowserTab, tuck: Duration) {
   wait(1600ms - tuck)
 }
 
+// The same, with each tuck's start and end in milliseconds after the takeoff.
+pub fn leap_with(tab: BrowserTab, tucks: [(Int, Int)]) {
+  hold_space(tab, 1200ms)
+  var elapsed = 0
+  for (from, to) in tucks {
+    wait(Duration.from_ms(from - elapsed))
+    hold_space(tab, Duration.from_ms(to - from))
+    elapsed = to
+  }
+
+  wait(Duration.from_ms(1800 - elapsed))
+}
+
 pub fn recover() { wait(1800ms) }
 
 // These are the lengths of tuck that add half a turn, from the first hat to the last.
-const tucks = [500ms, 450ms, 410ms, 380ms, 350ms, 330ms, 310ms]
+const half_turns = [500ms, 450ms, 410ms, 380ms, 350ms, 330ms, 310ms]
 
 pub fn win_hats(tab: BrowserTab, count: Int) {
   for round in 0..count {
     hop(tab, round + 2)
-    leap(tab, tucks[round])
+    leap(tab, half_turns[round])
     recover()
   }
 }

@@ -12,7 +12,10 @@
   text-shadow: 0 1px 8px rgb(27 23 48 / 0.6);
 }
 
-.streak { text-align: right }
+.streak, .score { text-align: right }
+
+/* The score shares the streak's corner, above the momentum. */
+.score { position: absolute; right: 76px }
 
 dt {
   color: var(--gold);

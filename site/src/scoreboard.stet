@@ -22,6 +22,10 @@ pub view Scoreboard() {
         }
       </dd>
     </div>
+    <div class="score">
+      <dt>"Score"</dt>
+      <dd>"{game.dance.contest.score()}"</dd>
+    </div>
     <div class="streak">
       <dt>"Streak"</dt>
       <dd>"{@tally.streak}"</dd>
@@ -32,7 +36,8 @@ pub view Scoreboard() {
 
 pub view Coach() {
   live advice = coach.advise(game.dance, game.dial_green)
-  live verdict = game.dance.last_leap.map(attempt => coach.verdict(attempt))
+  live verdict =
+    game.dance.last_leap.map(attempt => coach.verdict(attempt, game.dance.contest.trophies))
 
   <p class="coach {@advice.tone.name}">
     <strong>{@advice.call}</strong>

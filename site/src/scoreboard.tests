@@ -1,7 +1,7 @@
 // The scoreboard and the buttons are laid over the canvas, and mustn't hide what's drawn on it.
 import test_tabs { BoundingBox, BrowserTab, css, open_tab, wait }
 import ./art/camera { Camera, Screen }
-import ./helpers { hold_space, hop, start_dance, win_hats }
+import ./helpers { hold_space, hop, leap, start_dance, win_hats }
 import ./rules/contest { hat_height_in, rounds }
 import ./rules/point { Point, at }
 
@@ -60,17 +60,11 @@ test "on a phone, nothing hides the leap at the seventh hat" {
     })
 
     expect colors == ["#6fe0a0", "#211c2b", "#274b86"]
-    expect covers(tab).size == 4 and hidden(canvas, 490.0, covers(tab)) == []
+    expect covers(tab).size == 5 and hidden(canvas, 490.0, covers(tab)) == []
   }
 }
 
-test "nothing hides the dial, the hat or the girl, at any hat and in any window" {
-  set_time_limit(3m)
-  tab = open_tab("/")
-  tab.set_frame_rate(1)
-
-  // The first screen has no scoreboard, and its button is in another place.
-  if each(true, false) { tab.press("space") }
+fn expect_nothing_hidden(tab: BrowserTab) {
   for width in [320, 360, 390, 430, 500, 568, 640, 641, 700, 768, 1024, 1440] {
     for height in [280, 360, 480, 568, 640, 740, 900, 1200] {
       tab.resize(width, height)
@@ -82,4 +76,25 @@ test "nothing hides the dial, the hat or the girl, at any hat and in any window"
       }
     }
   }
+}
+
+test "nothing hides the dial, the hat or the girl, at any hat and in any window" {
+  set_time_limit(3m)
+  tab = open_tab("/")
+  tab.set_frame_rate(1)
+
+  // The first screen has no scoreboard, and its button is in another place.
+  if each(true, false) { tab.press("space") }
+  expect_nothing_hidden(tab)
+}
+
+test "nor does a score of three digits" {
+  set_time_limit(3m)
+  tab = start_dance(frame_rate: 2)
+  win_hats(tab, 6)
+  hop(tab, 8)
+  leap(tab, 310ms)
+  wait(600ms)
+  expect tab.texts(css(".score dd")) == ["112"]
+  expect_nothing_hidden(tab)
 }

@@ -1,10 +1,11 @@
 // What to tell the player at each moment.
 import ./attempt { Attempt }
-import ./contest { in_meters }
+import ./contest { Trophy }
 import ./crouch
 import ./dance { Dance }
 import ./flight { full_turn }
 import ./green { Stretch }
+import ./marks { on_beat_marks, steady_marks }
 
 pub type Tone = plain | good | bad
 pub data Advice { call: Text, detail: Text = "", tone: Tone = :plain }
@@ -15,7 +16,7 @@ pub fn advise(dance: Dance, dial_green: [Stretch]) -> Advice {
     :crouching(_) => in_a_crouch(dance)
     :leaping(attempt) if dance.is_held => in_a_tuck(attempt, dial_green)
     :leaping(attempt) => in_the_air(attempt)
-    :recovering(_, attempt) => verdict(attempt)
+    :recovering(_, attempt) => verdict(attempt, dance.contest.trophies)
   }
 }
 
@@ -29,8 +30,8 @@ fn on_the_floor(dance: Dance) -> Advice {
   }
 
   hops = crouch.momentum_for(dance.contest.hat_height()) - dance.tally.momentum
-  detail = if dance.last_leap is some(attempt) and attempt.outcome() != :won {
-    lesson(attempt)
+  detail = if dance.last_leap is some(attempt) and lesson(attempt) is some(words) {
+    words
   } else {
     "Land {hops.with_noun("more hop", "more hops")} on the beat."
   }
@@ -69,7 +70,8 @@ fn in_the_air(attempt: Attempt) -> Advice {
   Advice { call: "Too far!", tone: :bad }
 }
 
-pub fn verdict(attempt: Attempt) -> Advice {
+// `attempt` is the latest leap, so if it won, its trophy is the last.
+pub fn verdict(attempt: Attempt, trophies: [Trophy]) -> Advice {
   call = match attempt.outcome() {
     :won => "The hat is down!"
     :foul => "Foul!"
@@ -77,18 +79,24 @@ pub fn verdict(attempt: Attempt) -> Advice {
     :fell => if attempt.is_kicked() { "Kicked it, but fell!" } else { "Ouch!" }
   }
 
-  Advice {
-    call,
-    detail: lesson(attempt),
-    tone: if attempt.outcome() == :won { :good } else { :bad },
-  }
+  if lesson(attempt) is some(detail) { return Advice { call, detail, tone: :bad } }
+  trophy = trophies.last() else panic("a win adds a trophy")
+  Advice { call, detail: sum_of_marks(trophy), tone: :good }
 }
 
-fn lesson(attempt: Attempt) -> Text {
+fn sum_of_marks(trophy: Trophy) -> Text {
+  var sum = "{trophy.figure().title} {trophy.figure().marks}"
+  if trophy.timing == :on_beat { sum += ", on beat {on_beat_marks}" }
+  if trophy.is_steady() { sum += ", steady {steady_marks}" }
+  "{sum}: {trophy.marks()} marks"
+}
+
+// What went wrong, if anything did.
+fn lesson(attempt: Attempt) -> Text? {
   is_low =
     not attempt.is_kicked() and crouch.reach_of(attempt.flight.path.rise) < attempt.hat_height
   match attempt.outcome() {
-    :won => "A clean kick at {in_meters(attempt.hat_height)}."
+    :won => none
     :foul => "A foot has to touch the hat first."
     :missed | :fell if is_low => "That was too low. Hop more, and crouch deeper."
     :missed => "Tuck at once, and aim for the middle of the green."

@@ -1,5 +1,6 @@
 import ./green { Pass, forecast, is_spark_green }
-import ./helpers { leap }
+import ./beat { Timing }
+import ./helpers { leap, singles, try_hat }
 import ./teacher
 
 test "a foul and a late kick each get their own lesson" {
@@ -10,8 +11,8 @@ test "a foul and a late kick each get their own lesson" {
 test "a leap that kicked the hat isn't called too low" {
   // This crouch was let go 10 ms before its deepest, and its tuck was half as long as it should be.
   attempt = leap(crouch.spring(890, 890, 2, 310).rise, 310, 200, 450)
-  expect verdict(attempt).call == "Kicked it, but fell!"
-  expect verdict(attempt).detail == "Tuck for longer, until the spark is in the green."
+  expect verdict(attempt, []).call == "Kicked it, but fell!"
+  expect verdict(attempt, []).detail == "Tuck for longer, until the spark is in the green."
 }
 
 test "each lesson is about something that really went wrong" {
@@ -21,8 +22,8 @@ test "each lesson is about something that really went wrong" {
   attempt = leap(rise, 310, from, from + length)
   (part, degrees) = (attempt.first_touch?.part, attempt.flight.angle / 1000)
   is_upright = attempt.landing() == :upright
-  is_true = match lesson(attempt) {
-    "A clean kick at 3.10 m." => part == :foot and is_upright
+  is_true = match lesson(attempt) else "None" {
+    "None" => part == :foot and is_upright
     "A foot has to touch the hat first." => part == :other
     "That was too low. Hop more, and crouch deeper." => part is none and rise < 1200
     "Tuck at once, and aim for the middle of the green." => part is none and is_upright
@@ -32,6 +33,21 @@ test "each lesson is about something that really went wrong" {
   }
 
   expect is_true
+}
+
+fn sum_after(hats: Int, tucks: [(Int, Int)], timing: Timing) -> Text {
+  var contest = singles(hats)
+  try_hat(edit contest, tucks, timing: timing)
+  verdict(contest.trophies[hats].attempt, contest.trophies).detail
+}
+
+test "after a win, the coach adds up just the marks that it earned" {
+  expect sum_after(0, [(200, 700)], :on_beat) == "Single 10, on beat 3, steady 3: 16 marks"
+  expect sum_after(0, [(200, 728)], :early) == "Single 10: 10 marks"
+  expect sum_after(1, [(200, 650), (850, 1755)], :late) == "Kick and turn 14, steady 3: 17 marks"
+  expect sum_after(6, [(100, 990)], :on_beat) == "Double 18, on beat 3: 21 marks"
+  expect sum_after(6, [(100, 990), (1120, 1765)], :on_beat)
+    == "Triple 22, on beat 3, steady 3: 28 marks"
 }
 
 // The teacher dances up to the takeoff for a hat. The first is 0.
