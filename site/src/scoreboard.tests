@@ -12,7 +12,7 @@ const stage = css("#stage")
 // These are the top left and bottom right corners of a thing, in centimeters, with the height taken
 // from the hat's. The hat's include the top of its flight, once it's kicked.
 table Sight | top_left: Point  | bottom_right: Point {
-  dial      | at(-145.0, 55.0) | at(145.0, -235.0)
+  dial      | at(-145.0, 65.0) | at(145.0, -235.0)
   hat       | at(0.0, 100.0)   | at(145.0, -20.0)
   girl      | at(145.0, -95.0) | at(230.0, -260.0)
 }

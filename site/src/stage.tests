@@ -179,6 +179,21 @@ test "the dial promises nothing before a tuck, or after one" {
   expect [-30.0, 0.0, 35.0].all(degrees => not [green, white].has(dial_color(tab, degrees)))
 }
 
+test "a gold bar marks the steady degrees, in a tuck or out of one, and hides no green or white" {
+  set_time_limit(2m)
+  tab = tuck_after(500ms)
+  is_tucked = each(true, false)
+  if not is_tucked { tab.key_up("space") }
+  wait(50ms)
+  expect [-10.5, -9.5, 0.0, 9.5, 10.5].map(
+    past => dial_color(tab, past, radius: 300.0) == "#ffc857"
+  ) == [false, true, true, true, false]
+  if is_tucked {
+    expect [-10.0, 0.0, 10.0].map(degrees => dial_color(tab, degrees)) == [green, green, white]
+    expect dial_color(tab, -10.0, radius: 274.0) == green
+  }
+}
+
 test "each point of momentum lights one rose of the ladder, from the bottom" {
   set_time_limit(2m)
   tab = start_large()

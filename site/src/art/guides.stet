@@ -7,6 +7,7 @@ import ../rules/crouch
 import ../rules/dance { Dance }
 import ../rules/flight { Path, degree }
 import ../rules/green { Stretch, is_spark_green }
+import ../rules/marks { steady_leeway }
 import ../rules/point { Point, at }
 import ../rules/pose { ease }
 import ./ink { Pen }
@@ -72,6 +73,11 @@ fn draw_dial(pen: Pen, attempt: Attempt, dial_green: [Stretch]?) {
       ink.arc(pen, center, dial_radius, (end - 0.7, end + 0.7), 13.0, ink.gold)
     }
   }
+
+  // This is outside the dial, so it hides no green or white, and the spark doesn't hide it.
+  steady = in_degrees(steady_leeway)
+  ink.arc(pen, center, dial_radius + 18.0, (-steady - 0.8, steady + 0.8), 10.0, ink.night)
+  ink.arc(pen, center, dial_radius + 18.0, (-steady, steady), 6.0, ink.gold)
 
   spark = center + at(0.0, dial_radius).turned(angle)
   ink.disc(pen, spark, 13.0, ink.night)
