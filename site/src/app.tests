@@ -37,7 +37,7 @@ test "doing what the coach says wins the first hat" {
   expect coach(tab)[0] == "Let go in the green!"
   wait(500ms)
   tab.key_up("space")
-  expect coach(tab)[0] == "Stretch, and land"
+  expect tab.texts(css(".coach.good strong")) == ["Stretch, and land"]
   wait(1200ms)
   expect tab.texts(role(:status)) == ["The hat is down! Single 10, on beat 3, steady 3: 16 marks"]
   expect coach(tab) == ["The hat is down!", "Single 10, on beat 3, steady 3: 16 marks"]
@@ -61,6 +61,33 @@ test "a second tuck earns more marks if it's landed, and costs only a try if it 
   leap_with(tab, [(200, 650), (850, end)])
   wait(400ms)
   expect (coach(tab)[1], score(tab)[1], hat(tab)[2]) == (detail, total, tries)
+}
+
+test "in a second tuck that can't get round in time, the coach says that it's too late" {
+  tab = start_dance(frame_rate: 20)
+  hop(tab, 2)
+  hold_space(tab, 1200ms)
+  wait(200ms)
+  hold_space(tab, 500ms)
+  wait(500ms)
+  tab.key_down("space")
+  wait(50ms)
+  expect coach(tab)[0] == "Let go in the green!"
+  wait(150ms)
+  expect coach(tab)[0] == "Too late!"
+  wait(500ms)
+  expect coach(tab)[0] == "Kicked it, but fell!" and score(tab)[1] == "0"
+}
+
+test "Stretch, and land isn't green on a leap that will miss" {
+  tab = start_dance()
+  hop(tab, 2)
+  hold_space(tab, 1200ms)
+  wait(900ms)
+  hold_space(tab, 500ms)
+  expect tab.texts(css(".coach.plain strong")) == ["Stretch, and land"]
+  wait(500ms)
+  expect coach(tab)[0] == "Missed!"
 }
 
 test "each way of losing the hat is named, and its lesson stays up afterward" {

@@ -4,7 +4,7 @@ import ./contest { Trophy }
 import ./crouch
 import ./dance { Dance }
 import ./flight { full_turn }
-import ./green { Stretch }
+import ./green { Stretch, is_spark_green, is_too_late }
 import ./marks { on_beat_marks, steady_marks }
 
 pub type Tone = plain | good | bad
@@ -58,6 +58,7 @@ fn in_a_crouch(dance: Dance) -> Advice {
 }
 
 fn in_a_tuck(attempt: Attempt, dial_green: [Stretch]) -> Advice {
+  if is_too_late(attempt) { return Advice { call: "Too late!", tone: :bad } }
   is_green_left = dial_green.any(stretch => stretch.to >= attempt.flight.landing_angle())
   Advice {
     call: if is_green_left { "Let go in the green!" } else { "Let go in the white, to land" },
@@ -65,7 +66,15 @@ fn in_a_tuck(attempt: Attempt, dial_green: [Stretch]) -> Advice {
 }
 
 fn in_the_air(attempt: Attempt) -> Advice {
-  if attempt.landing() == :upright { return Advice { call: "Stretch, and land", tone: :good } }
+  claim (result.tone == :good) == is_spark_green(attempt)
+
+  if attempt.landing() == :upright {
+    return Advice {
+      call: "Stretch, and land",
+      tone: if is_spark_green(attempt) { :good } else { :plain },
+    }
+  }
+
   if attempt.landing() == :short { return Advice { call: "Hold to tuck!" } }
   Advice { call: "Too far!", tone: :bad }
 }

@@ -1,4 +1,4 @@
-import ./green { Pass, forecast, is_spark_green }
+import ./green { Pass, forecast }
 import ./beat { Timing }
 import ./helpers { leap, singles, try_hat }
 import ./teacher
@@ -60,7 +60,7 @@ fn at_takeoff(round: Int) -> Dance {
   dance
 }
 
-test "in a tuck, the coach calls the green just while some is left on the spark's pass" {
+test "in a tuck, the coach calls the green while some is left on the pass, then the white, or too late" {
   set_time_limit(2m)
   (round, delay, earlier_tuck) = (each(0, 3, 6), each(0, 500, 900), each(0, 50, 300))
   var dance = at_takeoff(round)
@@ -81,9 +81,27 @@ test "in a tuck, the coach calls the green just while some is left on the spark'
     dance.tick()
   }
 
+  // He has been tucked all the way down, so these are all the angles that the spark could get to.
+  last_angle = (dance.last_leap else panic("he has landed")).flight.angle
   for (angle, call) in calls {
     end_of_pass = angle + (40_000 - angle).floor_mod(360_000)
     is_left = green_angles.any(later => angle <= later <= end_of_pass)
-    expect call == if is_left { "Let go in the green!" } else { "Let go in the white, to land" }
+    expect call
+      == if last_angle < end_of_pass - 80_000 {
+        "Too late!"
+      } else if is_left {
+        "Let go in the green!"
+      } else {
+        "Let go in the white, to land"
+      }
   }
+}
+
+test "a tuck that gets him upright only as he lands isn't too late" {
+  // 389 ms of tuck make up the 140 degrees that he needs. He takes off at 2400.
+  (start, call) = each((1411, "Let go in the white, to land"), (1412, "Too late!"))
+  var dance = at_takeoff(0)
+  dance.advance(2400 + start - dance.time)
+  dance.press()
+  expect advise(dance, []).call == call
 }

@@ -76,6 +76,9 @@ pub fn Flight.height(self) -> Int { @path.height_at(@elapsed) }
 // The angle that the dancer will land at, with no more tucking.
 pub fn Flight.landing_angle(self) -> Int { @angle + @path.spin(false) * @time_left() }
 
+// The angle that he'll land at if he tucks all the way down.
+pub fn Flight.furthest_angle(self) -> Int { @angle + @path.spin(true) * @time_left() }
+
 pub fn Flight.step(edit self, is_tucked: Bool) {
   require @time_left() > 0
   claim @path == old @path and @elapsed == old @elapsed + 1

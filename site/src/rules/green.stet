@@ -3,6 +3,8 @@ import ./attempt { Attempt, Touch, hat_position, hat_radius, touch, upright_leew
 import ./body { Shapes, top_speed }
 import ./flight { full_turn }
 
+part proofs/green
+
 // This flies the rest of the leap, with no more tucking, until its outcome is settled.
 pub fn is_spark_green(attempt: Attempt) -> Bool {
   claim if left_alone(attempt, attempt.flight.time_left()) is some(landed) {
@@ -57,6 +59,11 @@ pub fn turns_ahead(attempt: Attempt) -> Int {
   claim 360_000 * result - 320_000 < angle <= 360_000 * result + 40_000
 
   (attempt.flight.landing_angle() - upright_leeway).ceil_div(full_turn)
+}
+
+// Whether the dancer will land before the spark can be in the green or the white.
+pub fn is_too_late(attempt: Attempt) -> Bool {
+  attempt.flight.furthest_angle() < turns_ahead(attempt) * full_turn - upright_leeway
 }
 
 // The first and the last of a run of the spark's angles, which go on counting past a full turn.
