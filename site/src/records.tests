@@ -69,7 +69,7 @@ test "an unfinished dance's pictures outlast reloads, the teacher and a dance th
   wait(200ms)
   leap(tab, 450ms)
   wait(1s)
-  captions: List<Text> = ["3.10 m on beat", "3.40 m late"]
+  captions: List<Text> = ["3.10 m 16 marks", "3.40 m 13 marks"]
   picture = first_picture(tab)
 
   tab.reload()
@@ -94,12 +94,12 @@ test "a new dance's first hat takes the place of the kept ones, with its own pic
   start_over(tab)
   expect first_picture(tab) == old_picture
   win_first_hat_late(tab)
-  expect tab.texts(css(".won p")) == ["3.10 m late"] and not tab.is_visible("Last dance")
+  expect tab.texts(css(".won p")) == ["3.10 m 10 marks"] and not tab.is_visible("Last dance")
   new_picture = first_picture(tab)
   expect new_picture != old_picture
   tab.reload()
   wait(1s)
-  expect last_dance(tab) == ["3.10 m late"] and first_picture(tab) == new_picture
+  expect last_dance(tab) == ["3.10 m 10 marks"] and first_picture(tab) == new_picture
 }
 
 test "the teacher's hats aren't kept" {
@@ -126,7 +126,7 @@ test "when nothing more can be saved, the latest strip lasts until a reload" {
   tab.show()
   tab.store(:local, "muted", none)
   wait(1s)
-  expect last_dance(tab) == ["3.10 m late"]
+  expect last_dance(tab) == ["3.10 m 10 marks"]
   tab.reload()
   expect last_dance(tab).size == hats_saved
 }
@@ -146,7 +146,7 @@ test "of two tabs that dance at once, the one that won a hat last has its strip 
   expect first.count(css(".won")) == 2 and first.is_visible("2 tries left")
   start_over(first)
   second.reload()
-  expect last_dance(first) == ["3.10 m late"] and last_dance(second) == ["3.10 m late"]
+  expect last_dance(first) == ["3.10 m 10 marks"] and last_dance(second) == ["3.10 m 10 marks"]
 }
 
 fn one_hat() -> Contest {
@@ -187,5 +187,5 @@ test "a damaged strip is left out, the best figures stay, and the next hat is ke
   tab.press("space")
   win_first_hat_late(tab)
   tab.reload()
-  expect last_dance(tab) == ["3.10 m late"]
+  expect last_dance(tab) == ["3.10 m 10 marks"]
 }

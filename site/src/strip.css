@@ -5,7 +5,7 @@
   box-sizing: border-box;
   height: 136px;
   margin: 0;
-  padding: 14px 16px 0;
+  padding: 8px 16px 0;
   display: grid;
   grid-template-columns: repeat(7, minmax(0, 1fr));
   gap: clamp(4px, 0.9vw, 12px);
@@ -29,7 +29,8 @@
 .next .frame { border-color: var(--gold) }
 
 /* The last dance's pictures make room for their mark, and lose their gold. */
-.last-dance .strip { padding-top: 20px }
+.last-dance .strip { padding-top: 19px }
+.last-dance .frame { height: 82px }
 .last-dance .won .frame { box-shadow: 0 0 0 1.5px #4a4266 }
 
 h2 {
@@ -43,14 +44,15 @@ h2 {
 }
 
 p {
-  margin: 5px 0 0;
-  font: 700 0.95rem / 1.3 var(--font-heading);
+  margin: 3px 0 0;
+  font: 700 0.95rem / 17px var(--font-heading);
   text-align: center;
   white-space: nowrap;
 }
 
-small { margin-left: 3px; color: #c4bbd2; font: 0.75rem var(--font-sans) }
+small { margin-left: 3px; color: #c4bbd2; font: 0.75rem / 1 var(--font-sans) }
 small.on-beat { color: var(--green) }
+.marks { display: block; color: var(--gold); font: 0.72rem / 14px var(--font-sans) }
 
 @media (prefers-reduced-motion: no-preference) {
   .won { animation: arrive 450ms ease-out }
@@ -65,5 +67,15 @@ small.on-beat { color: var(--green) }
   h2 { left: 8px }
   .frame { height: 82px }
   p { font-size: 0.8rem }
-  small { display: block; margin: 0; font-size: 0.65rem }
+  small { margin: 0 }
+  small, .marks { font-size: 0.65rem }
+}
+
+@media (min-width: 641px) and (max-width: 860px) {
+  .unit { display: none }
+}
+
+@media (max-width: 640px) {
+  small, .figure { display: none }
+  .marks { font-size: min(0.65rem, 2.9vw) }
 }

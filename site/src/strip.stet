@@ -41,6 +41,11 @@ view Keepsake(trophy: Trophy) {
     <p>
       "{height} "
       <small class.on-beat={trophy.timing == :on_beat}>{trophy.remark()}</small>
+      <span class="marks">
+        <span class="figure">" {trophy.figure().title},"</span>
+        " {trophy.marks()}"
+        <span class="unit">" marks"</span>
+      </span>
     </p>
   </li>
 }

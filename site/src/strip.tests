@@ -1,31 +1,53 @@
 import test_tabs { BrowserTab, becomes_true, css, open_tab, wait }
-import ./helpers { hop, leap, lose_dance, recover, start_dance, win_hats }
+import ./helpers { hop, leap, leap_with, lose_dance, recover, start_dance, win_hats }
 
 with test_tabs
 
 fn captions(tab: BrowserTab) -> List<Text> { tab.texts(css(".won p")) }
 
-test "the strip records each success, with its height and its timing, and no failure" {
+test "the strip records each success, with its height and its marks, and no failure" {
   tab = start_dance(frame_rate: 5)
   expect captions(tab) == [] and tab.texts(css(".next p")) == ["3.10 m"]
   win_hats(tab, 1)
   hop(tab, 3)
   leap(tab, 200ms)
   recover()
-  expect captions(tab) == ["3.10 m on beat"]
+  expect captions(tab) == ["3.10 m 16 marks"]
 
   hop(tab, 3)
   wait(200ms)
   leap(tab, 450ms)
   wait(200ms)
-  expect captions(tab) == ["3.10 m on beat", "3.40 m late"]
+  expect captions(tab) == ["3.10 m 16 marks", "3.40 m 13 marks"]
   expect tab.texts(css(".waiting p")) == ["3.70 m", "4.00 m", "4.30 m", "4.60 m", "4.90 m"]
 
   tab.click("Pause")
   expect not tab.is_visible("Last dance")
   tab.click("Start over")
-  expect captions(tab) == ["3.10 m on beat", "3.40 m late"] and tab.is_visible("Last dance")
+  expect captions(tab) == ["3.10 m 16 marks", "3.40 m 13 marks"] and tab.is_visible("Last dance")
   expect tab.count(css(".next")) == 0
+}
+
+test "a caption is whole unless the window is narrow, and always fits under its picture" {
+  set_time_limit(2m)
+  tab = start_dance(frame_rate: 2)
+  win_hats(tab, 1)
+  hop(tab, 3)
+  wait(200ms)
+  leap_with(tab, [(200, 650), (850, 1755)])
+  wait(1s)
+  if each(false, true) { tab.reload() }
+  for width in [320, 360, 640, 641, 860, 861, 1000, 1001, 1440] {
+    tab.resize(width, 600)
+    expect captions(tab) == match width {
+      ..=640 => ["3.10 m 16 marks", "3.40 m 17 marks"]
+      641..=860 => ["3.10 m on beat Single, 16", "3.40 m late Kick and turn, 17"]
+      else => ["3.10 m on beat Single, 16 marks", "3.40 m late Kick and turn, 17 marks"]
+    }
+
+    expect (width, tab.overflows_horizontally(css(".won p"))) == (width, false)
+    expect tab.bounding_boxes(css(".won p")).all(box => box.y + box.height <= 600.0)
+  }
 }
 
 test "a picture shows the kick: a red vest lying back, under a black hat" {
@@ -69,7 +91,7 @@ test "the strip can be saved as a picture, with a frame for each hat" {
 
   // A PNG's header gives its width and height.
   expect file.name == "kick-down-the-hat.png"
-  expect (file.body.be32(16), file.body.be32(20)) == (some(1032), some(360))
+  expect (file.body.be32(16), file.body.be32(20)) == (some(1032), some(396))
 }
 
 // Clicks the button, and gives the file that comes.
@@ -119,7 +141,7 @@ test "seven hats outlast a player who goes on tapping Space to the tune" {
   tab.click("Dance on")
   wait(600ms)
   win_hats(tab, 1)
-  expect captions(tab) == ["3.10 m on beat"] and not tab.is_visible("Last dance")
+  expect captions(tab) == ["3.10 m 16 marks"] and not tab.is_visible("Last dance")
   tab.click("Pause")
   expect save(tab).be32(16) == 528
 }
@@ -153,7 +175,7 @@ test "no two ways of leaving a dance lose its hat" {
   wait(500ms)
   for exit in [each(Exit.all), each(Exit.all)] {
     leave(tab, exit)
-    expect captions(tab) == ["3.10 m late"] and tab.is_visible("Last dance")
+    expect captions(tab) == ["3.10 m 13 marks"] and tab.is_visible("Last dance")
   }
 }
 

@@ -36,7 +36,7 @@ pub fn paint(pen: Pen, trophy: Trophy) {
 }
 
 const margin = 24.0
-pub const sheet_height = margin + height + 72.0
+pub const sheet_height = margin + height + 108.0
 
 pub fn sheet_width(count: Int) -> F64 { margin + F64(count) * (width + margin) }
 
@@ -46,11 +46,19 @@ pub fn paint_sheet(pen: Pen, trophies: [Trophy]) {
   for round, trophy in trophies {
     ink.placed(pen, at(sheet_width(round), margin), () => {
       paint(pen, trophy)
-      caption = "{in_meters(trophy.attempt.hat_height)}, {trophy.remark()}"
+      (leap, marks) = caption(trophy)
       pen.scale(1, -1)
-      ink.write(pen, caption, at(width / 2.0, -height - 36.0), 30.0, ink.cream)
+      ink.write(pen, leap, at(width / 2.0, -height - 36.0), 30.0, ink.cream)
+      ink.write(pen, marks, at(width / 2.0, -height - 74.0), 30.0, ink.gold)
     })
   }
+}
+
+fn caption(trophy: Trophy) -> (Text, Text) {
+  (
+    "{in_meters(trophy.attempt.hat_height)}, {trophy.remark()}",
+    "{trophy.figure().title}, {trophy.marks()} marks",
+  )
 }
 
 // This is the upper sky, as it was in that round.

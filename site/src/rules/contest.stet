@@ -2,7 +2,6 @@
 import json { Json }
 import ./attempt { Attempt, landing_at }
 import ./beat { Timing }
-import ./flight { full_turn }
 import ./marks { Figure, figure_for, is_steady, on_beat_marks, steady_marks }
 
 pub const rounds = 7
@@ -106,10 +105,9 @@ pub spec fn marks_due(trophy: Trophy) -> Int {
   for_figure + for_beat + if (landing + 10_000).floor_mod(360_000) <= 20_000 { 3 } else { 0 }
 }
 
-// How the landing was timed, and whether there were two somersaults before it.
-pub fn Trophy.remark(self) -> Text {
-  timing = if @timing == :on_beat { "on beat" } else { @timing.name }
-  if @attempt.flight.angle > 3 * full_turn / 2 { "{timing} ×2" } else { timing }
+// How the landing was timed.
+pub fn Trophy.remark(self) -> Str {
+  if @timing == :on_beat { "on beat" } else { @timing.name }
 }
 
 // Heights are told to the player in meters.

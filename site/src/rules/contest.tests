@@ -97,4 +97,4 @@ test "seven of Kick and turn, on the beat and four of them steady, are gold" {
 }
 
 expect [310, 400].map(in_meters) == ["3.10 m", "4.00 m"]
-expect Trophy { attempt: leap(3000, 490, 0, 890), timing: :late }.remark() == "late ×2"
+expect Trophy { attempt: leap(3000, 490, 0, 890), timing: :late }.remark() == "late"
