@@ -59,6 +59,22 @@ b, li::marker { color: var(--gold) }
 .title .choices:has(.quiet) button { padding-inline: 0; font-size: 0.9rem; white-space: nowrap }
 .title .choices .hint { grid-column: 1 / -1 }
 
+.award { display: flex; align-items: center; gap: 10px }
+.award canvas { flex: none; width: var(--medal-size, 120px); height: var(--medal-size, 120px) }
+.award p { margin: 0; line-height: 1.25 }
+.total { font: 700 1.9rem var(--font-heading); white-space: nowrap }
+.medal { color: var(--gold); font: italic 700 1.15rem var(--font-heading) }
+
+@media (prefers-reduced-motion: no-preference) {
+  .award canvas { transform-origin: top; animation: swing 1200ms ease-out }
+}
+
+@keyframes swing {
+  from { opacity: 0; rotate: 24deg }
+  35% { opacity: 1; rotate: -12deg }
+  70% { rotate: 5deg }
+}
+
 dl { display: grid; gap: 6px; width: 100% }
 dl div { display: flex; align-items: baseline; justify-content: space-between }
 dd { margin: 0; font: 700 1.5rem / 1.2 var(--font-heading) }
@@ -67,6 +83,8 @@ dd { margin: 0; font: 700 1.5rem / 1.2 var(--font-heading) }
   .panel { gap: 10px; padding: 16px 18px }
   h1 { font-size: 2.1rem }
   ol { font-size: 0.9rem }
+  .award { --medal-size: 88px }
+  .total { font-size: 1.5rem }
 }
 
 /* With no room beside the dancer, the panels go across the top. */
@@ -83,9 +101,22 @@ dd { margin: 0; font: 700 1.5rem / 1.2 var(--font-heading) }
   .title .kicker { display: none }
 }
 
-@media (max-height: 340px) {
-  .result { gap: 4px }
-  .result h2 { font-size: 1.15rem }
-  dl { gap: 0 }
+/* The stage is at most 420px high here, so the result's figures go side by side. */
+@media (max-height: 640px) {
+  .result { gap: 6px; min-width: 290px }
+  .result h2 { font-size: 1.3rem }
+  .result .choices { gap: 6px }
+  dl { display: flex; justify-content: space-between }
+  dl div { display: block }
+  dt { font-size: 0.65rem; letter-spacing: 0.06em }
   dd { font-size: 1.1rem }
+}
+
+@media (max-height: 380px) {
+  .result { top: 6px; gap: 3px; padding: 8px 12px }
+  .result h2 { font-size: 1.15rem }
+  .award { --medal-size: 64px }
+  .total { font-size: 1.25rem }
+  .medal { font-size: 1rem }
+  .result .choices button { min-height: 0; padding: 6px 12px; font-size: 0.85rem }
 }

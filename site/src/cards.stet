@@ -1,7 +1,10 @@
 // What's laid over the stage before a dance, in a pause and at the end.
+import browser
+import ./art/medal
 import ./game
 import ./records
 import ./rules/contest { in_meters, rounds }
+import ./rules/marks { medal_for, next_medal }
 import ./sound
 import ./strip
 
@@ -58,6 +61,7 @@ pub view Result() {
     <h2>
       if game.dance.contest.is_won() { "Champion of the valley!" } else { "The tune is over" }
     </h2>
+    <Award score={game.dance.contest.score()}/>
     <dl>
       <div><dt>"Hats"</dt><dd>"{@trophies.size} of {rounds}"</dd></div>
       if @trophies.last() is some(highest) {
@@ -73,6 +77,27 @@ pub view Result() {
       <SaveButton/>
     </div>
   </section>
+}
+
+view Award(score: Int) {
+  <div class="award">
+    if medal_for(score) is some(won) {
+      <canvas
+        key={won}
+        aria-hidden="true"
+        width={medal.size}
+        height={medal.size}
+        on.mount={if element.get_context("2d") is some(pen) { medal.paint(pen, won) }}
+      ></canvas>
+    }
+    <div>
+      <p class="total">"{score} marks"</p>
+      if medal_for(score) is some(won) { <p class="medal">"{won.title} medal"</p> }
+      if next_medal(score) is some((next, more)) {
+        <p class="hint">"{more} more for {next.name}"</p>
+      }
+    </div>
+  </div>
 }
 
 view SaveButton() {

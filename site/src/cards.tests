@@ -1,5 +1,5 @@
 import test_tabs { BrowserTab, css, wait }
-import ./helpers { lose_dance, start_dance, win_hats }
+import ./helpers { leap, lose_dance, recover, start_dance, win_hats }
 
 with test_tabs
 
@@ -10,6 +10,32 @@ test "on a small phone that's held sideways, Sound isn't on top of Dance again" 
   lose_dance(tab)
   wait(500ms)
   expect not tab.bounding_box("Sound").overlaps(tab.bounding_box("Dance again"))
+}
+
+test "the result gives the score, any medal, and how far off the next one is" {
+  set_time_limit(3m)
+  hats = each(4, 5, 7)
+  tab = start_dance(frame_rate: 2)
+  win_hats(tab, hats)
+  for _ in 0..if hats < 7 { 3 } else { 0 } {
+    leap(tab, 100ms)
+    recover()
+  }
+
+  wait(500ms)
+  expect tab.texts(css(".award p")) == match hats {
+    4 => ["64 marks", "6 more for bronze"]
+    5 => ["80 marks", "Bronze medal", "20 more for silver"]
+    else => ["112 marks", "Silver medal", "18 more for gold"]
+  }
+
+  expect tab.count(css(".award canvas")) == if hats == 4 { 0 } else { 1 }
+  if hats == 4 { return }
+
+  // The medal is drawn at half its size here, and this is its face, just below the rose.
+  tab.resize(1280, 800)
+  face = tab.color_at(css(".award canvas"), 60.0, 96.0)
+  expect (face.r, face.g, face.b) == if hats == 5 { (205, 129, 71) } else { (195, 204, 219) }
 }
 
 fn expect_clear_buttons(tab: BrowserTab, count: Int) {

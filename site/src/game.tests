@@ -237,7 +237,7 @@ fn click_in_place(tab: BrowserTab) {
 test "a stray tap where Dance again has just appeared doesn't dismiss the result" {
   set_time_limit(2m)
   tab = start_dance(frame_rate: 5)
-  tab.point_at(stage, 90.0, 215.0)
+  tab.point_at(stage, 90.0, 205.0)
   lose_dance(tab)
   wait(200ms)
   click_in_place(tab)

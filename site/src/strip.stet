@@ -12,11 +12,14 @@ pub view Strip() {
       aria-label={if game.shows_last_dance { "Hats won in the last dance" } else { "Hats won" }}
     >
       for round in 0..rounds {
-        if game.strip.get(round) is some(trophy) {
+        if game.strip.trophies.get(round) is some(trophy) {
           // A picture is painted once, so another leap in the same place needs a new one.
           <Keepsake key={trophy} trophy={trophy}/>
         } else {
-          <li class="waiting" class.next={round == game.strip.size and not game.shows_last_dance}>
+          <li
+            class="waiting"
+            class.next={round == game.strip.trophies.size and not game.shows_last_dance}
+          >
             <div class="frame"></div>
             <p>{in_meters(hat_height_in(round))}</p>
           </li>
@@ -54,11 +57,11 @@ view Keepsake(trophy: Trophy) {
 pub action save_picture() {
   skip if running
 
-  trophies = game.strip
+  hats = game.strip
   sheet = document.create_element("canvas")
-  sheet.width = keepsake.sheet_width(trophies.size)
+  sheet.width = keepsake.sheet_width(hats.trophies.size)
   sheet.height = keepsake.sheet_height
-  keepsake.paint_sheet(sheet.get_context("2d") else return, trophies)
+  keepsake.paint_sheet(sheet.get_context("2d") else return, hats)
   picture = await sheet.blob("image/png") else return
   Files.download(File([picture], "kick-down-the-hat.png"))
 }

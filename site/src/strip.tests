@@ -91,7 +91,7 @@ test "the strip can be saved as a picture, with a frame for each hat" {
 
   // A PNG's header gives its width and height.
   expect file.name == "kick-down-the-hat.png"
-  expect (file.body.be32(16), file.body.be32(20)) == (some(1032), some(396))
+  expect (file.body.be32(16), file.body.be32(20)) == (some(1032), some(540))
 }
 
 // Clicks the button, and gives the file that comes.

@@ -2,12 +2,14 @@
 import browser
 import ../rules/attempt { Attempt, hat_position }
 import ../rules/body { Body, center_in, pose_in_leap }
-import ../rules/contest { Trophy, in_meters }
+import ../rules/contest { Contest, Trophy, in_meters }
 import ../rules/flight { Flight, degree, leap_time }
+import ../rules/marks { medal_for }
 import ../rules/point { Point, at }
 import ./figure
 import ./ink { Pen }
 import ./landscape
+import ./medal
 
 // These are in centimeters.
 pub const width = 480.0
@@ -21,6 +23,9 @@ pub fn paint(pen: Pen, trophy: Trophy) {
   attempt = trophy.attempt
   kick = (attempt.first_touch else panic("a trophy's hat was kicked")).flight
   pen.save()
+  pen.begin_path()
+  pen.rect(0, 0, width, height)
+  pen.clip()
   pen.transform(1, 0, 0, -1, width / 2.0, height)
   draw_backdrop(pen, attempt.hat_height)
   draw_ghost(pen, nearest(attempt, 0), -204.0)
@@ -36,14 +41,24 @@ pub fn paint(pen: Pen, trophy: Trophy) {
 }
 
 const margin = 24.0
-pub const sheet_height = margin + height + 108.0
+const captions_end = margin + height + 108.0
+pub const sheet_height = captions_end + 144.0
 
 pub fn sheet_width(count: Int) -> F64 { margin + F64(count) * (width + margin) }
 
-// The pictures in a row, with their captions, to keep or to send to someone.
-pub fn paint_sheet(pen: Pen, trophies: [Trophy]) {
-  ink.box(pen, Point {}, sheet_width(trophies.size), sheet_height, ink.night)
-  for round, trophy in trophies {
+// The pictures in a row, with their captions and the score, to keep or to send to someone.
+pub fn paint_sheet(pen: Pen, hats: Contest) {
+  ink.box(pen, Point {}, sheet_width(hats.trophies.size), sheet_height, ink.night)
+  ink.placed(pen, at(sheet_width(hats.trophies.size) / 2.0, captions_end), () => {
+    if medal_for(hats.score()) is some(won) {
+      ink.placed(pen, at(-440.0, 0.0), size: 0.55, () => medal.paint(pen, won))
+    }
+
+    pen.scale(1, -1)
+    ink.write(pen, score_line(hats.score()), at(0.0, -72.0), 60.0, ink.cream)
+  })
+
+  for round, trophy in hats.trophies {
     ink.placed(pen, at(sheet_width(round), margin), () => {
       paint(pen, trophy)
       (leap, marks) = caption(trophy)
@@ -52,6 +67,10 @@ pub fn paint_sheet(pen: Pen, trophies: [Trophy]) {
       ink.write(pen, marks, at(width / 2.0, -height - 74.0), 30.0, ink.gold)
     })
   }
+}
+
+fn score_line(score: Int) -> Text {
+  if medal_for(score) is some(won) { "{score} marks, {won.name} medal" } else { "{score} marks" }
 }
 
 fn caption(trophy: Trophy) -> (Text, Text) {

@@ -1,6 +1,6 @@
 // A dance as it's played on the page: its clock, its pause, and who is holding the button. Every
 // `now` is on the page's clock, and is the time stamp of a frame or of an event.
-import ./contest { Contest, Trophy }
+import ./contest { Contest }
 import ./dance { Dance, after_ticks, flight_in, recovery_time }
 import ./teacher
 
@@ -67,8 +67,8 @@ pub fn Session.shows_last_dance(self) -> Bool {
   @hats_won() == 0 and not @latest_hats.trophies.is_empty()
 }
 
-pub fn Session.strip(self) -> List<Trophy> {
-  if @shows_last_dance() { @latest_hats.trophies } else { @dance.contest.trophies }
+pub fn Session.strip(self) -> Contest {
+  if @shows_last_dance() { @latest_hats } else { @dance.contest }
 }
 
 // Takes the hats that the browser has kept, from an earlier visit or from another tab.
