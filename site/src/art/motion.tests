@@ -7,7 +7,7 @@ fn lowest_point(body: Body) -> F64 {
 
 test "the dancer never jerks, and never goes through the floor" {
   var dance = Dance(), before = dancer_body(dance)
-  for _ in 0..1500 {
+  for _ in 0..5000 {
     teacher.perform(edit dance, 10)
     after = dancer_body(dance)
     expect (after.center() - before.center()).length() < 22.0

@@ -1,8 +1,10 @@
 // A dancer who knows the steps. He plays on the first screen, by the same button as anyone else.
+import ./attempt { Attempt }
 import ./beat
 import ./crouch
 import ./dance { Dance }
-import ./flight { full_turn, least_hop_time }
+import ./flight { degree, folding_time, full_turn, least_hop_time }
+import ./marks { Figure }
 
 // He waits about as long as a person would between the takeoff and the tuck.
 const reaction_time = 200
@@ -23,8 +25,33 @@ fn wants_button(dance: Dance) -> Bool {
     :crouching(since) if dance.is_ready_to_leap() =>
       dance.time - since < crouch.deepest_after or since_beat != 0
     :crouching(_) => since_beat < beat.length - least_hop_time
-    :leaping(attempt) =>
-      attempt.flight.elapsed >= reaction_time and attempt.flight.landing_angle() < full_turn
+    :leaping(attempt) => wants_tuck(attempt, figure_in(dance.contest.round()), dance.is_held)
     :hopping(_) | :recovering(_, _) => false
   }
+}
+
+table figure_in(round: Int) -> Figure {
+  0     => :single
+  1..=4 => :kick_and_turn
+  5     => :double
+  else  => :triple
+}
+
+// When his first tuck begins, and where the spark is when he lets go of it to kick.
+table first_tuck(figure: Figure) -> (Int, Int) {
+  :single or :kick_and_turn => (reaction_time, full_turn)
+  :double                   => (reaction_time, 600 * degree)
+  :triple                   => (reaction_time / 2, 600 * degree)
+}
+
+// Once he has kicked, and his leg is all the way out, he tucks for the rest of his somersaults.
+fn wants_tuck(attempt: Attempt, figure: Figure, is_tucked: Bool) -> Bool {
+  flight = attempt.flight
+  if attempt.first_touch is none {
+    (start, end) = first_tuck(figure)
+    return flight.elapsed >= start and flight.landing_angle() < end
+  }
+
+  (is_tucked or flight.kick == folding_time)
+    and flight.landing_angle() < figure.somersaults * full_turn
 }

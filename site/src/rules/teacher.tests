@@ -13,6 +13,14 @@ test "the teacher wins every hat, and lands every jump on the beat" {
   expect dance.tune_time() == 55_000
 }
 
+test "he dances a Single, four of Kick and turn, a Double and a Triple, all of them steady" {
+  var dance = Dance()
+  perform(edit dance, 55_000)
+  expect dance.contest.trophies.map(trophy => trophy.figure())
+    == [:single, :kick_and_turn, :kick_and_turn, :kick_and_turn, :kick_and_turn, :double, :triple]
+  expect dance.contest.trophies.map(trophy => trophy.marks()) == [16, 20, 20, 20, 20, 24, 28]
+}
+
 // How much a player's tuck may vary in length, in milliseconds, and still win a round's hat.
 fn room_for_error(round: Int, momentum_short_by: Int = 0, delay: Int = reaction_time) -> Int {
   hat = hat_height_in(round)
