@@ -62,7 +62,18 @@ b, li::marker { color: var(--gold) }
 .award { display: flex; align-items: center; gap: 10px }
 .award canvas { flex: none; width: var(--medal-size, 120px); height: var(--medal-size, 120px) }
 .award p { margin: 0; line-height: 1.25 }
-.total { font: 700 1.9rem var(--font-heading); white-space: nowrap }
+.total { font: 700 1.9rem var(--font-heading) }
+
+mark {
+  display: inline-block;
+  padding: 1px 8px;
+  border-radius: 99px;
+  background: var(--green);
+  color: var(--night);
+  font: 700 0.8rem / 1.4 var(--font-sans);
+  vertical-align: middle;
+}
+
 .medal { color: var(--gold); font: italic 700 1.15rem var(--font-heading) }
 
 @media (prefers-reduced-motion: no-preference) {

@@ -61,7 +61,7 @@ pub view Result() {
     <h2>
       if game.dance.contest.is_won() { "Champion of the valley!" } else { "The tune is over" }
     </h2>
-    <Award score={game.dance.contest.score()}/>
+    <Award score={game.dance.contest.score()} is_new_best={game.is_new_best}/>
     <dl>
       <div><dt>"Hats"</dt><dd>"{@trophies.size} of {rounds}"</dd></div>
       if @trophies.last() is some(highest) {
@@ -79,7 +79,7 @@ pub view Result() {
   </section>
 }
 
-view Award(score: Int) {
+view Award(score: Int, is_new_best: Bool) {
   <div class="award">
     if medal_for(score) is some(won) {
       <canvas
@@ -91,7 +91,9 @@ view Award(score: Int) {
       ></canvas>
     }
     <div>
-      <p class="total">"{score} marks"</p>
+      <p class="total">
+        "{score} marks" if is_new_best { " " <mark>"New best!"</mark> }
+      </p>
       if medal_for(score) is some(won) { <p class="medal">"{won.title} medal"</p> }
       if next_medal(score) is some((next, more)) {
         <p class="hint">"{more} more for {next.name}"</p>
@@ -108,10 +110,19 @@ view SaveButton() {
 
 view Record() {
   live best = records.best
+  live score = game.best_hats.score()
 
-  if @best.streak > 0 or @best.hats > 0 {
+  if @score > 0 or @best.streak > 0 or @best.hats > 0 {
     <p class="hint record">
-      "Your best: {@best.hats.with_noun("hat", "hats")}, and a streak of {@best.streak}."
+      "Your best: "
+      if @score > 0 {
+        if medal_for(@score) is some(won) {
+          "{@score} marks ({won.name}), "
+        } else {
+          "{@score} marks, "
+        }
+      }
+      "{@best.hats.with_noun("hat", "hats")}, and a streak of {@best.streak}."
     </p>
   }
 }

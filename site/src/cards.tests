@@ -24,9 +24,9 @@ test "the result gives the score, any medal, and how far off the next one is" {
 
   wait(500ms)
   expect tab.texts(css(".award p")) == match hats {
-    4 => ["64 marks", "6 more for bronze"]
-    5 => ["80 marks", "Bronze medal", "20 more for silver"]
-    else => ["112 marks", "Silver medal", "18 more for gold"]
+    4 => ["64 marks New best!", "6 more for bronze"]
+    5 => ["80 marks New best!", "Bronze medal", "20 more for silver"]
+    else => ["112 marks New best!", "Silver medal", "18 more for gold"]
   }
 
   expect tab.count(css(".award canvas")) == if hats == 4 { 0 } else { 1 }
@@ -70,6 +70,7 @@ test "in any window, no button of the pause, the result or the title is covered 
 
   // The title now has a line for the record too, and with no strip kept, nothing to save.
   tab.store(:local, "strip", none)
+  tab.store(:local, "best_dance", none)
   tab.reload()
   expect_clear_buttons(tab, 2)
 }

@@ -14,6 +14,8 @@ pub live can_pause = @current.can_pause()
 pub live hats_won = @current.hats_won()
 pub live strip = @current.strip()
 pub live shows_last_dance = @current.shows_last_dance()
+pub live best_hats = @current.best_hats
+pub live is_new_best = @current.is_new_best
 
 // A forecast is too slow for every frame, so it follows the pass and not the dance.
 live pass = @current.dance.pass()
@@ -27,6 +29,7 @@ pub fn cancel(by: Holder) { @current.cancel(by) }
 pub fn pause() { @current.pause() }
 pub fn toggle_pause(now: F64) { @current.toggle_pause(now) }
 pub fn recall(kept: Contest) { @current.recall(kept) }
+pub fn recall_best(kept: Contest) { @current.recall_best(kept) }
 
 task pause_when_left {
   loop {

@@ -1,4 +1,4 @@
-// The player's best figures and latest hats, which this browser keeps between visits.
+// The player's records, latest hats and best dance, which this browser keeps between visits.
 import crc
 import json { Json }
 import storage
@@ -55,4 +55,32 @@ task recall_strip {
   restart on @kept_strip.value
 
   game.recall(@kept_strip.value)
+}
+
+live kept_best =
+  storage.slot("best_dance", Contest(), from_text: unsealed, to_text: sealed, shows_notice: false)
+
+// Another tab may have kept a better one that this hasn't heard of, so `change` compares again.
+task keep_best_dance {
+  restart on game.best_hats, game.hats_won
+
+  hats = game.best_hats
+  if hats.beats(@kept_best.value) {
+    @kept_best.change(it => if hats.beats(it) { it = copy hats })
+  }
+}
+
+// The last dance stands in for a best that's missing or damaged. It goes second, to lose a tie.
+task recall_best_dance {
+  restart on @kept_best.value, @kept_strip.value
+
+  game.recall_best(@kept_best.value)
+  game.recall_best(@kept_strip.value)
+}
+
+// A frozen tab misses what others save, and could take a tie with it for a new best.
+task check_best_dance {
+  run while game.can_pause
+
+  @kept_best.read_again()
 }

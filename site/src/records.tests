@@ -1,5 +1,5 @@
-import test_tabs { BrowserTab, TestColor, css, open_tab, wait }
-import ./helpers { hop, leap, start_dance, win_hats }
+import test_tabs { BrowserTab, TestColor, css, open_blank_tab, open_tab, wait }
+import ./helpers { hop, leap, lose_dance, start_dance, win_hats }
 import ./rules/helpers as model
 
 with test_tabs
@@ -8,13 +8,13 @@ test "the best hats and the best streak are kept, even from different dances" {
   tab = start_dance(frame_rate: 5)
   win_hats(tab, 1)
   tab.reload()
-  expect tab.texts(css(".record")) == ["Your best: 1 hat, and a streak of 3."]
+  expect tab.texts(css(".record")) == ["Your best: 16 marks, 1 hat, and a streak of 3."]
 
   tab.press("space")
   hop(tab, 5)
   wait(200ms)
   tab.reload()
-  expect tab.texts(css(".record")) == ["Your best: 1 hat, and a streak of 5."]
+  expect tab.texts(css(".record")) == ["Your best: 16 marks, 1 hat, and a streak of 5."]
 }
 
 test "the teacher sets no record" {
@@ -182,10 +182,111 @@ test "a damaged strip is left out, the best figures stay, and the next hat is ke
   expect tab.count(css(".won")) == 0
   wait(5s)
   expect tab.count(css(".won")) == 1 and not tab.is_visible("Last dance")
-  expect tab.texts(css(".record")) == ["Your best: 1 hat, and a streak of 3."]
+  expect tab.texts(css(".record")) == ["Your best: 16 marks, 1 hat, and a streak of 3."]
 
   tab.press("space")
   win_first_hat_late(tab)
   tab.reload()
   expect last_dance(tab) == ["3.10 m 10 marks"]
+}
+
+fn record(tab: BrowserTab) -> Text { tab.texts(css(".record")).join("") }
+
+fn kept_marks(tab: BrowserTab) -> List<Int> {
+  hats = unsealed(tab.stored(:local, "best_dance") else "") else Contest()
+  hats.trophies.map(trophy => trophy.marks())
+}
+
+test "another tab's lower score never replaces the best, and nor does the teacher's" {
+  set_time_limit(3m)
+  (first, second) = (start_dance(frame_rate: 2), start_dance(frame_rate: 2))
+  start_over(first)
+  win_hats(first, 2)
+  start_over(second)
+  win_hats(second, 1)
+  first.reload()
+  second.reload()
+  for time in [0s, 55s] {
+    wait(time)
+    for tab in [first, second] {
+      expect last_dance(tab) == ["3.10 m 16 marks"] and kept_marks(tab) == [16, 16]
+      expect record(tab) == "Your best: 32 marks, 2 hats, and a streak of 7."
+    }
+  }
+}
+
+test "a best that this tab never heard of isn't replaced by a lower score or a tie" {
+  set_time_limit(2m)
+  var other = Contest()
+  model.try_hat(edit other, [(200, 680)])
+  if each(false, true) { model.try_hat(edit other, [(200, 650)]) }
+  tab = start_dance(frame_rate: 2)
+  tab.store(:local, "best_dance", sealed(other), is_heard: false)
+
+  // A tab that's frozen is paused first. Even without that, a lower score is no new best.
+  if other.score() == 16 { start_over(tab) }
+  lose_dance(tab)
+  wait(500ms)
+  expect tab.stored(:local, "best_dance") == sealed(other)
+  expect tab.texts(css(".total")) == ["16 marks"]
+  expect record(tab).starts_with("Your best: {other.score()} marks,")
+}
+
+test "New best! goes once another tab does better, and isn't said of a tie" {
+  set_time_limit(2m)
+  tab = start_dance(frame_rate: 2)
+  lose_dance(tab)
+  wait(2s)
+  expect tab.is_visible("New best!")
+  if each(true, false) {
+    tab.store(:local, "best_dance", sealed(model.singles(2)))
+  } else {
+    tab.press("space")
+    lose_dance(tab)
+    wait(500ms)
+  }
+
+  expect tab.texts(css(".total")) == ["16 marks"]
+}
+
+test "when nothing can be saved, the best lasts until a reload" {
+  set_time_limit(2m)
+  tab = start_dance(frame_rate: 2)
+  tab.set_storage_full(true)
+  win_hats(tab, 2)
+  start_over(tab)
+  lose_dance(tab)
+  wait(500ms)
+  expect record(tab).starts_with("Your best: 32 marks,") and not tab.is_visible("New best!")
+  tab.reload()
+  expect record(tab) == ""
+}
+
+// The page wrote this before there were marks. It has seven Singles, steady and on the beat.
+const old_strip: [u8] = embed "golden/strip_before_marks.txt"
+
+test "a strip from before the marks gets them, and the last dance stands in for a lost best" {
+  set_time_limit(2m)
+  old_text = old_strip.utf8_lossy()
+  expect unsealed(old_text) == model.singles(7)
+  tab = open_blank_tab()
+  tab.store(:local, "strip", old_text)
+  tab.store(:local, "best", `{"hats":7,"streak":42}`)
+  tab.visit("/")
+  tab.resize(360, 520)
+  tab.set_frame_rate(2)
+  expect tab.texts(css(".last-dance .marks")) == List<Text>.filled(7, "16 marks")
+  expect record(tab) == "Your best: 112 marks (silver), 7 hats, and a streak of 42."
+
+  tab.press("space")
+  win_hats(tab, 1)
+  tab.reload()
+  expect last_dance(tab) == ["3.10 m 16 marks"] and tab.stored(:local, "best_dance") == old_text
+  expect record(tab) == "Your best: 112 marks (silver), 7 hats, and a streak of 42."
+
+  damaged: Text? = each(none, "{old_text[..200]}", old_text.replace("on_beat", "early"))
+  tab.store(:local, "best_dance", damaged)
+  tab.reload()
+  expect record(tab) == "Your best: 16 marks, 7 hats, and a streak of 42."
+  expect kept_marks(tab) == [16]
 }

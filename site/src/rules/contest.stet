@@ -52,6 +52,8 @@ pub fn Contest.score(self) -> Int {
   @trophies.sum(trophy => trophy.marks())
 }
 
+pub fn Contest.beats(self, other: Contest) -> Bool { @score() > other.score() }
+
 pub fn Contest.record(edit self, attempt: Attempt, timing: Timing) {
   require not @is_over() and attempt.flight.time_left() == 0
   require attempt.hat_height == @hat_height()

@@ -20,6 +20,9 @@ pub type Session {
   pub readonly started_at: F64 = 0.0,
   // The player's latest dance that won a hat, as it was at its last win.
   pub readonly latest_hats: Contest = Contest(),
+  // The player's highest-scoring dance, and whether that's this one.
+  pub readonly best_hats: Contest = Contest(),
+  pub readonly is_new_best: Bool = false,
   // Only the key or the finger that pressed the button can let it go.
   holder: Holder? = none,
 }
@@ -45,6 +48,25 @@ pub type Session {
     } else {
       identical(@latest_hats.trophies, old @latest_hats.trophies)
     }
+  }
+  // The best dance gives way only to a higher score, so a tie keeps the older one.
+  claim every method {
+    identical(@best_hats, old @best_hats) or @best_hats.score() > old @best_hats.score()
+  }
+  // Here that's the player's dance, as soon as it scores more, and never the teacher's.
+  claim every method except [recall_best] {
+    if @mode != :watching and @dance.contest.score() > old @best_hats.score() {
+      identical(@best_hats.trophies, @dance.contest.trophies) and @is_new_best
+    } else {
+      identical(@best_hats, old @best_hats)
+        and @is_new_best == (old @is_new_best and not @dance.contest.trophies.is_empty())
+    }
+  }
+  claim if @mode != :watching { @dance.contest.score() <= @best_hats.score() }
+  claim if @is_new_best {
+    @mode != :watching
+      and @best_hats.score() > 0
+      and identical(@best_hats.trophies, @dance.contest.trophies)
   }
 
 // Whether the result, which comes up 1.8 s after the last landing, has by then had 1.5 s to be
@@ -79,6 +101,19 @@ pub fn Session.recall(edit self, kept: Contest) {
   if not kept.trophies.is_empty() { @latest_hats = kept }
 }
 
+// Takes a dance that the browser has kept as the best, if it is.
+pub fn Session.recall_best(edit self, kept: Contest) {
+  claim if kept.score() > old @best_hats.score() {
+    identical(self, Session { ..old self, best_hats: kept, is_new_best: false })
+  } else {
+    identical(self, old self)
+  }
+
+  if not kept.beats(@best_hats) { return }
+  @best_hats = kept
+  @is_new_best = false
+}
+
 pub fn Session.is_over(self) -> Bool { @mode != :watching and @dance.is_over() }
 pub fn Session.can_pause(self) -> Bool { @mode == :playing and not @dance.contest.is_over() }
 
@@ -99,7 +134,12 @@ pub fn Session.start(edit self, now: F64) {
   }
 
   if @can_start() {
-    self = Session { mode: :playing, started_at: now, latest_hats: @latest_hats }
+    self = Session {
+      mode: :playing,
+      started_at: now,
+      latest_hats: @latest_hats,
+      best_hats: @best_hats,
+    }
   }
 }
 
@@ -132,7 +172,12 @@ pub fn Session.catch_up(edit self, now: F64) {
     :playing => {
       hats = @dance.contest.trophies.size
       @dance.advance(gap)
-      if @dance.contest.trophies.size > hats { @latest_hats = @dance.contest }
+      if @dance.contest.trophies.size == hats { return }
+      @latest_hats = @dance.contest
+      if @dance.contest.beats(@best_hats) {
+        @best_hats = @dance.contest
+        @is_new_best = true
+      }
     }
     :watching => if @dance.is_over() {
       @restart_lesson(now)
