@@ -51,6 +51,7 @@ button.call { background: var(--gold); color: var(--night) }
 button.call:hover { background: #ffd985 }
 button.quiet { background: rgb(255 244 220 / 0.14); color: var(--cream) }
 button.quiet:hover { background: rgb(255 244 220 / 0.24) }
+button.quiet[aria-pressed="true"] { background: var(--cream); color: var(--night) }
 
 .tools {
   position: absolute;
@@ -83,10 +84,7 @@ button.quiet:hover { background: rgb(255 244 220 / 0.24) }
   .stage:has(.result) .tools { inset: auto 16px 9px auto }
 }
 
-/* Here the title comes down over the band, with its own button on the left. */
-@media (max-width: 640px) and (max-height: 350px) {
-  .stage:has(.title) .tools { left: auto; right: 16px }
-
-  /* Save the strip takes the right too. */
-  .stage:has(.title .quiet) .tools { top: 14px; bottom: auto }
+/* Here the panels come down over the band, with their own buttons. */
+@media (max-width: 640px) and (max-height: 420px) {
+  .stage:has(.title, .paused, .result) .tools { inset: 2px 4px auto auto }
 }

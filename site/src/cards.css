@@ -42,22 +42,17 @@ b, li::marker { color: var(--gold) }
 .paused {
   top: 42%;
   left: 50%;
-  width: max-content;
+  width: 330px;
   max-width: calc(100% - 8px);
   translate: -50% -50%;
   justify-items: center;
 }
 
-.choices { display: flex; flex-wrap: wrap; align-items: center; gap: 10px 12px }
-.choices .hint { flex: 1 1 120px; margin: 0 }
-.paused .choices { justify-content: center }
-.result .choices button { padding-inline: 16px }
+/* The buttons go two to a row, since a low window has no room for more rows. */
+.choices { display: grid; grid-template-columns: 1fr 1fr; gap: 8px 6px; width: 100% }
+.choices button { padding-inline: 0; font-size: 0.9rem; white-space: nowrap }
+.choices .hint { grid-column: 1 / -1; margin: 0 }
 .record { color: var(--gold) }
-
-/* Start and Save share a row, since a low window has no room for two. */
-.title .choices:has(.quiet) { display: grid; grid-template-columns: 1fr 1fr; column-gap: 6px; width: 100% }
-.title .choices:has(.quiet) button { padding-inline: 0; font-size: 0.9rem; white-space: nowrap }
-.title .choices .hint { grid-column: 1 / -1 }
 
 .award { display: flex; align-items: center; gap: 10px }
 .award canvas { flex: none; width: var(--medal-size, 120px); height: var(--medal-size, 120px) }
@@ -116,7 +111,6 @@ dd { margin: 0; font: 700 1.5rem / 1.2 var(--font-heading) }
 @media (max-height: 640px) {
   .result { gap: 6px; min-width: 290px }
   .result h2 { font-size: 1.3rem }
-  .result .choices { gap: 6px }
   dl { display: flex; justify-content: space-between }
   dl div { display: block }
   dt { font-size: 0.65rem; letter-spacing: 0.06em }
@@ -124,10 +118,16 @@ dd { margin: 0; font: 700 1.5rem / 1.2 var(--font-heading) }
 }
 
 @media (max-height: 380px) {
-  .result { top: 6px; gap: 3px; padding: 8px 12px }
-  .result h2 { font-size: 1.15rem }
+  .title, .result { top: 6px; gap: 3px; padding: 8px 12px }
+  h1, .result h2 { font-size: 1.15rem }
+  ol, .hint { font-size: 0.78rem; line-height: 1.25 }
+  li + li { margin-top: 2px }
   .award { --medal-size: 64px }
   .total { font-size: 1.25rem }
   .medal { font-size: 1rem }
-  .result .choices button { min-height: 0; padding: 6px 12px; font-size: 0.85rem }
+  .choices { gap: 4px 6px }
+
+  /* The buttons go lower, to stay in view beside the best dance. */
+  .choices .hint { order: -1 }
+  .choices button { min-height: 0; padding-block: 5px; font-size: 0.85rem }
 }

@@ -35,7 +35,7 @@ pub view Title() {
     </ol>
     <div class="choices">
       <SideButton class="call" on.use={game.start(value)}>"Start dancing"</SideButton>
-      <SaveButton/>
+      <StripButtons/>
       <p class="hint">"One button: " <kbd>"Space"</kbd> ", a click or a touch."</p>
     </div>
     <Record/>
@@ -49,7 +49,7 @@ pub view Paused() {
     <div class="choices">
       <SideButton class="call" on.use={game.toggle_pause(value)}>"Dance on"</SideButton>
       <SideButton class="quiet" on.use={game.start(value)}>"Start over"</SideButton>
-      <SaveButton/>
+      <StripButtons/>
     </div>
   </section>
 }
@@ -74,7 +74,7 @@ pub view Result() {
       <SideButton class="call" disabled={not game.can_start} on.use={game.start(value)}>
         "Dance again"
       </SideButton>
-      <SaveButton/>
+      <StripButtons/>
     </div>
   </section>
 }
@@ -102,8 +102,13 @@ view Award(score: Int, is_new_best: Bool) {
   </div>
 }
 
-view SaveButton() {
-  if game.hats_won > 0 or game.shows_last_dance {
+view StripButtons() {
+  if game.offers_best {
+    <SideButton class="quiet" aria-pressed={game.shows_best} on.use={game.toggle_best()}>
+      "Best dance"
+    </SideButton>
+  }
+  if game.hats_won > 0 or game.shows_last_dance or game.shows_best {
     <SideButton class="quiet" on.use={strip.save_picture()}>"Save the strip"</SideButton>
   }
 }

@@ -1,5 +1,5 @@
 import test_tabs { BrowserTab, css, wait }
-import ./helpers { leap, lose_dance, recover, start_dance, win_hats }
+import ./helpers { leap, lose_dance, recover, seven_singles, start_dance, win_hats }
 
 with test_tabs
 
@@ -91,4 +91,25 @@ test "nor is a button of the champion's result, whose words take more lines" {
   win_hats(tab, 7)
   wait(500ms)
   expect_clear_buttons(tab, 3)
+}
+
+test "nor is any, when the best dance is offered too" {
+  set_time_limit(4m)
+  tab = start_dance(frame_rate: 2)
+  tab.store(:local, "best_dance", seven_singles.utf8_lossy())
+  win_hats(tab, 6)
+  tab.press("escape")
+  expect_clear_buttons(tab, 5)
+
+  tab.resize(360, 520)
+  tab.press("escape")
+  for _ in 0..3 {
+    leap(tab, 100ms)
+    recover()
+  }
+
+  wait(500ms)
+  expect_clear_buttons(tab, 4)
+  tab.reload()
+  expect_clear_buttons(tab, 4)
 }

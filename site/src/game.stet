@@ -16,6 +16,8 @@ pub live strip = @current.strip()
 pub live shows_last_dance = @current.shows_last_dance()
 pub live best_hats = @current.best_hats
 pub live is_new_best = @current.is_new_best
+pub live offers_best = @current.offers_best()
+pub live shows_best = @current.shows_best
 
 // A forecast is too slow for every frame, so it follows the pass and not the dance.
 live pass = @current.dance.pass()
@@ -28,6 +30,7 @@ pub fn release(by: Holder, now: F64) { @current.release(by, now) }
 pub fn cancel(by: Holder) { @current.cancel(by) }
 pub fn pause() { @current.pause() }
 pub fn toggle_pause(now: F64) { @current.toggle_pause(now) }
+pub fn toggle_best() { @current.toggle_best() }
 pub fn recall(kept: Contest) { @current.recall(kept) }
 pub fn recall_best(kept: Contest) { @current.recall_best(kept) }
 

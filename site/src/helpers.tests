@@ -1,5 +1,8 @@
 import test_tabs { BrowserTab, open_tab, wait }
 
+// The page kept this strip before there were marks. Its leaps are all steady and on the beat.
+pub const seven_singles: [u8] = embed "golden/strip_before_marks.txt"
+
 // Opens the page, and starts a dance. The test is then at its first beat. Every frame is really
 // painted, so a small window and few frames keep the tests quick.
 pub fn start_dance(frame_rate: Int = 10) -> BrowserTab {

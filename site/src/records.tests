@@ -1,5 +1,5 @@
 import test_tabs { BrowserTab, TestColor, css, open_blank_tab, open_tab, wait }
-import ./helpers { hop, leap, lose_dance, start_dance, win_hats }
+import ./helpers { hop, leap, lose_dance, seven_singles, start_dance, win_hats }
 import ./rules/helpers as model
 
 with test_tabs
@@ -262,12 +262,9 @@ test "when nothing can be saved, the best lasts until a reload" {
   expect record(tab) == ""
 }
 
-// The page wrote this before there were marks. It has seven Singles, steady and on the beat.
-const old_strip: [u8] = embed "golden/strip_before_marks.txt"
-
 test "a strip from before the marks gets them, and the last dance stands in for a lost best" {
   set_time_limit(2m)
-  old_text = old_strip.utf8_lossy()
+  old_text = seven_singles.utf8_lossy()
   expect unsealed(old_text) == model.singles(7)
   tab = open_blank_tab()
   tab.store(:local, "strip", old_text)
@@ -284,9 +281,12 @@ test "a strip from before the marks gets them, and the last dance stands in for 
   expect last_dance(tab) == ["3.10 m 16 marks"] and tab.stored(:local, "best_dance") == old_text
   expect record(tab) == "Your best: 112 marks (silver), 7 hats, and a streak of 42."
 
+  tab.click("Best dance")
+  expect tab.texts(css(".best-dance .marks")) == List<Text>.filled(7, "16 marks")
+
   damaged: Text? = each(none, "{old_text[..200]}", old_text.replace("on_beat", "early"))
   tab.store(:local, "best_dance", damaged)
   tab.reload()
   expect record(tab) == "Your best: 16 marks, 7 hats, and a streak of 42."
-  expect kept_marks(tab) == [16]
+  expect kept_marks(tab) == [16] and not tab.is_visible("Best dance")
 }

@@ -28,9 +28,9 @@
 .next { color: var(--cream) }
 .next .frame { border-color: var(--gold) }
 
-/* The last dance's pictures make room for their mark, and lose their gold. */
-.last-dance .strip { padding-top: 19px }
-.last-dance .frame { height: 82px }
+/* An earlier dance's pictures make room for their mark, and only the best keep their gold. */
+h2 + .strip { padding-top: 19px }
+h2 + .strip .frame { height: 82px }
 .last-dance .won .frame { box-shadow: 0 0 0 1.5px #4a4266 }
 
 h2 {

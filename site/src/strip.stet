@@ -5,21 +5,37 @@ import ./game
 import ./rules/contest { Trophy, hat_height_in, in_meters, rounds }
 
 pub view Strip() {
-  <div class="shelf" class.last-dance={game.shows_last_dance}>
+  live is_past = game.shows_best or game.shows_last_dance
+  live label = if game.shows_best {
+    "Hats won in the best dance"
+  } else if game.shows_last_dance {
+    "Hats won in the last dance"
+  } else {
+    "Hats won"
+  }
+
+  // In a low window, the best dance would be put below the screen.
+  task follow_best {
+    restart on game.shows_best
+
+    Window.scroll_into_view(if game.shows_best { "shelf" } else { "stage" })
+  }
+
+  <div
+    id="shelf"
+    class="shelf"
+    class.last-dance={game.shows_last_dance}
+    class.best-dance={game.shows_best}
+  >
+    if game.shows_best { <h2>"Best dance: {game.strip.score()} marks"</h2> }
     if game.shows_last_dance { <h2>"Last dance"</h2> }
-    <ol
-      class="strip"
-      aria-label={if game.shows_last_dance { "Hats won in the last dance" } else { "Hats won" }}
-    >
+    <ol class="strip" aria-label={@label}>
       for round in 0..rounds {
         if game.strip.trophies.get(round) is some(trophy) {
           // A picture is painted once, so another leap in the same place needs a new one.
           <Keepsake key={trophy} trophy={trophy}/>
         } else {
-          <li
-            class="waiting"
-            class.next={round == game.strip.trophies.size and not game.shows_last_dance}
-          >
+          <li class="waiting" class.next={round == game.strip.trophies.size and not @is_past}>
             <div class="frame"></div>
             <p>{in_meters(hat_height_in(round))}</p>
           </li>

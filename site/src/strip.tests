@@ -1,5 +1,5 @@
 import test_tabs { BrowserTab, becomes_true, css, open_tab, wait }
-import ./helpers { hop, leap, leap_with, lose_dance, recover, start_dance, win_hats }
+import ./helpers { hop, leap, leap_with, lose_dance, recover, seven_singles, start_dance, win_hats }
 
 with test_tabs
 
@@ -144,6 +144,62 @@ test "seven hats outlast a player who goes on tapping Space to the tune" {
   expect captions(tab) == ["3.10 m 16 marks"] and not tab.is_visible("Last dance")
   tab.click("Pause")
   expect save(tab).be32(16) == 528
+}
+
+fn win_hat(tab: BrowserTab, hops: Int, tuck: Duration, delay: Duration = 0ms) {
+  hop(tab, hops)
+  wait(delay)
+  leap(tab, tuck)
+  wait(2400ms - delay)
+}
+
+test "Best dance shows and saves the older of two equal dances, until the newer does better" {
+  set_time_limit(3m)
+  tab = start_dance(frame_rate: 2)
+  win_hat(tab, 2, 500ms)
+  win_hat(tab, 3, 500ms)
+  tab.click("Pause")
+  first_picture = save(tab)
+  expect not tab.is_visible("Best dance")
+  tab.click("Start over")
+  win_hat(tab, 2, 560ms)
+  win_hat(tab, 3, 450ms)
+  expect not tab.is_visible("Best dance")
+  tab.click("Pause")
+  second_pair: List<Text> = ["3.10 m 13 marks", "3.40 m 16 marks"]
+  expect captions(tab) == second_pair and save(tab) != first_picture
+
+  tab.click("Best dance")
+  expect captions(tab) == ["3.10 m 16 marks", "3.40 m 13 marks"]
+  expect tab.texts(css(".shelf h2")) == ["Best dance: 29 marks"] and save(tab) == first_picture
+  tab.click("Best dance")
+  expect captions(tab) == second_pair and tab.count(css(".shelf h2")) == 0
+  tab.click("Best dance")
+  tab.click("Dance on")
+  expect captions(tab) == second_pair and tab.count(css(".shelf h2")) == 0
+
+  win_hat(tab, 4, 450ms, delay: 200ms)
+  tab.reload()
+  expect tab.texts(css(".record"))[0].starts_with("Your best: 39 marks,")
+  expect captions(tab) == second_pair + ["3.70 m 10 marks"] and tab.is_visible("Last dance")
+  expect not tab.is_visible("Best dance")
+}
+
+test "the title and the result offer the best dance too, and bring it into a low window" {
+  set_time_limit(2m)
+  tab = start_dance(frame_rate: 2)
+  tab.store(:local, "best_dance", seven_singles.utf8_lossy())
+  lose_dance(tab)
+  wait(2s)
+  if each(false, true) { tab.reload() }
+  tab.resize(740, 360)
+  tab.click("Best dance")
+  wait(1s)
+  expect captions(tab).size == 7 and tab.texts(css(".shelf h2")) == ["Best dance: 112 marks"]
+  expect is_strip_in_view(tab, 360) and tab.bounding_box("Best dance").y >= 0.0
+  tab.press("space")
+  expect captions(tab).size == 1 and tab.texts(css(".shelf h2")) == ["Last dance"]
+  expect tab.bounding_box(stage).y == 0.0 and tab.is_visible("Hat 1 of 7")
 }
 
 type Exit = start_over | reload | reload_and_watch | reload_and_dance

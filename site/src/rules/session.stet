@@ -23,6 +23,8 @@ pub type Session {
   // The player's highest-scoring dance, and whether that's this one.
   pub readonly best_hats: Contest = Contest(),
   pub readonly is_new_best: Bool = false,
+  // Whether the best dance has been put in the strip, over what was there.
+  pub readonly shows_best: Bool = false,
   // Only the key or the finger that pressed the button can let it go.
   holder: Holder? = none,
 }
@@ -68,6 +70,10 @@ pub type Session {
       and @best_hats.score() > 0
       and identical(@best_hats.trophies, @dance.contest.trophies)
   }
+  // While the player dances, the best dance is never in the strip.
+  claim if @shows_best {
+    @best_hats.score() > 0 and (@mode != :playing or @dance.is_over())
+  }
 
 // Whether the result, which comes up 1.8 s after the last landing, has by then had 1.5 s to be
 // read.
@@ -84,13 +90,29 @@ pub fn Session.hats_won(self) -> Int {
 pub fn Session.shows_last_dance(self) -> Bool {
   claim result
     == (@latest_hats.trophies.size > 0
+      and not @shows_best
       and (@mode == :watching or @dance.contest.trophies.is_empty()))
 
-  @hats_won() == 0 and not @latest_hats.trophies.is_empty()
+  @hats_won() == 0 and not @latest_hats.trophies.is_empty() and not @shows_best
 }
 
 pub fn Session.strip(self) -> Contest {
+  if @shows_best { return @best_hats }
   if @shows_last_dance() { @latest_hats } else { @dance.contest }
+}
+
+// The best dance is offered in place of any other, on the title, in a pause and at the result.
+pub fn Session.offers_best(self) -> Bool {
+  if @best_hats.trophies.is_empty() or (@mode == :playing and not @dance.is_over()) { return false }
+  if @shows_best { return true }
+  if @hats_won() > 0 { not @is_new_best } else { @latest_hats.trophies != @best_hats.trophies }
+}
+
+pub fn Session.toggle_best(edit self) {
+  claim identical(self, Session { ..old self, shows_best: @shows_best })
+  claim @shows_best == (old @offers_best() and not old @shows_best)
+
+  if @offers_best() { @shows_best = not @shows_best }
 }
 
 // Takes the hats that the browser has kept, from an earlier visit or from another tab.
@@ -292,6 +314,7 @@ fn Session.unpause(edit self, by: Holder?, now: F64) {
   proved require @mode == :paused and (by is not none or not @dance.is_held)
 
   @mode = :playing
+  @shows_best = false
   @holder = by
   @started_at = now - F64(@dance.time)
 }
