@@ -86,5 +86,12 @@ button.quiet[aria-pressed="true"] { background: var(--cream); color: var(--night
 
 /* Here the panels come down over the band, with their own buttons. */
 @media (max-width: 640px) and (max-height: 420px) {
-  .stage:has(.title, .paused, .result) .tools { inset: 2px 4px auto auto }
+  .stage:has(.title) .tools { inset: 2px 2px auto auto }
+  .stage:has(.paused) .tools { left: auto; right: 8px }
 }
+
+/* The judges' table wraps, so that a phone needn't scroll it sideways. */
+.figures table { width: 100% }
+.figures tr { --row-background: var(--night) }
+.figures :is(th, td) { padding: 6px; background: none; white-space: normal; vertical-align: top }
+.figures td:is(:first-child, :last-child) { color: var(--gold); font-weight: 700 }

@@ -1,6 +1,7 @@
 // What's laid over the stage before a dance, in a pause and at the end.
 import browser
 import ./art/medal
+import ./figures { Figures }
 import ./game
 import ./records
 import ./rules/contest { in_meters, rounds }
@@ -35,6 +36,7 @@ pub view Title() {
     </ol>
     <div class="choices">
       <SideButton class="call" on.use={game.start(value)}>"Start dancing"</SideButton>
+      <FiguresButton/>
       <StripButtons/>
       <p class="hint">"One button: " <kbd>"Space"</kbd> ", a click or a touch."</p>
     </div>
@@ -49,6 +51,7 @@ pub view Paused() {
     <div class="choices">
       <SideButton class="call" on.use={game.toggle_pause(value)}>"Dance on"</SideButton>
       <SideButton class="quiet" on.use={game.start(value)}>"Start over"</SideButton>
+      <FiguresButton/>
       <StripButtons/>
     </div>
   </section>
@@ -100,6 +103,19 @@ view Award(score: Int, is_new_best: Bool) {
       }
     </div>
   </div>
+}
+
+view FiguresButton() {
+  var is_open = false
+
+  // A dialog gives the focus back to its button, where Space would open it again.
+  fn close() {
+    @is_open = false
+    Window.focus("stage")
+  }
+
+  <SideButton class="quiet" on.use={@is_open = true}>"Figures"</SideButton>
+  if @is_open { <Figures on.close={close()}/> }
 }
 
 view StripButtons() {

@@ -60,7 +60,7 @@ test "in any window, no button of the pause, the result or the title is covered 
   set_time_limit(3m)
   tab = start_dance(frame_rate: 2)
   tab.press("escape")
-  expect_clear_buttons(tab, 3)
+  expect_clear_buttons(tab, 4)
 
   tab.resize(360, 520)
   tab.press("escape")
@@ -72,7 +72,7 @@ test "in any window, no button of the pause, the result or the title is covered 
   tab.store(:local, "strip", none)
   tab.store(:local, "best_dance", none)
   tab.reload()
-  expect_clear_buttons(tab, 2)
+  expect_clear_buttons(tab, 3)
 }
 
 test "nor is one of the pause or the title, when there's a strip to save" {
@@ -80,9 +80,9 @@ test "nor is one of the pause or the title, when there's a strip to save" {
   tab = start_dance(frame_rate: 2)
   win_hats(tab, 1)
   tab.press("escape")
-  expect_clear_buttons(tab, 4)
+  expect_clear_buttons(tab, 5)
   tab.reload()
-  expect_clear_buttons(tab, 3)
+  expect_clear_buttons(tab, 4)
 }
 
 test "nor is a button of the champion's result, whose words take more lines" {
@@ -99,7 +99,7 @@ test "nor is any, when the best dance is offered too" {
   tab.store(:local, "best_dance", seven_singles.utf8_lossy())
   win_hats(tab, 6)
   tab.press("escape")
-  expect_clear_buttons(tab, 5)
+  expect_clear_buttons(tab, 6)
 
   tab.resize(360, 520)
   tab.press("escape")
@@ -111,5 +111,5 @@ test "nor is any, when the best dance is offered too" {
   wait(500ms)
   expect_clear_buttons(tab, 4)
   tab.reload()
-  expect_clear_buttons(tab, 4)
+  expect_clear_buttons(tab, 5)
 }

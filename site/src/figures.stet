@@ -1,0 +1,63 @@
+// The judges' table, which is opened from the title or from a pause.
+import fields
+import extra/data_table { column }
+import widgets/dialog
+import ./rules/flight { degree }
+import ./rules/marks { Figure, Medal, on_beat_marks, steady_leeway, steady_marks }
+
+data Line { figure: Text, steps: Text, marks: Text }
+Line is fields.Fields
+
+fn steps(figure: Figure) -> Text {
+  match figure {
+    :single => "One somersault. Tuck, and let go in the green."
+    :kick_and_turn => "Two, with the kick in the first. Kick as in a Single, then tuck again at "
+      + "once, until the next green."
+    :double => "Two, with the kick in the second. Tuck at once, and hold past the first green. "
+      + "Let go to kick when the spark is a little past the bottom, then tuck again until the "
+      + "green. At the highest hats, one long tuck can do it."
+    :triple => "Three, at the highest hats. Kick as in a Double, then tuck again at once, past "
+      + "one green and on to the next."
+  }
+}
+
+fn lines() -> List<Line> {
+  var all = Figure.all.map(figure => Line {
+    figure: figure.title,
+    steps: steps(figure),
+    marks: "{figure.marks}",
+  })
+
+  all.push(Line {
+    figure: "On the beat",
+    steps: "Take off on a rose, and you'll land on one.",
+    marks: "+{on_beat_marks}",
+  })
+
+  all.push(Line {
+    figure: "Steady",
+    steps: "Land within {steady_leeway / degree} degrees of upright. Let go under the dial's gold bar.",
+    marks: "+{steady_marks}",
+  })
+
+  all
+}
+
+pub view Figures(on.close) {
+  live columns = [
+    column("figure", "Figure", sortable: false),
+    column("steps", "How to dance it", sortable: false),
+    column("marks", "Marks", sortable: false, numeric: true),
+  ]
+  live table = data_table.table(lines(), line => line.figure, @columns)
+
+  <dialog.Dialog class="figures" aria-label="Figures and marks" on.close={on.close()}>
+    <header>
+      <h2>"Figures and marks"</h2>
+      <button class="quiet" on.click={on.close()}>"Close"</button>
+    </header>
+    <p>"Only a leap that wins the hat earns marks."</p>
+    <data_table.Table table={@table} label="Figures" cards={false}/>
+    <p>{Medal.all.map(medal => "{medal.title} from {medal.least_score}.").join(" ")}</p>
+  </dialog.Dialog>
+}
