@@ -66,7 +66,8 @@ pub fn Contest.record(edit self, attempt: Attempt, timing: Timing) {
     @misses == 0 and (@is_won() or @hat_height() > old @hat_height())
   }
 
-  claim @score() == old @score() + if is_won { marks_due(Trophy { attempt, timing }) } else { 0 }
+  claim @trophies.sum(marks_due)
+    == old @trophies.sum(marks_due) + if is_won { marks_due(Trophy { attempt, timing }) } else { 0 }
   claim if not is_won { identical(@trophies, old @trophies) }
   claim if not is_won and not @trophies.is_empty() { @misses == old @misses + 1 }
 

@@ -11,9 +11,12 @@ pub fn is_spark_green(attempt: Attempt) -> Bool {
     result == (landed.outcome() == :won)
   }
 
+  claim if result { attempt.landing() == :upright }
+
   var ahead = copy attempt
   while ahead.landing() == :upright and ahead.first_touch is none and ahead.flight.time_left() > 0 {
     invariant left_alone(attempt, ahead.flight.elapsed - attempt.flight.elapsed) == ahead
+    invariant ahead.flight.landing_angle() == attempt.flight.landing_angle()
 
     ahead.step(false)
   }

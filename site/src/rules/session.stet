@@ -72,7 +72,7 @@ pub type Session {
   }
   // While the player dances, the best dance is never in the strip.
   claim if @shows_best {
-    @best_hats.score() > 0 and (@mode != :playing or @dance.is_over())
+    @best_hats.trophies.size > 0 and (@mode != :playing or @dance.is_over())
   }
 
 // Whether the result, which comes up 1.8 s after the last landing, has by then had 1.5 s to be

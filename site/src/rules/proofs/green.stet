@@ -6,7 +6,14 @@ pub fn too_late_means_a_fall(take attempt: Attempt, tucks: [Bool]) -> Bool {
   proved require is_too_late(attempt) and tucks.size <= attempt.flight.time_left()
   claim result
 
-  for is_tucked in tucks { attempt.step(is_tucked) }
+  spec start = attempt.flight
+  for count, is_tucked in tucks {
+    invariant attempt.flight.time_left() == start.time_left() - count
+    invariant attempt.flight.landing_angle() >= start.landing_angle()
+    invariant attempt.flight.furthest_angle() <= start.furthest_angle()
+
+    attempt.step(is_tucked)
+  }
 
   attempt.landing() != :upright
 }
@@ -16,7 +23,11 @@ pub fn otherwise_he_can_land(take attempt: Attempt) -> Bool {
   proved require not is_too_late(attempt)
   claim result
 
-  while attempt.landing() != :upright and attempt.flight.time_left() > 0 { attempt.step(true) }
+  while attempt.landing() != :upright and attempt.flight.time_left() > 0 {
+    invariant not is_too_late(attempt)
+
+    attempt.step(true)
+  }
 
   attempt.landing() == :upright
 }
