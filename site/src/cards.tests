@@ -1,5 +1,5 @@
 import test_tabs { BrowserTab, css, wait }
-import ./helpers { leap, lose_dance, recover, seven_singles, start_dance, win_hats }
+import ./helpers { hop, leap, leap_with, lose_dance, recover, seven_singles, start_dance, win_hats }
 
 with test_tabs
 
@@ -36,6 +36,23 @@ test "the result gives the score, any medal, and how far off the next one is" {
   tab.resize(1280, 800)
   face = tab.color_at(css(".award canvas"), 60.0, 96.0)
   expect (face.r, face.g, face.b) == if hats == 5 { (205, 129, 71) } else { (195, 204, 219) }
+}
+
+test "seven of Kick and turn, four of them steady, win gold, which has no next medal" {
+  set_time_limit(3m)
+  tab = start_dance(frame_rate: 2)
+  for round, (from, to, end) in [
+    (100, 650, 1799), (200, 650, 1755), (200, 610, 1640), (200, 580, 1545), (200, 550, 1420),
+    (200, 530, 1350), (200, 510, 1285),
+  ] {
+    hop(tab, round + 2)
+    leap_with(tab, [(from, to), (to + 200, end)])
+    recover()
+  }
+
+  wait(500ms)
+  expect tab.texts(css(".award p")) == ["131 marks New best!", "Gold medal"]
+  expect tab.texts(css(".record")) == ["Your best: 131 marks (gold), 7 hats, and a streak of 42."]
 }
 
 fn expect_clear_buttons(tab: BrowserTab, count: Int) {
