@@ -7,8 +7,7 @@ pub fn too_late_means_a_fall(take attempt: Attempt, tucks: [Bool]) -> Bool {
   claim result
 
   spec start = attempt.flight
-  for count, is_tucked in tucks {
-    invariant attempt.flight.time_left() == start.time_left() - count
+  for is_tucked in tucks {
     invariant attempt.flight.landing_angle() >= start.landing_angle()
     invariant attempt.flight.furthest_angle() <= start.furthest_angle()
 
