@@ -36,7 +36,7 @@ fn lines() -> List<Line> {
 
   all.push(Line {
     figure: "Steady",
-    steps: "Land within {steady_leeway / degree} degrees of upright. Let go under the dial's gold bar.",
+    steps: "Land within {steady_leeway / degree} degrees of upright, under the dial's gold bar.",
     marks: "+{steady_marks}",
   })
 
