@@ -51,7 +51,7 @@ test "a second tuck earns more marks if it's landed, and costs only a try if it 
   (delay, end, detail, total, tries) = each(
     (0ms, 1755, "Kick and turn 14, on beat 3, steady 3: 20 marks", "36", "3 tries left"),
     (200ms, 1755, "Kick and turn 14, steady 3: 17 marks", "33", "3 tries left"),
-    (0ms, 1600, "That spun too far. Let go of the tuck sooner.", "16", "2 tries left"),
+    (0ms, 1600, "Tuck for longer, until the spark is in the green.", "16", "2 tries left"),
   )
   tab = start_dance(frame_rate: 5)
   expect score(tab)[1] == "0"

@@ -105,3 +105,66 @@ test "a tuck that gets him upright only as he lands isn't too late" {
   dance.press()
   expect advise(dance, []).call == call
 }
+
+const too_far = "That spun too far. Let go of the tuck sooner."
+const tuck_longer = "Tuck for longer, until the spark is in the green."
+
+// A takeoff for a hat, which the teacher has danced up to. The hops are the player's.
+fn after_crouch(round: Int, hops: Int, crouch_time: Int = 900) -> Dance {
+  var dance = Dance()
+  while dance.contest.round() < round or dance.phase is not :standing(_) {
+    teacher.perform(edit dance, 1)
+  }
+
+  for _ in 0..hops {
+    hold(edit dance, 150)
+    dance.advance(450)
+  }
+
+  hold(edit dance, crouch_time)
+  dance
+}
+
+fn hold(edit dance: Dance, time: Int) {
+  dance.press()
+  dance.advance(time)
+  dance.release()
+}
+
+// Flies a leap from its takeoff to its landing, with the button held for each of `tucks`.
+fn landed(take dance: Dance, tucks: [(Int, Int)]) -> Dance {
+  takeoff = dance.time
+  for (from, to) in tucks {
+    dance.advance(takeoff + from - dance.time)
+    hold(edit dance, to - from)
+  }
+
+  dance.advance(takeoff + 1800 - dance.time)
+  dance
+}
+
+fn words(dance: Dance) -> (Text, Text) {
+  advice = advise(dance, [])
+  (advice.call, advice.detail)
+}
+
+// What the coach says after a leap that has the momentum for its hat, and a full crouch.
+fn words_after(round: Int, tucks: [(Int, Int)]) -> (Text, Text) {
+  words(landed(after_crouch(round, round + 2), tucks))
+}
+
+test "a Kick and turn that falls short needs a longer tuck" {
+  expect words_after(1, [(200, 650), (850, 1600)]) == ("Kicked it, but fell!", tuck_longer)
+  expect words_after(1, [(200, 650), (850, 1700)])
+    == ("The hat is down!", "Kick and turn 14: 14 marks")
+}
+
+test "so does a Double or a Triple, unless it's nearer to the turn before" {
+  expect words_after(6, [(100, 900)]) == ("Kicked it, but fell!", tuck_longer)
+  expect words_after(6, [(100, 990), (1120, 1600)]) == ("Kicked it, but fell!", tuck_longer)
+  expect words_after(6, [(100, 990), (1120, 1300)]) == ("Kicked it, but fell!", too_far)
+}
+
+test "a leap that touched nothing was going for one turn, however far it spun" {
+  expect words_after(0, [(200, each(900, 1300))]) == ("Ouch!", too_far)
+}
