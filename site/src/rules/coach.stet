@@ -102,6 +102,19 @@ fn sum_of_marks(trophy: Trophy) -> Text {
 
 // What went wrong, if anything did.
 fn lesson(attempt: Attempt) -> Text? {
+  // He spun too far just when he fell past the turn that he was going for. After a kick that's the
+  // nearest, where a half counts up. With no touch it's the first, if he leapt high enough.
+  spec angle = attempt.flight.angle
+  claim if attempt.flight.time_left() == 0 {
+    (result == "That spun too far. Let go of the tuck sooner.") == match attempt.first_touch?.part {
+      some(:foot) => 40_000 < angle % 360_000 < 180_000
+      some(:other) => false
+      none => angle > 400_000
+        and 40_000 < angle % 360_000 < 320_000
+        and crouch.reach_of(attempt.flight.path.rise) >= attempt.hat_height
+    }
+  }
+
   is_low =
     not attempt.is_kicked() and crouch.reach_of(attempt.flight.path.rise) < attempt.hat_height
   match attempt.outcome() {
