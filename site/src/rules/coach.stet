@@ -5,7 +5,7 @@ import ./crouch
 import ./dance { Dance }
 import ./flight { full_turn }
 import ./green { Stretch, is_spark_green, is_too_late }
-import ./marks { on_beat_marks, steady_marks }
+import ./marks { nearest_turns, on_beat_marks, steady_marks }
 
 pub type Tone = plain | good | bad
 pub data Advice { call: Text, detail: Text = "", tone: Tone = :plain }
@@ -117,12 +117,14 @@ fn lesson(attempt: Attempt) -> Text? {
 
   is_low =
     not attempt.is_kicked() and crouch.reach_of(attempt.flight.path.rise) < attempt.hat_height
+  turns = if attempt.is_kicked() { nearest_turns(attempt.flight.angle) } else { 1 }
   match attempt.outcome() {
     :won => none
     :foul => "A foot has to touch the hat first."
     :missed | :fell if is_low => "That was too low. Hop more, and crouch deeper."
     :missed => "Tuck at once, and aim for the middle of the green."
-    :fell if attempt.flight.angle < full_turn => "Tuck for longer, until the spark is in the green."
-    :fell => "That spun too far. Let go of the tuck sooner."
+    :fell if attempt.flight.angle > turns * full_turn =>
+      "That spun too far. Let go of the tuck sooner."
+    :fell => "Tuck for longer, until the spark is in the green."
   }
 }

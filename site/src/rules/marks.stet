@@ -15,9 +15,12 @@ pub const steady_marks = 3
 // A landing is steady this far from straight up.
 pub const steady_leeway = 10 * degree
 
+// Somersaults are counted to the nearest whole turn, and a half counts up.
+pub fn nearest_turns(landing: Int) -> Int { (landing + full_turn / 2).floor_div(full_turn) }
+
 // The angles are the dancer's at the kick and at the landing.
 pub fn figure_for(kick: Int, landing: Int) -> Figure {
-  turns = (landing + full_turn / 2).floor_div(full_turn)
+  turns = nearest_turns(landing)
   if turns <= 1 { return :single }
   if turns >= 3 { return :triple }
   if kick < full_turn { :kick_and_turn } else { :double }
