@@ -106,6 +106,25 @@ test "each way of losing the hat is named, and its lesson stays up afterward" {
   expect hat(tab) == ["Hat 1 of 7", "3.10 m", "Free tries"]
 }
 
+test "a fall gets the same advice in the recovery, in the hops after it, and by a screen reader" {
+  set_time_limit(2m)
+  (tucks, call, lesson): (List<(Int, Int)>, Text, Text) = each(
+    ([(700, 900)], "Kicked it, but fell!", "Tuck for longer, until the spark is in the green."),
+    ([(900, 1100)], "Kicked it, but fell!", "That tuck came too late. Start it sooner."),
+    ([], "Ouch!", "Hold again in the air, to tuck."),
+  )
+  tab = start_dance(frame_rate: 5)
+  hop(tab, 2)
+  leap_with(tab, tucks)
+  wait(600ms)
+  expect coach(tab) == [call, lesson] and tab.texts(role(:status)) == ["{call} {lesson}"]
+  wait(1200ms)
+  hold_space(tab, 150ms)
+  wait(250ms)
+  expect coach(tab) == ["Tap as each rose meets the ring", lesson]
+  expect tab.texts(role(:status)) == ["{call} {lesson}"]
+}
+
 test "a crouch with too little momentum can be waited out, and costs no try" {
   tab = start_dance()
   win_hats(tab, 1)

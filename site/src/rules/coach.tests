@@ -106,8 +106,11 @@ test "a tuck that gets him upright only as he lands isn't too late" {
   expect advise(dance, []).call == call
 }
 
+const too_low = "That was too low. Hop more, and crouch deeper."
 const too_far = "That spun too far. Let go of the tuck sooner."
+const no_tuck = "Hold again in the air, to tuck."
 const tuck_longer = "Tuck for longer, until the spark is in the green."
+const too_late = "That tuck came too late. Start it sooner."
 
 // A takeoff for a hat, which the teacher has danced up to. The hops are the player's.
 fn after_crouch(round: Int, hops: Int, crouch_time: Int = 900) -> Dance {
@@ -168,3 +171,19 @@ test "so does a Double or a Triple, unless it's nearer to the turn before" {
 test "a leap that touched nothing was going for one turn, however far it spun" {
   expect words_after(0, [(200, each(900, 1300))]) == ("Ouch!", too_far)
 }
+
+test "a second tuck that's held to the floor and falls short came too late" {
+  (start, detail) = each((1000, too_late), (1300, too_late), (1301, too_far))
+  expect words_after(0, [(200, 700), (start, 1800)]) == ("Kicked it, but fell!", detail)
+}
+
+test "a short tuck is too late if its dial had no green, and otherwise should be longer" {
+  (from, to, detail) = each((900, 1100, too_late), (700, 900, tuck_longer), (200, 500, tuck_longer))
+  expect words_after(0, [(from, to)]).1 == detail
+}
+
+test "a leap with a hop too few is too low, though a foot brushed the hat" {
+  expect words(landed(after_crouch(1, 2), [(200, 350)])) == ("Kicked it, but fell!", too_low)
+}
+
+test "a leap with no tuck needs one" { expect words_after(0, []) == ("Ouch!", no_tuck) }
