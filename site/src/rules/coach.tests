@@ -187,3 +187,106 @@ test "a leap with a hop too few is too low, though a foot brushed the hat" {
 }
 
 test "a leap with no tuck needs one" { expect words_after(0, []) == ("Ouch!", no_tuck) }
+
+// The advice after a fall, by README.md's list.
+fn model_advice(fall: Attempt, has_tucked: Bool, was_green_ahead: Bool) -> Text {
+  (angle, has_touched) = (fall.flight.angle, fall.first_touch is not none)
+  is_low = fall.flight.path.rise < 10 * (fall.hat_height - 190)
+  turn = if not has_touched or angle < 540_000 {
+    360_000
+  } else if angle < 900_000 {
+    720_000
+  } else {
+    1_080_000
+  }
+
+  if not has_touched and is_low { return too_low }
+  if angle > turn { return too_far }
+  if not has_tucked { return no_tuck }
+  if was_green_ahead { return tuck_longer }
+  if angle < 360_000 and is_low { too_low } else { too_late }
+}
+
+// Whether any later release of a tuck that's held now would win the hat.
+fn can_win_by_holding_on(take dance: Dance) -> Bool {
+  hats = dance.contest.trophies.size
+  while dance.phase is :leaping(attempt) {
+    if attempt.landing() == :upright {
+      var let_go = copy dance
+      let_go.release()
+      let_go.advance(attempt.flight.time_left())
+      if let_go.contest.trophies.size > hats { return true }
+    }
+
+    dance.tick()
+  }
+
+  false
+}
+
+// Flies a leap, and if it ends in a fall, checks the advice by the list and by following it.
+fn checked_advice(takeoff: Dance, tucks: [(Int, Int)]) -> Text? {
+  var dance = copy takeoff
+  for (from, to) in tucks {
+    dance.release()
+    dance.advance(takeoff.time + from - dance.time)
+    dance.press()
+    dance.advance(to - from)
+  }
+
+  // The last tuck is about to end, and this is the dial that the page shows.
+  dial_green = dance.pass().map(forecast) else []
+  after = landed(takeoff, tucks)
+  fall = after.last_leap else panic("he has landed")
+  if fall.outcome() != :fell { return none }
+
+  advice = words(after).1
+  if advice == tuck_longer {
+    expect (tucks, can_win_by_holding_on(dance)) == (tucks, true)
+  }
+
+  was_green_ahead = dial_green.any(stretch => stretch.to > fall.flight.angle)
+  expect (tucks, advice) == (tucks, model_advice(fall, not tucks.is_empty(), was_green_ahead))
+  advice
+}
+
+type Round = Int where 0 <= it < 7
+type Shortfall = Int where 0 <= it <= 100
+type Wait = Int where 0 <= it <= 700
+type Waits = List<(Wait, Wait)> where it.size <= 3
+
+test "the advice after any fall is the first that fits, and a longer tuck would have won" (
+  round: Round,
+  is_a_hop_short: Bool,
+  shortfall: Shortfall,
+  waits: Waits,
+) {
+  set_time_limit(2m)
+  var tucks = List<(Int, Int)>()
+  for (gap, length) in waits {
+    from = (tucks.last()?.1 else 0) + gap
+    if from < 1800 { tucks.push((from, min(from + length, 1800))) }
+  }
+
+  hops = round + if is_a_hop_short { 1 } else { 2 }
+  _ = checked_advice(after_crouch(round, hops, crouch_time: 900 - shortfall), tucks)
+}
+
+test "so it is over a sweep of tucks, which gets every piece of advice" {
+  set_time_limit(2m)
+  first_tucks: List<List<(Int, Int)>> = [[], [(200, 350)], [(100, 700)]]
+  var heard = Set<Text>()
+  for (round, hops) in [(0, 2), (1, 2), (6, 8)] {
+    takeoff = after_crouch(round, hops)
+    for earlier in first_tucks {
+      heard.add(checked_advice(takeoff, earlier) else "")
+      for from in (earlier.last()?.1 else 0)..1800 by 200 {
+        for to in from + 100..=1800 by 200 {
+          heard.add(checked_advice(takeoff, earlier + [(from, to)]) else "")
+        }
+      }
+    }
+  }
+
+  expect [too_low, too_far, no_tuck, tuck_longer, too_late].all(advice => heard.has(advice))
+}
