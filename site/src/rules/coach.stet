@@ -3,9 +3,9 @@ import ./attempt { Attempt }
 import ./contest { Trophy }
 import ./crouch
 import ./dance { Dance }
-import ./flight { full_turn }
 import ./green { Stretch, is_spark_green, is_too_late }
-import ./marks { nearest_turns, on_beat_marks, steady_marks }
+import ./lessons { Lesson }
+import ./marks { on_beat_marks, steady_marks }
 
 pub type Tone = plain | good | bad
 pub data Advice { call: Text, detail: Text = "", tone: Tone = :plain }
@@ -16,7 +16,7 @@ pub fn advise(dance: Dance, dial_green: [Stretch]) -> Advice {
     :crouching(_) => in_a_crouch(dance)
     :leaping(attempt) if dance.is_held => in_a_tuck(attempt, dial_green)
     :leaping(attempt) => in_the_air(attempt)
-    :recovering(_, attempt) => verdict(attempt, dance.contest.trophies)
+    :recovering(_, attempt) => verdict(attempt, dance.lesson, dance.contest.trophies)
   }
 }
 
@@ -30,8 +30,8 @@ fn on_the_floor(dance: Dance) -> Advice {
   }
 
   hops = crouch.momentum_for(dance.contest.hat_height()) - dance.tally.momentum
-  detail = if dance.last_leap is some(attempt) and lesson(attempt) is some(words) {
-    words
+  detail = if dance.lesson is some(lesson) {
+    lesson.words
   } else {
     "Land {hops.with_noun("more hop", "more hops")} on the beat."
   }
@@ -80,7 +80,7 @@ fn in_the_air(attempt: Attempt) -> Advice {
 }
 
 // `attempt` is the latest leap, so if it won, its trophy is the last.
-pub fn verdict(attempt: Attempt, trophies: [Trophy]) -> Advice {
+pub fn verdict(attempt: Attempt, lesson: Lesson?, trophies: [Trophy]) -> Advice {
   call = match attempt.outcome() {
     :won => "The hat is down!"
     :foul => "Foul!"
@@ -88,7 +88,7 @@ pub fn verdict(attempt: Attempt, trophies: [Trophy]) -> Advice {
     :fell => if attempt.is_kicked() { "Kicked it, but fell!" } else { "Ouch!" }
   }
 
-  if lesson(attempt) is some(detail) { return Advice { call, detail, tone: :bad } }
+  if lesson is some(learned) { return Advice { call, detail: learned.words, tone: :bad } }
   trophy = trophies.last() else panic("a win adds a trophy")
   Advice { call, detail: sum_of_marks(trophy), tone: :good }
 }
@@ -98,33 +98,4 @@ fn sum_of_marks(trophy: Trophy) -> Text {
   if trophy.timing == :on_beat { sum += ", on beat {on_beat_marks}" }
   if trophy.is_steady() { sum += ", steady {steady_marks}" }
   "{sum}: {trophy.marks()} marks"
-}
-
-// What went wrong, if anything did.
-fn lesson(attempt: Attempt) -> Text? {
-  // He spun too far just when he fell past the turn that he was going for. After a kick that's the
-  // nearest, where a half counts up. With no touch it's the first, if he leapt high enough.
-  spec angle = attempt.flight.angle
-  claim if attempt.flight.time_left() == 0 {
-    (result == "That spun too far. Let go of the tuck sooner.") == match attempt.first_touch?.part {
-      some(:foot) => 40_000 < angle % 360_000 < 180_000
-      some(:other) => false
-      none => angle > 400_000
-        and 40_000 < angle % 360_000 < 320_000
-        and crouch.reach_of(attempt.flight.path.rise) >= attempt.hat_height
-    }
-  }
-
-  is_low =
-    not attempt.is_kicked() and crouch.reach_of(attempt.flight.path.rise) < attempt.hat_height
-  turns = if attempt.is_kicked() { nearest_turns(attempt.flight.angle) } else { 1 }
-  match attempt.outcome() {
-    :won => none
-    :foul => "A foot has to touch the hat first."
-    :missed | :fell if is_low => "That was too low. Hop more, and crouch deeper."
-    :missed => "Tuck at once, and aim for the middle of the green."
-    :fell if attempt.flight.angle > turns * full_turn =>
-      "That spun too far. Let go of the tuck sooner."
-    :fell => "Tuck for longer, until the spark is in the green."
-  }
 }

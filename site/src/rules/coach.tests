@@ -1,33 +1,39 @@
 import ./green { Pass, forecast }
 import ./beat { Timing }
-import ./helpers { leap, singles, try_hat }
+import ./helpers { singles, try_hat }
 import ./teacher
 
 test "a foul and a late kick each get their own lesson" {
-  expect lesson(leap(1200, 310, 0, 800)) == "A foot has to touch the hat first."
-  expect lesson(leap(1200, 310, 900, 1400)) == "Tuck at once, and aim for the middle of the green."
+  expect words_after(0, [(0, 800)]).1 == "A foot has to touch the hat first."
+  expect words_after(0, [(900, 1400)]).1 == "Tuck at once, and aim for the middle of the green."
 }
 
-test "a leap that kicked the hat isn't called too low" {
+test "a low leap that a longer tuck would have won isn't called too low" {
   // This crouch was let go 10 ms before its deepest, and its tuck was half as long as it should be.
-  attempt = leap(crouch.spring(890, 890, 2, 310).rise, 310, 200, 450)
-  expect verdict(attempt, []).call == "Kicked it, but fell!"
-  expect verdict(attempt, []).detail == "Tuck for longer, until the spark is in the green."
+  expect words(landed(after_crouch(0, 2, crouch_time: 890), [(200, 450)]))
+    == ("Kicked it, but fell!", tuck_longer)
 }
 
 test "each lesson is about something that really went wrong" {
   set_time_limit(2m)
-  (rise, from, length) =
-    (each(600, 840, 1020, 1190, 1200), each(0, 200, 900), each(0, 250, 500, 650, 800))
-  attempt = leap(rise, 310, from, from + length)
+  (crouch_time, rise) = each((400, 600), (600, 840), (750, 1020), (892, 1190), (900, 1200))
+  (from, length) = (each(0, 200, 900), each(0, 250, 500, 650, 800))
+  tucks: List<(Int, Int)> = if length == 0 { [] } else { [(from, from + length)] }
+  dance = landed(after_crouch(0, 2, crouch_time: crouch_time), tucks)
+  attempt = dance.last_leap else panic("he has landed")
+  expect attempt.flight.path.rise == rise
+
   (part, degrees) = (attempt.first_touch?.part, attempt.flight.angle / 1000)
   is_upright = attempt.landing() == :upright
-  is_true = match lesson(attempt) else "None" {
+  is_true = match dance.lesson?.words else "None" {
     "None" => part == :foot and is_upright
     "A foot has to touch the hat first." => part == :other
-    "That was too low. Hop more, and crouch deeper." => part is none and rise < 1200
+    "That was too low. Hop more, and crouch deeper." =>
+      rise < 1200 and (part is none or degrees < 320)
     "Tuck at once, and aim for the middle of the green." => part is none and is_upright
     "Tuck for longer, until the spark is in the green." => degrees < 320
+    "Hold again in the air, to tuck." => length == 0
+    "That tuck came too late. Start it sooner." => from == 900 and degrees < 320
     "That spun too far. Let go of the tuck sooner." => degrees >= 400 and not is_upright
     else => false
   }
@@ -38,7 +44,7 @@ test "each lesson is about something that really went wrong" {
 fn sum_after(hats: Int, tucks: [(Int, Int)], timing: Timing) -> Text {
   var contest = singles(hats)
   try_hat(edit contest, tucks, timing: timing)
-  verdict(contest.trophies[hats].attempt, contest.trophies).detail
+  verdict(contest.trophies[hats].attempt, none, contest.trophies).detail
 }
 
 test "after a win, the coach adds up just the marks that it earned" {
@@ -119,13 +125,16 @@ fn after_crouch(round: Int, hops: Int, crouch_time: Int = 900) -> Dance {
     teacher.perform(edit dance, 1)
   }
 
-  for _ in 0..hops {
+  hop(edit dance, hops)
+  hold(edit dance, crouch_time)
+  dance
+}
+
+fn hop(edit dance: Dance, count: Int) {
+  for _ in 0..count {
     hold(edit dance, 150)
     dance.advance(450)
   }
-
-  hold(edit dance, crouch_time)
-  dance
 }
 
 fn hold(edit dance: Dance, time: Int) {
@@ -187,6 +196,51 @@ test "a leap with a hop too few is too low, though a foot brushed the hat" {
 }
 
 test "a leap with no tuck needs one" { expect words_after(0, []) == ("Ouch!", no_tuck) }
+
+// He has fallen on the beat for want of a longer tuck, and is back on his feet.
+fn after_a_short_tuck() -> Dance {
+  var dance = landed(after_crouch(0, 2, crouch_time: 1200), [(200, 500)])
+  dance.advance(1800)
+  dance
+}
+
+test "a lesson lasts until the next landing, whatever is pressed meanwhile" {
+  (crouch_time, air_time, next) = each((150, 450, none), (400, 1800, some(Lesson.too_low)))
+  var dance = after_a_short_tuck()
+  hold(edit dance, crouch_time)
+  hold(edit dance, air_time - 1)
+  expect dance.lesson == :tuck_longer
+  dance.tick()
+  expect dance.lesson == next
+}
+
+test "an earlier leap's tuck doesn't count as this one's" {
+  var dance = after_a_short_tuck()
+  hop(edit dance, 2)
+  hold(edit dance, 900)
+  expect words(landed(dance, [])) == ("Ouch!", no_tuck)
+}
+
+test "a tuck that's dropped at the end of a pause is judged as if it was let go" {
+  var dance = after_crouch(0, 2)
+  dance.advance(200)
+  dance.press()
+  dance.advance(300)
+  dance.relax()
+  dance.advance(1300)
+  expect words(dance).1 == tuck_longer
+}
+
+test "any press in a leap is a tuck, however brief" {
+  expect words_after(0, [(200, 200)]).1 == tuck_longer
+  expect words_after(0, [(200, 500), (1750, 1750)]).1 == too_late
+}
+
+test "the dial has no green for a tuck that would win only if it was held to the floor" {
+  expect words_after(0, [(200, 700), (911, 1800)]).0 == "The hat is down!"
+  expect words_after(0, [(200, 700), (911, 1700)]).1 == too_late
+  expect words_after(0, [(200, 700), (910, 1700)]).1 == tuck_longer
+}
 
 // The advice after a fall, by README.md's list.
 fn model_advice(fall: Attempt, has_tucked: Bool, was_green_ahead: Bool) -> Text {

@@ -6,6 +6,7 @@ import ./contest { Contest, Trophy }
 import ./crouch
 import ./flight { Flight, Path }
 import ./green { Pass, is_spark_green, left_alone, turns_ahead }
+import ./lessons { Lesson, lesson_for }
 import ./tally { Tally }
 
 part proofs/dance
@@ -36,11 +37,13 @@ pub type Dance {
   pub readonly contest: Contest = Contest(),
   pub readonly is_held: Bool = false,
   pub readonly last_landing: Int? = none,
-  // This is kept until the next hop lands, so that there's time to learn from it.
+  // These are kept until the next hop lands, so that there's time to learn from them. The lesson is
+  // worked out once, at the landing, since it can take a forecast.
   pub readonly last_leap: Attempt? = none,
+  pub readonly lesson: Lesson? = none,
   pressed_at: Int = 0,
   will_rebound: Bool = false,
-  // The leap as it was when the latest tuck began.
+  // The leap that's under way, as it was when its latest tuck began.
   tuck: Attempt? = none,
 }
   claim 0 <= @pressed_at <= @time
@@ -414,6 +417,7 @@ fn Dance.hop(edit self, take flight: Flight) {
 
   @last_landing = @time
   @last_leap = none
+  @lesson = none
   @tally.land_hop(beat.timing(@time) == :on_beat)
   @phase = if @will_rebound {
     rebound(@time - @pressed_at, @tally, @contest)
@@ -436,6 +440,8 @@ fn Dance.leap(edit self, take attempt: Attempt) {
 
   @last_landing = @time
   @last_leap = attempt
+  @lesson = lesson_for(attempt, @tuck)
+  @tuck = none
   @tally.land_leap(beat.timing(@time) == :on_beat)
   @contest.record(attempt, beat.timing(@time))
   @phase = :recovering(@time, attempt)

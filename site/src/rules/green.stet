@@ -90,6 +90,22 @@ pub fn forecast(pass: Pass) -> List<Stretch> {
   green
 }
 
+// How long `tuck` had to be held from its start, to get to the green that the dial showed ahead of
+// the spark as it was let go. The spark then stays put, so it was where `landed` has it.
+pub fn time_to_green(tuck: Attempt, landed: Attempt) -> Int? {
+  green = try forecast(Pass { tuck, turns: turns_ahead(landed) })
+    .first_where(stretch => stretch.from > landed.flight.landing_angle())
+  var ahead = copy tuck
+  while ahead.flight.landing_angle() < green.from {
+    if ahead.flight.time_left() == 0 { return none }
+    ahead.step(true)
+  }
+
+  // The forecast is only tested, so the spark has the last word.
+  if not is_spark_green(ahead) { return none }
+  ahead.flight.elapsed - tuck.flight.elapsed
+}
+
 // The leap's first touch, with no more tucking. A forecast needs hundreds of these within a frame,
 // so this skips the milliseconds in which no part could get to the hat.
 fn foreseen_touch(attempt: Attempt, edit shapes: Shapes) -> Touch? {
