@@ -36,8 +36,9 @@ pub view Scoreboard() {
 
 pub view Coach() {
   live advice = coach.advise(game.dance, game.dial_green)
-  live verdict =
-    game.dance.last_leap.map(attempt => coach.verdict(attempt, game.dance.lesson, game.dance.contest.trophies))
+  live verdict = game.dance.last_leap.map(
+    attempt => coach.verdict(attempt, game.dance.lesson, game.dance.contest.trophies)
+  )
 
   <p class="coach {@advice.tone.name}">
     <strong>{@advice.call}</strong>

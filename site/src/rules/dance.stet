@@ -5,7 +5,7 @@ import ./beat
 import ./contest { Contest, Trophy }
 import ./crouch
 import ./flight { Flight, Path }
-import ./green { Pass, is_spark_green, left_alone, turns_ahead }
+import ./green { Pass, held_on, is_spark_green, left_alone, time_to_green, turns_ahead }
 import ./lessons { Lesson, lesson_for }
 import ./tally { Tally }
 
@@ -54,6 +54,7 @@ pub type Dance {
       and tuck.flight.path == attempt.flight.path
       and attempt.flight.elapsed - tuck.flight.elapsed == @time - @pressed_at
   }
+  claim if @phase is not :leaping(_) { @tuck is none }
   claim match @phase {
     :standing(since) | :crouching(since) => 0 <= since <= @time and not @contest.is_over()
     :hopping(flight) => flight.time_left() > 0 and not @contest.is_over()
@@ -356,6 +357,14 @@ pub fn Dance.tick(edit self) {
       and is_next_step(before, flown, old @is_held)
       and @last_leap == flown
       and is_judged(flown, @time, old @contest, @contest)
+  }
+
+  // A lesson comes from the leap that has just landed, and from its own last tuck. It stays until
+  // the next landing.
+  claim @tuck == if lands and old @phase is :leaping(_) { none } else { old @tuck }
+  claim @lesson == match @phase {
+    :recovering(_, flown) if lands => lesson_for(flown, old @tuck)
+    else => if lands { none } else { old @lesson }
   }
 
   claim if @phase is :leaping(_) { old @phase is :leaping(_) }

@@ -32,16 +32,22 @@ pub fn is_spark_green(attempt: Attempt) -> Bool {
 // The leap after so many more milliseconds with the button up. It's none if it has landed sooner.
 pub spec fn left_alone(attempt: Attempt, count: Int) -> Attempt? {
   if count <= 0 { return attempt }
-  stepped_open(try left_alone(attempt, count - 1))
+  stepped(try left_alone(attempt, count - 1), false)
 }
 
-fn stepped_open(take attempt: Attempt) -> Attempt? {
+// The same, with the button down.
+pub spec fn held_on(attempt: Attempt, count: Int) -> Attempt? {
+  if count <= 0 { return attempt }
+  stepped(try held_on(attempt, count - 1), true)
+}
+
+fn stepped(take attempt: Attempt, is_tucked: Bool) -> Attempt? {
   if attempt.flight.time_left() == 0 { return none }
-  attempt.step(false)
+  attempt.step(is_tucked)
   attempt
 }
 
-proof fn it_stays_settled(attempt: Attempt, from: Int, to: Int) {
+pub proof fn it_stays_settled(attempt: Attempt, from: Int, to: Int) {
   require 0 <= from <= to
   claim if left_alone(attempt, to) is some(after) {
     left_alone(attempt, from) is some(before)
@@ -50,6 +56,16 @@ proof fn it_stays_settled(attempt: Attempt, from: Int, to: Int) {
   }
 
   if to > from { it_stays_settled(attempt, from, to - 1) }
+}
+
+pub proof fn the_spark_only_goes_forward(attempt: Attempt, from: Int, to: Int) {
+  require 0 <= from and 0 <= to
+  claim if from <= to and held_on(attempt, to) is some(after) {
+    held_on(attempt, from) is some(before)
+      and before.flight.landing_angle() <= after.flight.landing_angle()
+  }
+
+  if to > from { the_spark_only_goes_forward(attempt, from, to - 1) }
 }
 
 // A pass of the spark over the top of the dial. `tuck` is the leap as its tuck began, and `turns`
@@ -93,10 +109,19 @@ pub fn forecast(pass: Pass) -> List<Stretch> {
 // How long `tuck` had to be held from its start, to get to the green that the dial showed ahead of
 // the spark as it was let go. The spark then stays put, so it was where `landed` has it.
 pub fn time_to_green(tuck: Attempt, landed: Attempt) -> Int? {
+  claim if result is some(time) {
+    0 <= time <= tuck.flight.time_left()
+      and held_on(tuck, time) is some(longer)
+      and longer.flight.landing_angle() > landed.flight.landing_angle()
+      and is_spark_green(longer)
+  }
+
   green = try forecast(Pass { tuck, turns: turns_ahead(landed) })
     .first_where(stretch => stretch.from > landed.flight.landing_angle())
   var ahead = copy tuck
   while ahead.flight.landing_angle() < green.from {
+    invariant held_on(tuck, ahead.flight.elapsed - tuck.flight.elapsed) == ahead
+
     if ahead.flight.time_left() == 0 { return none }
     ahead.step(true)
   }

@@ -6,19 +6,23 @@ import ./green { time_to_green }
 import ./marks { nearest_turns }
 
 pub table Lesson | words: Str {
-  foot_first | "A foot has to touch the hat first."
-  too_low | "That was too low. Hop more, and crouch deeper."
-  aim_better | "Tuck at once, and aim for the middle of the green."
-  too_far | "That spun too far. Let go of the tuck sooner."
-  no_tuck | "Hold again in the air, to tuck."
-  tuck_longer | "Tuck for longer, until the spark is in the green."
-  too_late | "That tuck came too late. Start it sooner."
+  foot_first     | "A foot has to touch the hat first."
+  too_low        | "That was too low. Hop more, and crouch deeper."
+  aim_better     | "Tuck at once, and aim for the middle of the green."
+  too_far        | "That spun too far. Let go of the tuck sooner."
+  no_tuck        | "Hold again in the air, to tuck."
+  tuck_longer    | "Tuck for longer, until the spark is in the green."
+  too_late       | "That tuck came too late. Start it sooner."
 }
 
 // `last_tuck` is the same leap as `landed`, as it was when its last tuck began.
 pub fn lesson_for(landed: Attempt, last_tuck: Attempt?) -> Lesson? {
   require landed.flight.time_left() == 0
   claim (result is none) == (landed.outcome() == :won)
+
+  claim if result == :tuck_longer {
+    last_tuck is some(tuck) and time_to_green(tuck, landed) is not none
+  }
 
   // He spun too far just when he fell past the turn that he was going for. After a kick that's the
   // nearest, where a half counts up. With no touch it's the first, if he leapt high enough.

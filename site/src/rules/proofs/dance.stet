@@ -139,18 +139,91 @@ pub fn green_means_the_hat(take dance: Dance, leap: Attempt) -> Bool {
 proof fn with_the_button_up(start: Dance, leap: Attempt, count: Int) {
   require start.phase == :leaping(leap) and not start.is_held
   require 0 <= count <= leap.flight.time_left()
-
-  spec hats = start.contest.trophies.size
   claim if after_ticks(start, count) is some(now) {
-    not now.is_held
-      and left_alone(leap, count) is some(flown)
+    left_alone(leap, count) is some(flown)
       and flown.flight.time_left() == leap.flight.time_left() - count
-      and if count < leap.flight.time_left() {
-        now.phase == :leaping(flown) and now.contest.trophies.size == hats
-      } else {
-        now.contest.trophies.size == hats + if flown.outcome() == :won { 1 } else { 0 }
-      }
+      and has_flown(start, now, flown)
+  }
+
+  claim if after_ticks(start, count) is some(now) and count == leap.flight.time_left() {
+    now.last_leap is some(flown) and now.lesson == lesson_for(flown, start.tuck)
   }
 
   if count > 0 { with_the_button_up(start, leap, count - 1) }
+}
+
+proof fn with_the_button_down(start: Dance, leap: Attempt, count: Int) {
+  require start.phase == :leaping(leap) and start.is_held
+  require 0 <= count <= leap.flight.time_left()
+  claim if after_ticks(start, count) is some(now) {
+    held_on(leap, count) is some(flown)
+      and flown.flight.time_left() == leap.flight.time_left() - count
+      and has_flown(start, now, flown)
+  }
+
+  claim if after_ticks(start, count) is some(now) and count == leap.flight.time_left() {
+    now.last_leap is some(flown) and now.lesson == lesson_for(flown, start.tuck)
+  }
+
+  if count > 0 { with_the_button_down(start, leap, count - 1) }
+}
+
+// Whether the leap in `start` has got as far as `flown`, with no press or release on the way.
+spec fn has_flown(start: Dance, now: Dance, flown: Attempt) -> Bool {
+  hats = start.contest.trophies.size
+  now.is_held == start.is_held
+    and if flown.flight.time_left() > 0 {
+      now.phase == :leaping(flown) and now.tuck == start.tuck and now.contest.trophies.size == hats
+    } else {
+      now.phase is :recovering(_, _)
+        and now.last_leap == flown
+        and now.contest.trophies.size == hats + if flown.outcome() == :won { 1 } else { 0 }
+    }
+}
+
+// Whatever came before it in the leap, if a last tuck earns "Tuck for longer", then a longer one
+// from the same start wins the hat. The tuck may be let go, or dropped as a pause ends.
+pub fn a_longer_tuck_wins(dance: Dance, leap: Attempt, length: Size, is_dropped: Bool) -> Bool {
+  proved require dance.phase == :leaping(leap) and not dance.is_held
+  proved require length <= leap.flight.time_left()
+  claim result
+
+  fallen = after_last_tuck(dance, leap, length, is_dropped)
+  fall = fallen.last_leap else return false
+  if fallen.lesson != lesson_for(fall, copy leap) { return false }
+  if fallen.lesson != :tuck_longer { return true }
+  longer = time_to_green(leap, fall) else return false
+  proof green.the_spark_only_goes_forward(leap, longer, length)
+  longer > length
+    and after_last_tuck(dance, leap, longer, false).contest.trophies.size
+      == dance.contest.trophies.size + 1
+}
+
+// Tucks for `length`, and presses no more until the leap has landed.
+fn after_last_tuck(take dance: Dance, leap: Attempt, length: Int, is_dropped: Bool) -> Dance {
+  proved require dance.phase == :leaping(leap) and not dance.is_held
+  proved require 0 <= length <= leap.flight.time_left()
+  spec hats = (old dance).contest.trophies.size
+  claim held_on(leap, length) is some(let_go)
+    and left_alone(let_go, let_go.flight.time_left()) is some(flown)
+    and result.last_leap == flown
+    and flown.flight.time_left() == 0
+    and flown.flight.landing_angle() == let_go.flight.landing_angle()
+    and result.contest.trophies.size == hats + if flown.outcome() == :won { 1 } else { 0 }
+  claim if result.last_leap is some(flown) and lesson_for(flown, leap) returns lesson {
+    result.lesson == lesson
+  }
+
+  dance.press()
+  proof with_the_button_down(dance, leap, length)
+  dance.advance(length)
+  if is_dropped { dance.relax() } else { dance.release() }
+  if dance.phase is :leaping(let_go) {
+    time_left = let_go.flight.time_left()
+    proof with_the_button_up(dance, let_go, time_left)
+    proof green.it_stays_settled(let_go, 0, time_left)
+    dance.advance(time_left)
+  }
+
+  dance
 }
