@@ -246,7 +246,6 @@ pub fn Dance.advance(edit self, milliseconds: Int) {
   claim identical(after_ticks(old self, milliseconds), some(self))
 
   for count in 0..milliseconds {
-    invariant @time == old @time + count and @is_held == old @is_held
     invariant identical(after_ticks(old self, count), some(self))
 
     @tick()
