@@ -195,6 +195,10 @@ test "a leap with a hop too few is too low, though a foot brushed the hat" {
   expect words(landed(after_crouch(1, 2), [(200, 350)])) == ("Kicked it, but fell!", too_low)
 }
 
+test "a Single that kicks and spins on past a turn and a half is taken for two turns" {
+  expect words_after(0, [(0, 1060)]) == ("Kicked it, but fell!", too_late)
+}
+
 test "a leap with no tuck needs one" { expect words_after(0, []) == ("Ouch!", no_tuck) }
 
 // He has fallen on the beat for want of a longer tuck, and is back on his feet.

@@ -17,9 +17,8 @@ pub table Lesson | words: Str {
 
 // `last_tuck` is the same leap as `landed`, as it was when its last tuck began.
 pub fn lesson_for(landed: Attempt, last_tuck: Attempt?) -> Lesson? {
-  require landed.flight.time_left() == 0
+  proved require landed.flight.time_left() == 0
   claim (result is none) == (landed.outcome() == :won)
-
   claim if result == :tuck_longer {
     last_tuck is some(tuck) and time_to_green(tuck, landed) is not none
   }
