@@ -166,7 +166,10 @@ fn words_after(round: Int, tucks: [(Int, Int)]) -> (Text, Text) {
 }
 
 test "a Kick and turn that falls short needs a longer tuck" {
-  expect words_after(1, [(200, 650), (850, 1600)]) == ("Kicked it, but fell!", tuck_longer)
+  var dance = landed(after_crouch(1, 3), [(200, 650), (850, 1600)])
+  expect words(dance) == ("Kicked it, but fell!", tuck_longer)
+  dance.advance(1800)
+  expect words(dance) == ("Tap as each rose meets the ring", tuck_longer)
   expect words_after(1, [(200, 650), (850, 1700)])
     == ("The hat is down!", "Kick and turn 14: 14 marks")
 }
