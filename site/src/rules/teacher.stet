@@ -18,6 +18,16 @@ pub fn perform(edit dance: Dance, milliseconds: Int) {
   }
 }
 
+// His whole dance, up to the moment when he first has the momentum for this figure.
+pub fn ready_for(figure: Figure) -> Dance {
+  var dance = Dance()
+  while figure_in(dance.contest.round()) != figure or not dance.is_ready_to_leap() {
+    perform(edit dance, 1)
+  }
+
+  dance
+}
+
 fn wants_button(dance: Dance) -> Bool {
   since_beat = dance.time % beat.length
   match dance.phase {
