@@ -20,6 +20,12 @@ pub fn advise(dance: Dance, dial_green: [Stretch]) -> Advice {
   }
 }
 
+// While the teacher shows a figure, the usual calls in the air would lead to the wrong landing.
+pub fn follow_teacher(dance: Dance) -> Advice {
+  if dance.phase is not :leaping(_) { return advise(dance, []) }
+  Advice { call: if dance.is_held { "Hold" } else { "Let go" } }
+}
+
 fn on_the_floor(dance: Dance) -> Advice {
   if dance.is_ready_to_leap() {
     return Advice {
