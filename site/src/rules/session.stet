@@ -2,6 +2,8 @@
 // `now` is on the page's clock, and is the time stamp of a frame or of an event.
 import ./contest { Contest }
 import ./dance { Dance, after_ticks, flight_in, recovery_time }
+import ./marks { Figure }
+import ./showing { Showing }
 import ./teacher
 
 // A longer gap than this between frames or events is a stall, and the dance waits it out.
@@ -16,7 +18,9 @@ pub type Holder = key | pointer(id: Int)
 pub type Session {
   pub readonly mode: Mode = :watching,
   pub readonly dance: Dance = Dance(),
-  // The page's time when the dance's clock read 0.
+  // A figure that was asked for. It has the stage, and the dance waits behind it.
+  pub readonly showing: Showing? = none,
+  // The page's time when the clock of the dance that's on the stage read 0.
   pub readonly started_at: F64 = 0.0,
   // The player's latest dance that won a hat, as it was at its last win.
   pub readonly latest_hats: Contest = Contest(),
@@ -82,6 +86,13 @@ spec fn is_result_read(dance: Dance, time: Int) -> Bool {
 }
 
 pub fn Session.new() -> Session { Session {} }
+
+pub fn Session.on_stage(self) -> read Dance {
+  if @showing is some(showing) { showing.dance } else { @dance }
+}
+
+// The fiddler plays for the player and for a showing, but not behind the title or in a pause.
+pub fn Session.has_music(self) -> Bool { @mode == :playing or @showing is not none }
 
 pub fn Session.hats_won(self) -> Int {
   if @mode == :watching { 0 } else { @dance.contest.trophies.size }
@@ -165,9 +176,24 @@ pub fn Session.start(edit self, now: F64) {
   }
 }
 
-// How many milliseconds the dance is behind. It's negative if `now` is older than the last frame.
+// The figures can be asked for from the title and from a pause.
+pub fn Session.show(edit self, figure: Figure, now: F64) {
+  if @mode == :playing { return }
+  @showing = Showing(figure)
+  @set_clock(now)
+}
+
+fn Session.end_showing(edit self, now: F64) {
+  @showing = none
+  @set_clock(now)
+}
+
+// The dance that's on the stage goes on from `now`, however long it has waited.
+fn Session.set_clock(edit self, now: F64) { @started_at = now - F64(@on_stage().time) }
+
+// How many milliseconds the stage is behind. It's negative if `now` is older than the last frame.
 fn Session.gap_to(self, now: F64) -> Int {
-  (now - @started_at).round().to_int_clamped() - @dance.time
+  (now - @started_at).round().to_int_clamped() - @on_stage().time
 }
 
 // Each press and release catches up first, so that its timing doesn't depend on the frame rate.
@@ -184,8 +210,10 @@ pub fn Session.catch_up(edit self, now: F64) {
   }
 
   gap = @gap_to(now)
-  if gap > longest_gap {
-    @started_at = now - F64(@dance.time)
+  if gap > longest_gap { return @set_clock(now) }
+  if edit @showing is some(showing) {
+    showing.advance(gap)
+    if showing.is_over() { @end_showing(now) }
     return
   }
 
@@ -236,7 +264,7 @@ pub fn Session.press(edit self, by: Holder, now: F64) {
 
   // A press ends a pause. It's a tuck if the dancer was in one, or would land short without one.
   // Anywhere else it does nothing more, so a tap to go on starts no jump and spoils no landing.
-  claim if old @mode == :paused {
+  claim if old @mode == :paused and old @showing is none {
     @mode == :playing
       and @holder == by
       and identical(@dance.phase, old @dance.phase)
@@ -245,6 +273,7 @@ pub fn Session.press(edit self, by: Holder, now: F64) {
   }
 
   if @holder is not none { return }
+  if @showing is not none { return @end_showing(now) }
   @catch_up(now)
   match @mode {
     :watching => @start(now)
@@ -305,6 +334,7 @@ pub fn Session.pause(edit self) {
 }
 
 pub fn Session.toggle_pause(edit self, now: F64) {
+  if @showing is not none { return @end_showing(now) }
   if @mode != :paused { return @pause() }
   @dance.relax()
   @unpause(none, now)
@@ -316,5 +346,5 @@ fn Session.unpause(edit self, by: Holder?, now: F64) {
   @mode = :playing
   @shows_best = false
   @holder = by
-  @started_at = now - F64(@dance.time)
+  @set_clock(now)
 }

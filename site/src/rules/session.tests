@@ -296,3 +296,69 @@ test "keys, fingers, pauses and stalls in any order leave a dance that answers" 
   tap(edit session, time + 4000, time + 4040)
   expect session.dance.next_landing() == down + 600
 }
+
+// The title as the teacher leaps, or a pause in the player's first tuck. It's then 800.
+fn waiting(mode: Mode) -> Session {
+  var session = if mode == :watching { Session() } else { started() }
+  if mode == :watching {
+    frames(edit session, -6000, 800)
+  } else {
+    tap(edit session, 0, 600)
+    session.press(:key, at(800))
+    session.pause()
+  }
+
+  session
+}
+
+test "a showing has the stage and the fiddle for 4.8 s, and leaves what's behind it as it was" {
+  (mode, figure) = (each(Mode.watching, Mode.paused), each(Figure.single, Figure.triple))
+  before = waiting(mode)
+  var session = copy before
+  session.show(figure, at(800))
+  frames(edit session, 800, 5580)
+  session.catch_up(at(5599))
+  expect session.showing?.figure == figure and session.on_stage().last_leap is not none
+  expect session.has_music() and not session.is_over() and session.strip() == before.strip()
+  session.catch_up(at(5600))
+  expect session == Session { ..before, started_at: session.started_at }
+  expect session.on_stage() == before.dance and not session.has_music()
+}
+
+test "a press or Escape ends a showing, and does nothing more" {
+  (mode, by) = (each(Mode.watching, Mode.paused), each(some(Holder.key), Holder.pointer(1), none))
+  before = waiting(mode)
+  var session = copy before
+  session.show(:double, at(800))
+  frames(edit session, 800, 1100)
+  if by is some(holder) { session.press(holder, at(1110)) } else { session.toggle_pause(at(1110)) }
+  session.release(by else :key, at(1120))
+  expect session == Session { ..before, started_at: session.started_at }
+
+  // The teacher goes on from where he was, and a pause goes on waiting.
+  session.catch_up(at(1130))
+  expect session.dance.time == before.dance.time + if mode == :watching { 20 } else { 0 }
+}
+
+test "a showing is the same through any frames, stalls, old stamps and stray releases" (
+  figure: Figure,
+  jolts: [Jolt; 8],
+) {
+  var session = waiting(:paused), time = 800, plain = Showing(figure)
+  session.show(figure, at(time))
+  for jolt in jolts {
+    time += max(jolt, 0)
+    session.catch_up(at(time + min(jolt, 0)))
+    session.release(:key, at(time))
+    session.cancel(:pointer(1))
+    session.pause()
+    plain.advance(if jolt <= 1000 { jolt } else { 0 })
+    expect session.showing == if plain.is_over() { none } else { some(plain) }
+  }
+}
+
+test "nothing is shown in the middle of a dance" {
+  var session = started()
+  session.show(:single, at(100))
+  expect session == started()
+}
