@@ -95,3 +95,6 @@ button.quiet[aria-pressed="true"] { background: var(--cream); color: var(--night
 .figures tr { --row-background: var(--night) }
 .figures :is(th, td) { padding: 6px; background: none; white-space: normal; vertical-align: top }
 .figures td:is(:first-child, :last-child) { color: var(--gold); font-weight: 700 }
+
+/* "Show me" goes under its figure's name, since a phone has no room for a fourth column. */
+.figures td button.call { display: flex; margin-top: 4px; padding: 6px 9px; font-size: 0.8rem }

@@ -2,7 +2,7 @@
 import icons { Icon }
 import ./cards { Paused, Result, SideButton, Title }
 import ./game
-import ./scoreboard { Coach, Scoreboard }
+import ./scoreboard { Coach, Scoreboard, ShowingLabel }
 import ./sound
 import ./stage { Stage }
 import ./strip { Strip }
@@ -26,14 +26,16 @@ view Page() {
   >
     <div class="stage">
       <Stage/>
-      if game.mode == :watching {
+      if game.showing is some(showing) {
+        <ShowingLabel figure={showing.figure} hat_height={showing.hat_height()}/>
+      } else if game.mode == :watching {
         <Title/>
       } else {
         <h1 class="sr-only">"Kick Down the Hat"</h1>
         if not game.is_over { <Scoreboard/> }
       }
       if game.is_over { <Result/> } else { <Coach/> }
-      if game.mode == :paused { <Paused/> }
+      if game.mode == :paused and game.showing is none { <Paused/> }
       <Tools/>
     </div>
     <Strip/>

@@ -106,16 +106,8 @@ view Award(score: Int, is_new_best: Bool) {
 }
 
 view FiguresButton() {
-  var is_open = false
-
-  // A dialog gives the focus back to its button, where Space would open it again.
-  fn close() {
-    @is_open = false
-    Window.focus("stage")
-  }
-
-  <SideButton class="quiet" on.use={@is_open = true}>"Figures"</SideButton>
-  if @is_open { <Figures on.close={close()}/> }
+  <SideButton class="quiet" on.use={figures.open()}>"Figures"</SideButton>
+  if figures.is_open { <Figures/> }
 }
 
 view StripButtons() {

@@ -2,8 +2,25 @@
 import fields
 import extra/data_table { column }
 import widgets/dialog
+import ./cards { SideButton }
+import ./game
 import ./rules/flight { degree }
 import ./rules/marks { Figure, Medal, on_beat_marks, steady_leeway, steady_marks }
+
+// The list goes away with its panel during a showing, and these bring it back.
+pub var is_open = false
+var last_shown: Figure? = none
+
+pub fn open() {
+  @is_open = true
+  @last_shown = none
+}
+
+// A dialog gives the focus back to its button, where Space would open it again.
+fn close() {
+  @is_open = false
+  Window.focus("stage")
+}
 
 data Line { figure: Text, steps: Text, marks: Text }
 Line is fields.Fields
@@ -43,7 +60,7 @@ fn lines() -> List<Line> {
   all
 }
 
-pub view Figures(on.close) {
+pub view Figures() {
   live columns = [
     column("figure", "Figure", sortable: false),
     column("steps", "How to dance it", sortable: false),
@@ -51,13 +68,35 @@ pub view Figures(on.close) {
   ]
   live table = data_table.table(lines(), line => line.figure, @columns)
 
-  <dialog.Dialog class="figures" aria-label="Figures and marks" on.close={on.close()}>
+  <dialog.Dialog class="figures" aria-label="Figures and marks" on.close={close()}>
     <header>
       <h2>"Figures and marks"</h2>
-      <button class="quiet" on.click={on.close()}>"Close"</button>
+      <button class="quiet" on.click={close()}>"Close"</button>
     </header>
     <p>"Only a leap that wins the hat earns marks."</p>
-    <data_table.Table table={@table} label="Figures" cards={false}/>
+    <data_table.Table table={@table} label="Figures" cards={false}>
+      view cell(line, field) {
+        <span>{@table.cell_text(line, field)}</span>
+        if field == "figure"
+            and Figure.all.first_where(it => it.title == line.figure) is some(figure) {
+          <ShowMe figure={figure}/>
+        }
+      }
+    </data_table.Table>
     <p>{Medal.all.map(medal => "{medal.title} from {medal.least_score}.").join(" ")}</p>
   </dialog.Dialog>
+}
+
+view ShowMe(figure: Figure) {
+  <SideButton
+    class="call"
+    aria-label="Show me the {figure.title}"
+    autofocus={@last_shown == figure}
+    on.use={
+      @last_shown = figure
+      game.show(figure, value)
+    }
+  >
+    "Show me"
+  </SideButton>
 }

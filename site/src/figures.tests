@@ -1,10 +1,10 @@
-import test_tabs { BrowserTab, css, open_tab, role, wait }
-import ./helpers { hop, start_dance }
+import test_tabs { BrowserTab, css, in_row, open_tab, role, wait }
+import ./helpers { hold_space, hop, start_dance, win_hats }
 
 with test_tabs
 
 fn cells(tab: BrowserTab, column: Int) -> List<Text> {
-  tab.texts(css(".figures tbody tr > :nth-child({column})"))
+  tab.texts(css(".figures tbody tr > :nth-child({column}) > span"))
 }
 
 test "the title gives each figure, how to dance it and its marks, and Space there starts nothing" {
@@ -50,4 +50,117 @@ test "on a phone, either way up, they fit the width and can be scrolled to their
   wait(500ms)
   medals = tab.bounding_box(css(".figures p:last-child"))
   expect medals.y + medals.height <= F64(height)
+}
+
+fn open_figures(frame_rate: Int = 5) -> BrowserTab {
+  tab = open_tab("/")
+  tab.resize(360, 520)
+  tab.set_frame_rate(frame_rate)
+  tab.click("Figures")
+  tab
+}
+
+fn label(tab: BrowserTab) -> List<Text> { tab.texts(css(".showing > *")) }
+fn coach(tab: BrowserTab) -> Text { tab.texts(css(".coach > *")).join(" ").trim() }
+
+// Whether the list is up, with nothing showing or being danced, and the focus on a figure's button.
+fn is_back_at(tab: BrowserTab, title: Str) -> Bool {
+  tab.count(role(:dialog)) == 1 and label(tab).is_empty() and tab.is_focused("Show me the {title}")
+}
+
+test "the four figures have a Show me, and the two bonuses don't" {
+  tab = open_figures()
+  expect tab.texts(css(".figures tbody tr > :first-child")) == [
+    "Single Show me",
+    "Kick and turn Show me",
+    "Double Show me",
+    "Triple Show me",
+    "On the beat",
+    "Steady",
+  ]
+  expect tab.name_of(in_row("Kick and turn", css("button"))) == "Show me the Kick and turn"
+}
+
+test "each figure is shown in turn, with its label, its calls and its marks" {
+  set_time_limit(3m)
+  tab = open_figures(frame_rate: 10)
+  for (title, height, tucks, sum) in [
+    ("Single", "3.10 m", 1, "Single 10, on beat 3, steady 3: 16 marks"),
+    ("Kick and turn", "3.40 m", 2, "Kick and turn 14, on beat 3, steady 3: 20 marks"),
+    ("Double", "4.60 m", 2, "Double 18, on beat 3, steady 3: 24 marks"),
+    ("Triple", "4.90 m", 2, "Triple 22, on beat 3, steady 3: 28 marks"),
+    ("Triple", "4.90 m", 2, "Triple 22, on beat 3, steady 3: 28 marks"),
+  ] {
+    tab.click("Show me the {title}")
+    expect label(tab) == ["Watch the {title}", height]
+    expect tab.count(css("dialog, .panel, .scoreboard")) == 0
+
+    // He takes off after 1.2 s, and lands after 3 s. The Triple's last call lasts only 50 ms.
+    wait(1200ms)
+    tab.set_frame_rate(25)
+    wait(60ms)
+    var calls = List<Text>()
+    for _ in 0..46 {
+      wait(40ms)
+      if calls.last() != coach(tab) { calls.push(coach(tab)) }
+    }
+
+    expect calls.join(", ") == "Let go, {"Hold, Let go, ".repeat(tucks)}The hat is down! {sum}"
+    expect tab.texts(role(:status)) == ["The hat is down! {sum}"]
+    tab.set_frame_rate(10)
+    wait(1600ms)
+    expect label(tab) == ["Watch the {title}", height] and tab.count(role(:dialog)) == 0
+    wait(200ms)
+    expect is_back_at(tab, title)
+  }
+
+  // None of those hats was the player's.
+  expect tab.count(css(".won, .record")) == 0 and tab.stored_keys(:local) == []
+}
+
+test "Space on a Show me that was reached by Tab shows the whole figure, and the focus comes back" {
+  tab = open_figures()
+  for _ in 0..6 {
+    if not tab.is_focused("Show me the Triple") { tab.press("tab") }
+  }
+
+  hold_space(tab, 200ms)
+  wait(4600ms)
+  expect coach(tab) == "The hat is down! Triple 22, on beat 3, steady 3: 28 marks"
+  wait(400ms)
+  expect is_back_at(tab, "Triple")
+
+  // The next time that the list is opened, it starts from its top again.
+  tab.click("Close")
+  tab.click("Figures")
+  expect tab.is_focused("Close")
+}
+
+test "a dance that's paused in a tuck can still be won after a showing, and gains nothing by it" {
+  set_time_limit(2m)
+  tab = start_dance()
+  win_hats(tab, 1)
+  hop(tab, 3)
+  hold_space(tab, 1200ms)
+  wait(200ms)
+  tab.key_down("space")
+  wait(200ms)
+  tab.press("escape")
+  tab.key_up("space")
+  tab.click("Figures")
+  (screen, kept) = (tab.screen(), tab.stored_keys(:local).map(key => tab.stored(:local, key)))
+
+  tab.click("Show me the Triple")
+  wait(3200ms)
+  expect coach(tab) == "The hat is down! Triple 22, on beat 3, steady 3: 28 marks"
+  expect tab.count(css("dialog, .panel, .scoreboard")) == 0 and tab.count(css(".won")) == 1
+  wait(1800ms)
+  expect is_back_at(tab, "Triple") and tab.screen() == screen
+  expect tab.stored_keys(:local).map(key => tab.stored(:local, key)) == kept
+
+  tab.click("Close")
+  hold_space(tab, 250ms)
+  wait(1400ms)
+  expect coach(tab) == "The hat is down! Single 10, on beat 3, steady 3: 16 marks"
+  expect tab.texts(css(".score dd")) == ["32"]
 }

@@ -1,12 +1,16 @@
 // The page's state, which is one Session. Every `now` here is on the page's clock.
 import ./rules/contest { Contest }
 import ./rules/green { forecast }
+import ./rules/marks { Figure }
 import ./rules/session { Holder, Session }
 
 var current = Session()
 
 pub live mode = @current.mode
 pub live dance = @current.dance
+pub live showing = @current.showing
+pub live on_stage = @current.on_stage()
+pub live has_music = @current.has_music()
 pub live started_at = @current.started_at
 pub live is_over = @current.is_over()
 pub live can_start = @current.can_start()
@@ -20,10 +24,11 @@ pub live offers_best = @current.offers_best()
 pub live shows_best = @current.shows_best
 
 // A forecast is too slow for every frame, so it follows the pass and not the dance.
-live pass = @current.dance.pass()
+live pass = @on_stage.pass()
 pub live dial_green = @pass.map(forecast) else []
 
 pub fn start(now: F64) { @current.start(now) }
+pub fn show(figure: Figure, now: F64) { @current.show(figure, now) }
 pub fn catch_up(now: F64) { @current.catch_up(now) }
 pub fn press(by: Holder, now: F64) { @current.press(by, now) }
 pub fn release(by: Holder, now: F64) { @current.release(by, now) }

@@ -2,6 +2,7 @@
 import ./game
 import ./rules/coach
 import ./rules/contest { in_meters, rounds, tries }
+import ./rules/marks { Figure }
 import ./rules/tally { most_momentum }
 
 pub view Scoreboard() {
@@ -34,10 +35,24 @@ pub view Scoreboard() {
   </dl>
 }
 
+// This takes the scoreboard's place while the teacher shows a figure.
+pub view ShowingLabel(figure: Figure, hat_height: Int) {
+  <header class="showing">
+    <h1>"Watch the {figure.title}"</h1>
+    <p>{in_meters(hat_height)}</p>
+  </header>
+}
+
 pub view Coach() {
-  live advice = coach.advise(game.dance, game.dial_green)
-  live verdict = game.dance.last_leap.map(
-    attempt => coach.verdict(attempt, game.dance.lesson, game.dance.contest.trophies)
+  live is_showing = game.showing is not none
+  live advice = if @is_showing {
+    coach.follow_teacher(game.on_stage)
+  } else {
+    coach.advise(game.on_stage, game.dial_green)
+  }
+
+  live verdict = game.on_stage.last_leap.map(
+    attempt => coach.verdict(attempt, game.on_stage.lesson, game.on_stage.contest.trophies)
   )
 
   <p class="coach {@advice.tone.name}">
@@ -47,6 +62,8 @@ pub view Coach() {
 
   // The coach talks too fast for a screen reader, which hears only how each leap ended.
   <p class="sr-only" role="status">
-    if game.mode != :watching and @verdict is some(verdict) { "{verdict.call} {verdict.detail}" }
+    if (game.mode != :watching or @is_showing) and @verdict is some(verdict) {
+      "{verdict.call} {verdict.detail}"
+    }
   </p>
 }

@@ -33,18 +33,18 @@ pub action wake() {
 
 fn speaker() -> AudioContext? {
   context = try @audio
-  if @is_on and game.mode == :playing and context.state == :running { context } else { none }
+  if @is_on and game.has_music and context.state == :running { context } else { none }
 }
 
 task play_tune {
-  run while game.mode == :playing and game.dance.tune_time() == game.dance.time
+  run while game.has_music and game.on_stage.tune_time() == game.on_stage.time
   restart on game.started_at
 
-  var played_until = game.dance.time
+  var played_until = game.on_stage.time
   loop {
     _ = await Window.next_frame()
     context = speaker() else continue
-    (now, delay) = (game.dance.time, speaker_delay(context))
+    (now, delay) = (game.on_stage.time, speaker_delay(context))
     horizon = now + lookahead + (1000.0 * delay).to_int_clamped(0, 1000)
     for note in tune.notes_between(max(played_until, now), horizon) {
       play(context, note, context.current_time + max(F64(note.start - now) / 1000.0 - delay, 0.0))
@@ -76,13 +76,13 @@ fn play(context: AudioContext, note: Note, start: F64) {
 
 // Each hop on the beat rings a step higher, as the momentum builds.
 task sound_landing {
-  restart on game.dance.last_landing
+  restart on game.on_stage.last_landing
 
-  (context, landing) = (speaker() else return, game.dance.last_landing else return)
+  (context, landing) = (speaker() else return, game.on_stage.last_landing else return)
   now = context.current_time
-  match game.dance.last_leap {
+  match game.on_stage.last_leap {
     none if beat.timing(landing) == :on_beat =>
-      pluck(context, hertz(7 + game.dance.tally.momentum), now)
+      pluck(context, hertz(7 + game.on_stage.tally.momentum), now)
     some(attempt) if attempt.outcome() == :won => {
       for step, degree in [8, 10, 12, 15] { pluck(context, hertz(degree), now + 0.075 * F64(step)) }
     }
@@ -92,7 +92,7 @@ task sound_landing {
 }
 
 task sound_hat {
-  run while hat.knock(game.dance) is not none
+  run while hat.knock(game.on_stage) is not none
 
   context = speaker() else return
   knock(context, 1700.0, context.current_time, 0.35)

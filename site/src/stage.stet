@@ -32,7 +32,7 @@ fn animate(canvas: HTMLCanvasElement) {
   pen = canvas.get_context("2d") else return
   loop {
     game.catch_up(await Window.next_frame())
-    scene.paint(pen, @screen, game.dance, game.dial_green)
+    scene.paint(pen, @screen, game.on_stage, game.dial_green)
   }
 }
 
