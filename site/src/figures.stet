@@ -92,6 +92,8 @@ view ShowMe(figure: Figure) {
     class="call"
     aria-label="Show me the {figure.title}"
     autofocus={@last_shown == figure}
+    // The key that ended a showing may still be down, and mustn't start another or close the list.
+    on.keydown={if event.repeat and event.key is " " | "Escape" { event.prevent_default() }}
     on.use={
       @last_shown = figure
       game.show(figure, value)

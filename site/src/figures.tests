@@ -164,3 +164,82 @@ test "a dance that's paused in a tuck can still be won after a showing, and gain
   expect coach(tab) == "The hat is down! Single 10, on beat 3, steady 3: 16 marks"
   expect tab.texts(css(".score dd")) == ["32"]
 }
+
+const stage = css("#stage")
+
+fn show_double_in_the_air() -> BrowserTab {
+  tab = open_figures()
+  tab.click("Show me the Double")
+  wait(1600ms)
+  expect coach(tab) == "Hold"
+  tab
+}
+
+fn expect_only_the_list_came_back(tab: BrowserTab) {
+  wait(400ms)
+  expect is_back_at(tab, "Double")
+  tab.click("Close")
+  expect tab.count(role(:dialog)) == 0 and tab.is_visible("Start dancing")
+}
+
+test "Space or Escape ends a showing at once, and does nothing more, however long it's held" {
+  set_time_limit(2m)
+  (key, repeats) = (each("space", "escape"), each(0, 5))
+  tab = show_double_in_the_air()
+  tab.key_down(key)
+  expect is_back_at(tab, "Double")
+  for _ in 0..repeats {
+    wait(200ms)
+    tab.key_repeat(key)
+  }
+
+  tab.key_up(key)
+  expect_only_the_list_came_back(tab)
+}
+
+test "so does a click or a touch, whatever part of the list comes up under it" {
+  set_time_limit(3m)
+  is_touch = each(false, true)
+  tab = show_double_in_the_air()
+  tab.press("escape")
+  boxes = ["Close", "Show me the Single", css(".figures h2")].map(it => tab.bounding_box(it))
+
+  // The last of these is outside the list, where a click would close it.
+  points = boxes.map(box => (box.x + box.width / 2.0, box.y + box.height / 2.0)) + [(3.0, 200.0)]
+  for (x, y) in points {
+    for hold in [0ms, 1s] {
+      tab.click("Show me the Double")
+      wait(200ms)
+      if is_touch {
+        tab.finger_down(stage, x, y)
+      } else {
+        tab.point_at(stage, x, y)
+        tab.pointer_down()
+      }
+
+      expect is_back_at(tab, "Double")
+      wait(hold)
+      if is_touch { tab.finger_up() } else { tab.pointer_up() }
+      expect (x, y, hold, is_back_at(tab, "Double")) == (x, y, hold, true)
+    }
+  }
+
+  expect_only_the_list_came_back(tab)
+}
+
+test "ending a showing doesn't end the pause that it was asked for from" {
+  set_time_limit(2m)
+  tab = start_dance(frame_rate: 5)
+  tab.click("Pause")
+  tab.click("Figures")
+  for way in ["space", "escape", "touch"] {
+    tab.tap("Show me the Single")
+    wait(400ms)
+    expect label(tab)[0] == "Watch the Single"
+    if way == "touch" { tab.tap(stage) } else { tab.press(way) }
+    expect is_back_at(tab, "Single")
+  }
+
+  tab.click("Close")
+  expect tab.is_visible("The fiddler waits")
+}

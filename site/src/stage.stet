@@ -2,6 +2,7 @@
 import browser
 import ./art/camera { Screen }
 import ./art/scene
+import ./figures
 import ./game
 import ./sound
 
@@ -46,7 +47,12 @@ pub view Stage() {
     height={(@screen.height * @screen.pixel_ratio).to_int_clamped()}
     style.height="{@screen.height}px"
     on.mount={await animate(element)}
-    on.pointerdown={if event.button == 0 { game.press(:pointer(event.id), event.time_stamp) }}
+    // A press that ends a showing mustn't take the focus from the list that comes back, or click it.
+    on.pointerdown={
+      if figures.is_open { event.prevent_default() }
+      if event.button == 0 { game.press(:pointer(event.id), event.time_stamp) }
+    }
+    on.touchend={if figures.is_open { event.prevent_default() }}
     // With a handler for moves, the canvas hears a release that's outside it.
     on.pointermove={}
     on.pointerup={
