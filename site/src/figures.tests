@@ -1,5 +1,6 @@
-import test_tabs { BrowserTab, css, in_row, open_tab, role, wait }
+import test_tabs { BoundingBox, BrowserTab, css, in_row, open_tab, role, wait }
 import ./helpers { hold_space, hop, start_dance, win_hats }
+import ./rules/marks { Figure }
 
 with test_tabs
 
@@ -242,4 +243,39 @@ test "ending a showing doesn't end the pause that it was asked for from" {
 
   tab.click("Close")
   expect tab.is_visible("The fiddler waits")
+}
+
+fn is_in_view(box: BoundingBox, width: Int, height: Int) -> Bool {
+  box.x >= 0.0
+    and box.y >= 0.0
+    and box.x + box.width <= F64(width)
+    and box.y + box.height <= F64(height)
+}
+
+test "on a phone, each Show me is reached with no scrolling sideways, and comes back in view" {
+  set_time_limit(2m)
+  (width, height) = each((320, 568), (360, 640), (740, 360))
+  tab = open_figures(frame_rate: 2)
+  tab.resize(width, height)
+  expect not tab.overflows_horizontally(css("html, .figures, .figures *"))
+  for figure in Figure.all {
+    wait(1s)  // Any sooner, and the page would take this tap for half of a double one.
+    tab.tap("Show me the {figure.title}")
+    expect label(tab)[0] == "Watch the {figure.title}"
+    tab.tap(stage)
+    expect is_back_at(tab, figure.title)
+    expect is_in_view(tab.bounding_box("Show me the {figure.title}"), width, height)
+  }
+}
+
+test "a low window that was scrolled to the strip goes back to the stage for a showing" {
+  tab = open_figures(frame_rate: 2)
+  tab.resize(740, 360)
+  tab.click("Close")
+  tab.scroll_by(stage, 0.0, 120.0)
+  wait(500ms)
+  tab.click("Figures")
+  expect tab.bounding_box(stage).y < 0.0
+  tab.click("Show me the Triple")
+  expect tab.bounding_box(stage).y == 0.0
 }

@@ -17,14 +17,14 @@
 /* The score shares the streak's corner, above the momentum. */
 .score { position: absolute; right: 76px }
 
-/* This keeps to the scoreboard's left corner. */
+/* This wraps, to keep to the scoreboard's left corner. */
 .showing { inset: 16px auto auto 24px; text-shadow: 0 1px 8px rgb(27 23 48 / 0.6) }
-.showing h1 { margin: 0; font: italic 700 clamp(1.35rem, 3vw, 2.2rem) / 1.1 var(--font-heading) }
 .showing p { margin: 2px 0 0; color: var(--gold); font-weight: 700 }
 
-@media (max-width: 900px) {
-  .showing { width: 132px }
-  .showing h1 { font-size: 1.25rem }
+.showing h1 {
+  width: 6.6em;
+  margin: 0;
+  font: italic 700 clamp(1.25rem, 2.6vw, 2.2rem) / 1.1 var(--font-heading);
 }
 
 dt {

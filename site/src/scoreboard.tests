@@ -33,7 +33,7 @@ fn hidden(canvas: BoundingBox, hat_height: F64, covers: [BoundingBox]) -> List<S
 }
 
 fn covers(tab: BrowserTab) -> List<BoundingBox> {
-  tab.bounding_boxes(css(".scoreboard > div, .tools button"))
+  tab.bounding_boxes(css(".scoreboard > div, .showing, .tools button"))
 }
 
 test "on a phone, nothing hides the leap at the seventh hat" {
@@ -97,4 +97,24 @@ test "nor does a score of three digits" {
   wait(600ms)
   expect tab.texts(css(".score dd")) == ["112"]
   expect_nothing_hidden(tab)
+}
+
+test "nor does the label of a showing, the longest or the Triple's, and he's clear on the floor too" {
+  set_time_limit(3m)
+  (title, hat_height) = each(("Kick and turn", 340.0), ("Triple", 490.0))
+  tab = open_tab("/")
+  tab.set_frame_rate(1)
+  tab.click("Figures")
+  tab.click("Show me the {title}")
+  expect_nothing_hidden(tab)
+  for (width, height) in [(320, 568), (360, 640), (740, 360)] {
+    tab.resize(width, height)
+    canvas = tab.bounding_box(stage)
+    (from, to) = (
+      pixel_at(canvas, hat_height, at(-100.0, 0.0)),
+      pixel_at(canvas, hat_height, at(100.0, -hat_height)),
+    )
+    teacher = BoundingBox { x: from.x, y: from.y, width: to.x - from.x, height: to.y - from.y }
+    expect covers(tab).size == 2 and not covers(tab).any(cover => cover.overlaps(teacher))
+  }
 }
