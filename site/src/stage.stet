@@ -47,7 +47,8 @@ pub view Stage() {
     height={(@screen.height * @screen.pixel_ratio).to_int_clamped()}
     style.height="{@screen.height}px"
     on.mount={await animate(element)}
-    // A press that ends a showing mustn't take the focus from the list that comes back, or click it.
+    // A press that ends a showing mustn't take the focus from the list that comes back, or click
+    // it.
     on.pointerdown={
       if figures.is_open { event.prevent_default() }
       if event.button == 0 { game.press(:pointer(event.id), event.time_stamp) }

@@ -3,7 +3,7 @@
 import ./contest { Contest }
 import ./dance { Dance, after_ticks, flight_in, recovery_time }
 import ./marks { Figure }
-import ./showing { Showing }
+import ./showing { Showing, after_steps }
 import ./teacher
 
 // A longer gap than this between frames or events is a stall, and the dance waits it out.
@@ -77,6 +77,17 @@ pub type Session {
   // While the player dances, the best dance is never in the strip.
   claim if @shows_best {
     @best_hats.trophies.size > 0 and (@mode != :playing or @dance.is_over())
+  }
+  claim if @showing is some(showing) { @mode != :playing and not showing.is_over() }
+  // From the start of a showing to its end, the title or the pause stays, and so does its dance.
+  claim every method except [start] {
+    if old @showing is not none or @showing is not none {
+      @mode == old @mode and identical(@dance, old @dance)
+    }
+  }
+  // Only time moves a showing on, so the player has no hand in it.
+  claim every method except [show, catch_up] {
+    @showing is none or identical(@showing, old @showing)
   }
 
 // Whether the result, which comes up 1.8 s after the last landing, has by then had 1.5 s to be
@@ -178,6 +189,12 @@ pub fn Session.start(edit self, now: F64) {
 
 // The figures can be asked for from the title and from a pause.
 pub fn Session.show(edit self, figure: Figure, now: F64) {
+  claim if old @mode == :playing {
+    identical(self, old self)
+  } else {
+    identical(@showing, some(Showing(figure))) and @showing?.figure == figure
+  }
+
   if @mode == :playing { return }
   @showing = Showing(figure)
   @set_clock(now)
@@ -209,11 +226,20 @@ pub fn Session.catch_up(edit self, now: F64) {
     identical(@dance, old @dance)
   }
 
+  // A showing goes on in the same way, until it's over. None starts by itself.
+  claim if old @showing is some(before) {
+    after_steps(before, if behind <= 1000 { behind } else { 0 }) is some(after)
+      and identical(@showing, if after.is_over() { none } else { some(after) })
+  } else {
+    @showing is none
+  }
+
   gap = @gap_to(now)
   if gap > longest_gap { return @set_clock(now) }
-  if edit @showing is some(showing) {
+  if @showing is some(shown) {
+    var showing = shown
     showing.advance(gap)
-    if showing.is_over() { @end_showing(now) }
+    if showing.is_over() { @end_showing(now) } else { @showing = showing }
     return
   }
 
@@ -238,7 +264,7 @@ pub fn Session.catch_up(edit self, now: F64) {
 }
 
 fn Session.restart_lesson(edit self, now: F64) {
-  proved require @mode == :watching
+  proved require @mode == :watching and @showing is none
 
   @dance = Dance()
   @started_at = now
@@ -248,6 +274,10 @@ fn Session.restart_lesson(edit self, now: F64) {
 spec fn dance_at(session: Session, now: F64) -> Dance? {
   behind = session.gap_to(now)
   after_ticks(session.dance, if behind <= 1000 { behind } else { 0 })
+}
+
+spec fn only_the_showing_ended(before: Session, after: Session) -> Bool {
+  identical(after, Session { ..before, showing: none, started_at: after.started_at })
 }
 
 pub fn Session.press(edit self, by: Holder, now: F64) {
@@ -262,8 +292,11 @@ pub fn Session.press(edit self, by: Holder, now: F64) {
       and (@dance.phase is :crouching(_)) == (then.phase is :standing(_) | :crouching(_))
   }
 
-  // A press ends a pause. It's a tuck if the dancer was in one, or would land short without one.
-  // Anywhere else it does nothing more, so a tap to go on starts no jump and spoils no landing.
+  claim if old @showing is not none { only_the_showing_ended(old self, self) }
+
+  // Otherwise a press ends a pause. It's a tuck if the dancer was in one, or would land short
+  // without one. Anywhere else it does nothing more, so a tap to go on starts no jump and spoils no
+  // landing.
   claim if old @mode == :paused and old @showing is none {
     @mode == :playing
       and @holder == by
@@ -334,6 +367,8 @@ pub fn Session.pause(edit self) {
 }
 
 pub fn Session.toggle_pause(edit self, now: F64) {
+  claim if old @showing is not none { only_the_showing_ended(old self, self) }
+
   if @showing is not none { return @end_showing(now) }
   if @mode != :paused { return @pause() }
   @dance.relax()
@@ -341,7 +376,7 @@ pub fn Session.toggle_pause(edit self, now: F64) {
 }
 
 fn Session.unpause(edit self, by: Holder?, now: F64) {
-  proved require @mode == :paused and (by is not none or not @dance.is_held)
+  proved require @mode == :paused and @showing is none and (by is not none or not @dance.is_held)
 
   @mode = :playing
   @shows_best = false
