@@ -50,18 +50,31 @@ test "on a phone, nothing hides the leap at the seventh hat" {
   for (width, height) in [(390, 740), (360, 640)] {
     tab.resize(width, height)
     wait(100ms)
-    canvas = tab.bounding_box(stage)
-
-    // The dial's green, the hat's crown and the girl's skirt are really drawn in those places.
-    colors = [at(0.0, 42.0), at(26.0, 6.0), at(208.0, -215.0)].map(point => {
-      pixel = pixel_at(canvas, 490.0, point)
-      color = tab.color_at(stage, pixel.x, pixel.y)
-      "#{color.r.hex(2)}{color.g.hex(2)}{color.b.hex(2)}"
-    })
-
-    expect colors == ["#6fe0a0", "#211c2b", "#274b86"]
-    expect covers(tab).size == 5 and hidden(canvas, 490.0, covers(tab)) == []
+    expect_seventh_leap_drawn(tab)
+    expect covers(tab).size == 5 and hidden(tab.bounding_box(stage), 490.0, covers(tab)) == []
   }
+}
+
+// The dial's green, the hat's crown and the girl's skirt are really drawn in those places.
+fn expect_seventh_leap_drawn(tab: BrowserTab) {
+  canvas = tab.bounding_box(stage)
+  colors = [at(0.0, 42.0), at(26.0, 6.0), at(208.0, -215.0)].map(point => {
+    pixel = pixel_at(canvas, 490.0, point)
+    color = tab.color_at(stage, pixel.x, pixel.y)
+    "#{color.r.hex(2)}{color.g.hex(2)}{color.b.hex(2)}"
+  })
+
+  expect colors == ["#6fe0a0", "#211c2b", "#274b86"]
+}
+
+test "a showing of the Triple is drawn as that leap is, with the green on its dial" {
+  tab = open_tab("/")
+  tab.resize(360, 640)
+  tab.set_frame_rate(10)
+  tab.click("Figures")
+  tab.click("Show me the Triple")
+  wait(1400ms)
+  expect_seventh_leap_drawn(tab)
 }
 
 fn expect_nothing_hidden(tab: BrowserTab) {
