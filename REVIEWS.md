@@ -51,3 +51,59 @@ README.md names each of these gaps. I tried them, and each could hurt a player.
   time during a dance.
 - **The shortest calls of a showing are too brief to follow.** The Triple's two calls of "Let go"
   after a tuck were each up for less than 140 ms.
+
+## 2027-01-09, of 70d5d30
+
+This is a second look at the same code, so the bug above is still open. In Chromium, I tried the
+title, the pause and two results in 150 windows at three of the browser's font sizes. I also tried a
+scrolled page, the light theme, forced colors, a resize in a tuck, two mouse buttons at once, Tab,
+Space and Escape in "Figures", going away and coming back, and 2,400 random presses, pauses and
+clicks. I looked at a saved picture of seven hats. The fiddle's beats were timed within 25 ms of the
+roses, after a pause and after muting too. I found three bugs, and none loses a hat that's been won.
+I didn't listen to the sound, or try a real phone or a screen reader.
+
+### Bug: with a larger font in the browser, the buttons of the title and the result are cut off
+
+Set Chromium's font size to "Very large", which is 24 px, and leave the zoom at 100%.
+
+| Window | Input | What it did |
+|-|-|-|
+| 1366 by 650 | Open the page for the first time. | "Start dancing" and "Figures" can't be seen. They begin 70 px below the stage's edge. |
+| 1366 by 650 | Win seven Singles, and wait for the result. | "Dance again" and "Save the strip" can't be seen. Neither the wheel nor a click on the stage helps. Only the keyboard or a reload gets you on. |
+| 360 by 650, by touch | The same. | At most a pixel or two of those buttons shows. Neither a swipe nor a tap on the stage helps, so it takes a reload to dance again. |
+| 1366 by 650, at "Large" (20 px) | The same. | Only the top 15 px of those buttons' 44 show. |
+
+The right answer is that each button is in view, or can be scrolled to. README.md says that "no
+button is covered or cut off", and at the result, "Dance again" is the only way to start by mouse or
+by touch. At the usual 16 px, no button was cut off in any of the windows.
+
+### Bug: Space starts a dance with the hat and the green above the top of the window
+
+In a window of 1280 by 500, win a hat and fall three times. Scroll down by the wheel to see the
+strip, and press Space to dance again.
+
+The right answer is that the stage comes back into view, as it does for "Dance again", "Dance on"
+and "Show me". The player has to see the dial to know when to let go.
+
+The page stays scrolled. The coach says "Let go in the green!", while the green, most of the hat and
+most of the scoreboard are off the screen. At 740 by 360, so is the leaping dancer. Space on a
+scrolled title, or in a scrolled pause, leaves the page scrolled too. The player has to scroll back
+by hand, with the dance running.
+
+### Bug: letting go of the mouse isn't heard while its right button is down
+
+At the second hat, with full momentum and a full crouch, press the left button 200 ms after the
+takeoff. Press the right one too at 500. Let go of the left at 650, and of the right at 850.
+
+The right answer is a Single for 16 marks, as it is without the right button. README.md says that
+"the button comes up when you let go", and a right click by itself does nothing.
+
+He stays tucked until the right button comes up. He falls, loses a try, and is told "That spun too
+far. Let go of the tuck sooner." A crouch sticks in the same way.
+
+### For the owner to decide
+
+- **"Dance on" drops a tuck, which can cost a try.** README.md names this. At the second hat, I
+  tucked at 200 ms, left the window at 400, and came back by "Dance on". He fell, with the advice
+  "Tuck for longer". The coach does call "Hold to tuck!", and a new tuck within 600 ms still won.
+  Should the pause say that a press on the stage keeps the tuck?
