@@ -1,0 +1,88 @@
+// A touch presses what it began on, and nothing else.
+import test_tabs { BrowserTab, becomes_true, css, open_blank_tab, wait }
+import ./helpers { leap, recover, win_hats }
+
+with test_tabs
+
+const stage = css("#stage")
+
+fn open_phone(width: Int, height: Int) -> BrowserTab {
+  tab = open_blank_tab()
+  tab.add_touch_screen()
+  tab.visit("/")
+  tab.resize(width, height)
+  tab.set_frame_rate(2)
+  tab
+}
+
+fn tap_stage(tab: BrowserTab, x: F64, y: F64) {
+  tab.finger_down(stage, x, y)
+  tab.finger_up()
+}
+
+fn tap_pause(tab: BrowserTab, x: F64, y: F64) {
+  button = tab.bounding_box("Pause")
+  tab.finger_down("Pause", x - button.x, y - button.y)
+  tab.finger_up()
+}
+
+// Wins a hat and falls three times, and stops 50 ms before the result comes up.
+fn all_but_lose(tab: BrowserTab) {
+  win_hats(tab, 1)
+  for _ in 0..2 {
+    leap(tab, 100ms)
+    recover()
+  }
+
+  leap(tab, 100ms)
+  wait(1500ms)
+  tab.set_frame_rate(50)
+  wait(250ms)
+  expect not tab.is_visible("The tune is over")
+}
+
+test "a tap where Pause was ends the pause, and the next one pauses again" {
+  (width, height, x, y) = each((740, 360, 653.0, 329.0), (390, 740, 29.0, 182.0))
+  tab = open_phone(width, height)
+  tab.tap("Start dancing")
+  wait(1s)
+  tap_pause(tab, x, y)
+  wait(1s)
+  expect tab.is_visible("The fiddler waits")
+  tap_stage(tab, x, y)
+  wait(1s)
+  expect not tab.is_visible("The fiddler waits")
+  tap_pause(tab, x, y)
+  expect tab.is_visible("The fiddler waits")
+}
+
+test "a tap on the title, where Pause will be, starts a dance that isn't paused" {
+  tab = open_phone(740, 360)
+  tap_stage(tab, 653.0, 329.0)
+  expect tab.is_visible("Hat 1 of 7") and not tab.is_visible("The fiddler waits")
+}
+
+test "a tap on the title, where Sound will be, leaves the sound on" {
+  tab = open_phone(390, 740)
+  tap_stage(tab, 29.0, 130.0)
+  expect tab.is_visible("Hat 1 of 7") and tab.attribute("Sound", "aria-pressed") == "true"
+  tab.reload()
+  expect tab.attribute("Sound", "aria-pressed") == "true"
+}
+
+test "a finger that's down as the result comes up saves nothing, and a fresh tap saves once" {
+  set_time_limit(2m)
+  tab = open_phone(390, 740)
+  tab.press("space")
+  all_but_lose(tab)
+  tab.finger_down(stage, 280.0, 285.0)
+  wait(100ms)
+  expect tab.is_visible("The tune is over")
+  tab.finger_up()
+  tab.set_frame_rate(2)
+  expect not becomes_true(5s, () => not tab.downloads().is_empty())
+  tab.tap("Save the strip")
+  expect becomes_true(5s, () => not tab.downloads().is_empty())
+  wait(1s)
+  expect tab.downloads().size == 1
+}
