@@ -1,6 +1,6 @@
 // A touch presses what it began on, and nothing else.
 import test_tabs { BrowserTab, becomes_true, css, open_blank_tab, wait }
-import ./helpers { leap, recover, win_hats }
+import ./helpers { leap, recover, seven_singles, win_hats }
 
 with test_tabs
 
@@ -85,4 +85,57 @@ test "a finger that's down as the result comes up saves nothing, and a fresh tap
   expect becomes_true(5s, () => not tab.downloads().is_empty())
   wait(1s)
   expect tab.downloads().size == 1
+}
+
+// The ways in which buttons come up while a finger is on the stage. figures.tests has the end of a
+// showing.
+type Change = start | go_on | pause | result | dance_again
+
+// With a best dance kept, each panel has all of its buttons.
+fn just_before(change: Change, width: Int, height: Int) -> BrowserTab {
+  tab = open_phone(width, height)
+  tab.store(:local, "best_dance", seven_singles.utf8_lossy())
+  if change != :start { tab.press("space") }
+  if change == :go_on { tab.press("escape") }
+  if change is :result | :dance_again { all_but_lose(tab) }
+  if change == :dance_again {
+    tab.set_frame_rate(2)
+    wait(2s)
+  }
+
+  tab
+}
+
+// The finger itself starts a dance, or ends a pause.
+fn finish(tab: BrowserTab, change: Change) {
+  match change {
+    :start | :go_on => {}
+    :pause => tab.press("escape")
+    :result => wait(100ms)
+    :dance_again => tab.press("space")
+  }
+}
+
+test "lifting a finger from the stage does nothing, whichever button has come up under it" {
+  set_time_limit(4m)
+  (change, (width, height)) = (each(Change.all), each((390, 740), (740, 360)))
+  scout = just_before(change, width, height)
+  before = scout.bounding_boxes(css("button"))
+  if change is :start | :go_on { scout.press("space") }
+  finish(scout, change)
+  buttons = scout.bounding_boxes(css("button:enabled"))
+    .filter(button => not before.any(other => other.overlaps(button)))
+  scout.close()
+  expect not buttons.is_empty()
+
+  for button in buttons {
+    tab = just_before(change, width, height)
+    tab.finger_down(stage, button.x + button.width / 2.0, button.y + button.height / 2.0)
+    finish(tab, change)
+    screen = tab.screen()
+    tab.finger_up()
+    expect (button, tab.screen()) == (button, screen)
+    expect not becomes_true(500ms, () => not tab.downloads().is_empty())
+    tab.close()
+  }
 }
