@@ -37,6 +37,8 @@ fn animate(canvas: HTMLCanvasElement) {
   }
 }
 
+fn canvas() -> Element { document.get_element_by_id("stage") else panic("the stage is drawn") }
+
 pub view Stage() {
   <canvas
     id="stage"
@@ -47,13 +49,13 @@ pub view Stage() {
     height={(@screen.height * @screen.pixel_ratio).to_int_clamped()}
     style.height="{@screen.height}px"
     on.mount={await animate(element)}
-    // A press that ends a showing mustn't take the focus from the list that comes back, or click
-    // it.
+    // A press that ends a showing mustn't take the focus from the list that comes back.
     on.pointerdown={
       if figures.is_open { event.prevent_default() }
       if event.button == 0 { game.press(:pointer(event.id), event.time_stamp) }
     }
-    on.touchend={if figures.is_open { event.prevent_default() }}
+    // The browser would send a tap's click, and the focus, to whatever is under the finger by then.
+    on.touchend.prevent={canvas().focus(prevent_scroll: true)}
     // With a handler for moves, the canvas hears a release that's outside it.
     on.pointermove={}
     on.pointerup={

@@ -139,3 +139,22 @@ test "lifting a finger from the stage does nothing, whichever button has come up
     tab.close()
   }
 }
+
+test "a tap on the stage takes the focus from a button, so that Space dances" {
+  tab = open_phone(390, 740)
+  tab.focus("Sound")
+  tap_stage(tab, 200.0, 450.0)
+  expect tab.is_focused(stage)
+}
+
+test "a tap outside Figures closes them, and presses nothing that's behind them" {
+  tab = open_phone(740, 360)
+  sound = tab.bounding_box("Sound")
+  tab.tap("Figures")
+  list = tab.bounding_box(css(".figures"))
+  wait(1s)
+  tab.finger_down(css(".figures"), sound.x + 30.0 - list.x, sound.y + 21.0 - list.y)
+  tab.finger_up()
+  expect tab.count(css(".figures")) == 0 and tab.is_visible("Start dancing")
+  expect tab.attribute("Sound", "aria-pressed") == "true"
+}
