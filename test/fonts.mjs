@@ -1,7 +1,7 @@
 #!/usr/bin/env node
 // The buttons can be reached with a large font in the browser.
 import assert from "node:assert/strict"
-import { test } from "node:test"
+import { describe, test } from "node:test"
 import { openTab } from "./support/chromium.mjs"
 
 // This runs in the page. It gives the middle of the panel or the list that's in front, and of each
@@ -66,3 +66,54 @@ for (const [width, height, font, hasTouch] of [
     await tab.close()
   })
 }
+
+// These have each side of the sizes at which the style sheets change the layout.
+const widths = [320, 360, 568, 640, 641, 900, 1366]
+const heights = [280, 360, 420, 421, 568, 650, 900]
+
+// Tries each window with the largest font, and with one of the others in turn.
+async function expectReachable(tab, count, step = 1) {
+  const windows = widths.flatMap(width => heights.map(height => [width, height]))
+  for (let index = 0; index < windows.length; index += step) {
+    for (const font of [24, 16 + index % 8]) {
+      await Promise.all([tab.resize(...windows[index]), tab.setFont(font)])
+      await tab.run(() => document.querySelectorAll("html, dialog").forEach(it => it.scrollTop = 0))
+      const { buttons } = await tab.run(look)
+      assert.equal(buttons.length, count)
+      for (const { label } of buttons.filter(button => !button.point)) {
+        await reach(tab, label).catch(error =>
+          assert.fail(`at ${windows[index].join(" by ")} and ${font} px, ${error.message}`))
+      }
+    }
+  }
+
+  await tab.resize(360, 520)
+}
+
+describe("every button can be reached, in any window and font", { concurrency: true }, () => {
+  for (const hasTouch of [false, true]) {
+    test(hasTouch ? "by a finger" : "by the mouse", async () => {
+      const tab = await openTab({ width: 360, height: 520, hasTouch })
+      await expectReachable(tab, 2)
+      await tab.press(" ")
+      await tab.winHats(7)
+      await tab.wait(2000)
+      await expectReachable(tab, 2)
+
+      // A lesser dance gives the pause, the result and the title all of their buttons.
+      await tab.press(" ")
+      await tab.winHats(6)
+      await tab.press("Escape")
+      await expectReachable(tab, 5)
+      await tab.press("Escape")
+      for (let fall = 0; fall < 3; fall++) await tab.leap(0, 100)
+      await tab.wait(2000)
+      await expectReachable(tab, 3)
+      await tab.load()
+      await expectReachable(tab, 4)
+      await use(tab, "Figures")
+      await expectReachable(tab, 5, 6)
+      await tab.close()
+    })
+  }
+})
