@@ -55,6 +55,7 @@ button.quiet[aria-pressed="true"] { background: var(--cream); color: var(--night
 
 .tools {
   position: absolute;
+  z-index: 1;
   right: 16px;
   bottom: 9px;
   display: flex;
@@ -88,6 +89,12 @@ button.quiet[aria-pressed="true"] { background: var(--cream); color: var(--night
 @media (max-width: 640px) and (max-height: 420px) {
   .stage:has(.title) .tools { inset: 2px 2px auto auto }
   .stage:has(.paused) .tools { left: auto; right: 8px }
+}
+
+/* So does any panel with a font of over 16px, which is what this height tests for. */
+@media (max-width: 640px) and (max-height: calc((1em - 16px) * 10000)) {
+  .stage:has(.panel) .tools { inset: 2px 2px auto auto }
+  .panel > :is(h1, h2) { padding-right: 20px }
 }
 
 /* The judges' table wraps, so that a phone needn't scroll it sideways. */

@@ -33,14 +33,18 @@ function look() {
   }
 }
 
-// Scrolls down over the panel, by a finger or by the wheel, until all of a button is in view.
+function scroll(tab, point, distance) {
+  return tab.hasTouch ? tab.swipeUp(...point, distance) : tab.wheel(...point, distance)
+}
+
+// Scrolls down over the panel until all of a button is in view.
 async function reach(tab, label) {
   for (let tries = 0; tries < 20; tries++) {
     const panel = await tab.run(look)
     assert.ok(panel, `looking for ${label} set the dance going`)
     const { point } = panel.buttons.find(button => button.label === label)
     if (point) return point
-    await (tab.hasTouch ? tab.swipeUp : tab.wheel).call(tab, ...panel.middle, panel.height / 2)
+    await scroll(tab, panel.middle, panel.height / 2)
   }
 
   assert.fail(`${label} can't be reached`)
@@ -66,6 +70,39 @@ for (const [width, height, font, hasTouch] of [
     await tab.close()
   })
 }
+
+for (const hasTouch of [false, true]) {
+  const by = hasTouch ? "a finger" : "the mouse"
+
+  test(`${by} scrolls the words that don't fit, and the buttons stay in view`, async () => {
+    const tab = await openTab({ width: 320, height: 280, font: 24, hasTouch })
+    for (let swipe = 0; swipe < 3; swipe++) await scroll(tab, [160, 100], 80)
+    const [words, choices] = await tab.run(() => [...document.querySelectorAll(".title ol, .choices")]
+      .map(it => it.getBoundingClientRect().toJSON()))
+    assert.ok(words.bottom <= choices.top)
+    assert.ok((await tab.run(look)).buttons.every(button => button.point))
+    await tab.close()
+  })
+
+  test(`${by} on those words starts a dance, whose beat is from the press`, async () => {
+    const tab = await openTab({ width: 320, height: 280, font: 24, hasTouch })
+    await (hasTouch ? tab.tap(160, 60, 200) : tab.click(160, 60, 200))
+    await tab.wait(400)
+    await tab.leap(2, 500)
+    assert.deepEqual(await tab.texts(".score dd"), ["16"])
+    await tab.close()
+  })
+}
+
+test("a click that slides off a button onto those words does nothing", async () => {
+  const tab = await openTab({ width: 320, height: 280, font: 24 })
+  await tab.pointAt(...await reach(tab, "Figures"))
+  await tab.toggle("left")
+  await tab.pointAt(160, 60)
+  await tab.toggle("left")
+  assert.deepEqual(await tab.texts(".title h1, dialog"), ["Kick Down the Hat"])
+  await tab.close()
+})
 
 // These have each side of the sizes at which the style sheets change the layout.
 const widths = [320, 360, 568, 640, 641, 900, 1366]

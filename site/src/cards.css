@@ -1,10 +1,13 @@
-/* A press on a panel goes through to the stage, unless it's on a button. */
+/* A press on a panel goes through to the stage, unless it's on a button or the panel scrolls. */
 .panel {
   position: absolute;
+  z-index: 1;
   box-sizing: border-box;
-  display: grid;
-  justify-items: start;
+  display: flex;
+  flex-direction: column;
+  align-items: start;
   gap: 14px;
+  overflow: hidden auto;
   padding: 22px 24px;
   border-radius: 14px;
   background: rgb(27 23 48 / 0.86);
@@ -12,16 +15,28 @@
   pointer-events: none;
 }
 
-.panel > * { margin: 0 }
+.panel > * { flex: none; margin: 0; pointer-events: none }
 button { pointer-events: auto }
+
+/* The words that don't fit scroll behind the buttons, which stay in view and clear of Sound. */
+.scrolls { background: var(--night); pointer-events: auto }
+
+.scrolls .choices {
+  position: sticky;
+  inset-block: 2.5rem 0;
+  background: var(--night);
+  box-shadow: 0 10px 6px 16px var(--night);
+}
 
 h1, h2 { font: italic 700 1.9rem / 1.05 var(--font-heading) }
 h1 { font-size: 3.1rem; letter-spacing: -0.02em }
 
 .title, .result {
-  top: 28px;
+  --top: 28px;
+  top: var(--top);
   left: max(16px, 50% - 640px);
-  width: clamp(250px, 50% - 200px, 350px);
+  width: clamp(max(250px, 15.5rem), 50% - 200px, max(350px, 21.5rem));
+  max-height: calc(min(100%, 100dvh) - var(--top));
 }
 
 .kicker, dt {
@@ -42,15 +57,19 @@ b, li::marker { color: var(--gold) }
 .paused {
   top: 42%;
   left: 50%;
-  width: 330px;
+  width: max(330px, 20rem);
   max-width: calc(100% - 8px);
+  max-height: 84%;
   translate: -50% -50%;
-  justify-items: center;
+  align-items: center;
 }
+
+.paused h2 { text-align: center }
 
 /* The buttons go two to a row, since a low window has no room for more rows. */
 .choices { display: grid; grid-template-columns: 1fr 1fr; gap: 8px 6px; width: 100% }
-.choices button { padding-inline: 0; font-size: 0.9rem; white-space: nowrap }
+.choices button { padding-inline: 0; font-size: min(0.9rem, 5.2vw) }
+.choices > button { white-space: normal }
 .choices .hint { grid-column: 1 / -1; margin: 0 }
 .record { color: var(--gold) }
 
@@ -85,7 +104,8 @@ dl { display: grid; gap: 6px; width: 100% }
 dl div { display: flex; align-items: baseline; justify-content: space-between }
 dd { margin: 0; font: 700 1.5rem / 1.2 var(--font-heading) }
 
-@media (max-width: 1050px) {
+/* A larger font needs the tighter layouts sooner, so their sizes are in ems too. */
+@media (max-width: 1050px), (max-width: 65.625em) {
   .panel { gap: 10px; padding: 16px 18px }
   h1 { font-size: 2.1rem }
   ol { font-size: 0.9rem }
@@ -95,30 +115,30 @@ dd { margin: 0; font: 700 1.5rem / 1.2 var(--font-heading) }
 
 /* With no room beside the dancer, the panels go across the top. */
 @media (max-width: 640px) {
-  .title, .result { top: 10px; left: 10px; width: calc(100% - 20px) }
+  .title, .result { --top: 10px; left: 10px; width: calc(100% - 20px) }
   .kicker { display: none }
 }
 
-@media (max-height: 640px) {
+@media (max-height: 640px), (max-height: 40em) {
   .panel { gap: 8px; padding: 14px 18px }
-  .title, .result { top: 12px }
+  .title, .result { --top: 12px }
   h1, h2 { font-size: 1.6rem }
   ol { font-size: 0.85rem }
   .title .kicker { display: none }
 }
 
-/* The stage is at most 420px high here, so the result's figures go side by side. */
-@media (max-height: 640px) {
+/* The stage is too low here for the result's figures, so they go side by side. */
+@media (max-height: 640px), (max-height: 40em) {
   .result { gap: 6px; min-width: 290px }
   .result h2 { font-size: 1.3rem }
-  dl { display: flex; justify-content: space-between }
+  dl { display: flex; flex-wrap: wrap; justify-content: space-between }
   dl div { display: block }
   dt { font-size: 0.65rem; letter-spacing: 0.06em }
   dd { font-size: 1.1rem }
 }
 
-@media (max-height: 380px) {
-  .title, .result { top: 6px; gap: 3px; padding: 8px 12px }
+@media (max-height: 380px), (max-height: 23.75em) {
+  .title, .result { --top: 6px; gap: 3px; padding: 8px 12px }
   h1, .result h2 { font-size: 1.15rem }
   ol, .hint { font-size: 0.78rem; line-height: 1.25 }
   li + li { margin-top: 2px }
@@ -129,5 +149,5 @@ dd { margin: 0; font: 700 1.5rem / 1.2 var(--font-heading) }
 
   /* The buttons go lower, to stay in view beside the best dance. */
   .choices .hint { order: -1 }
-  .choices button { min-height: 0; padding-block: 5px; font-size: 0.85rem }
+  .choices button { min-height: 0; padding-block: 5px; font-size: min(0.85rem, 5.2vw) }
 }

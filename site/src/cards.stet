@@ -25,8 +25,35 @@ pub view SideButton(on.use: F64, children: view(), ...button) {
   </button>
 }
 
+// A press on a panel goes through to the stage, unless its words have to be scrolled. Then a finger
+// may be about to swipe, so the press is passed on only once it has turned out to be a click.
+view Panel(children: view(), ...section) {
+  var scrolls = false
+  var pressed_at: F64? = none
+
+  <section
+    ...
+    class="panel"
+    role="presentation"
+    class.scrolls={@scrolls}
+    on.mount={ResizeObserver(_ => @scrolls = element.scroll_height > element.client_height)
+      .observe(element)}
+    on.pointerdown={@pressed_at = if event.target_is_self { event.time_stamp } else { none }}
+    on.click={
+      if event.target_is_self and @pressed_at is some(time) {
+        Window.focus("stage")
+        sound.wake()
+        game.press(:pointer(event.id), time)
+        game.release(:pointer(event.id), event.time_stamp)
+      }
+    }
+  >
+    children()
+  </section>
+}
+
 pub view Title() {
-  <header class="panel title">
+  <Panel class="title">
     <p class="kicker">"A Norwegian halling"</p>
     <h1>"Kick Down the Hat"</h1>
     <ol>
@@ -41,12 +68,12 @@ pub view Title() {
       <p class="hint">"One button: " <kbd>"Space"</kbd> ", a click or a touch."</p>
     </div>
     <Record/>
-  </header>
+  </Panel>
   <p class="kicker lesson">"Watch how it's done"</p>
 }
 
 pub view Paused() {
-  <section class="panel paused">
+  <Panel class="paused">
     <h2>"The fiddler waits"</h2>
     <div class="choices">
       <SideButton class="call" on.use={game.toggle_pause(value)}>"Dance on"</SideButton>
@@ -54,13 +81,13 @@ pub view Paused() {
       <FiguresButton/>
       <StripButtons/>
     </div>
-  </section>
+  </Panel>
 }
 
 pub view Result() {
   live trophies = game.dance.contest.trophies
 
-  <section class="panel result">
+  <Panel class="result">
     <h2>
       if game.dance.contest.is_won() { "Champion of the valley!" } else { "The tune is over" }
     </h2>
@@ -79,7 +106,7 @@ pub view Result() {
       </SideButton>
       <StripButtons/>
     </div>
-  </section>
+  </Panel>
 }
 
 view Award(score: Int, is_new_best: Bool) {

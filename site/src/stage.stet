@@ -37,7 +37,9 @@ fn animate(canvas: HTMLCanvasElement) {
   }
 }
 
-fn canvas() -> Element { document.get_element_by_id("stage") else panic("the stage is drawn") }
+fn canvas() -> Element {
+  document.get_element_by_id("stage") else panic("the stage is drawn")
+}
 
 pub view Stage() {
   <canvas

@@ -1,4 +1,5 @@
-.shelf { position: relative; max-width: 1320px; margin: 0 auto }
+/* With a large font, the last caption would bring a scrollbar over the foot of the stage. */
+.shelf { position: relative; max-width: 1320px; margin: 0 auto; overflow-x: clip }
 
 /* stage.stet leaves this much of the window for the strip. */
 .strip {

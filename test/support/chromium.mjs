@@ -145,9 +145,10 @@ class Tab {
     return this.mouse(type, { button, clickCount: 1 })
   }
 
-  async click(x, y) {
+  async click(x, y, time = 0) {
     await this.pointAt(x, y)
     await this.toggle("left")
+    await this.wait(time)
     await this.toggle("left")
     await this.settle()
   }
@@ -158,20 +159,23 @@ class Tab {
     for (let frame = 0; frame < 3; frame++) await this.settle()
   }
 
-  // With no distance, this is a tap. The finger rests before it lifts, so that nothing is flung.
-  async swipeUp(x, y, distance) {
-    const touch = (type, ...touchPoints) => this.send("Input.dispatchTouchEvent", { type, touchPoints })
-    await touch("touchStart", { x, y })
-    if (distance !== 0) {
-      for (let step = 1; step <= 4; step++) await touch("touchMove", { x, y: y - distance * step / 4 })
-      await new Promise(resolve => setTimeout(resolve, 100))
-    }
+  touch(type, ...touchPoints) { return this.send("Input.dispatchTouchEvent", { type, touchPoints }) }
 
-    await touch("touchEnd")
+  async tap(x, y, time = 0) {
+    await this.touch("touchStart", { x, y })
+    await this.wait(time)
+    await this.touch("touchEnd")
     await this.settle()
   }
 
-  tap(x, y) { return this.swipeUp(x, y, 0) }
+  // The finger rests before it lifts, so that nothing is flung.
+  async swipeUp(x, y, distance) {
+    await this.touch("touchStart", { x, y })
+    for (const part of [0.25, 0.5, 0.75, 1]) await this.touch("touchMove", { x, y: y - part * distance })
+    await new Promise(resolve => setTimeout(resolve, 100))
+    await this.touch("touchEnd")
+    await this.settle()
+  }
 
   // The steps below begin on a beat. This one ends at the takeoff, and the others on a beat.
   async takeOff(hops) {
