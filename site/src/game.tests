@@ -271,3 +271,30 @@ test "the title and the buttons fit a phone, either way up" {
   expect not tab.overflows_horizontally(css("html"))
   expect not tab.bounding_box("Sound").overlaps(title)
 }
+
+fn scroll_to_strip(tab: BrowserTab) {
+  tab.scroll_by(css("main"), 0.0, 1000.0)
+  wait(500ms)
+  expect tab.bounding_box(stage).y < 0.0
+}
+
+test "Space at a result or a title that's been scrolled starts a dance that's in view" {
+  set_time_limit(2m)
+  tab = start_dance(frame_rate: 2)
+  lose_dance(tab)
+  wait(2s)
+  if each(false, true) { tab.reload() }
+  tab.resize(1280, 500)
+  scroll_to_strip(tab)
+  tab.press("space")
+  expect tab.is_visible("Hat 1 of 7") and tab.bounding_box(stage).y == 0.0
+}
+
+test "Space or Escape in a pause that's been scrolled brings the stage back" {
+  tab = start_dance(frame_rate: 2)
+  tab.resize(740, 360)
+  tab.press("escape")
+  scroll_to_strip(tab)
+  tab.press(each("space", "escape"))
+  expect not tab.is_visible("The fiddler waits") and tab.bounding_box(stage).y == 0.0
+}
