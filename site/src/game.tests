@@ -298,3 +298,45 @@ test "Space or Escape in a pause that's been scrolled brings the stage back" {
   tab.press(each("space", "escape"))
   expect not tab.is_visible("The fiddler waits") and tab.bounding_box(stage).y == 0.0
 }
+
+type Waiting = title | pause | result
+
+// Every way to set a dance going. A name that isn't a key, "mouse" or "finger" is a button's.
+table ways_on(waiting: Waiting) -> List<Text> {
+  :title  => ["space", "mouse", "finger", "Start dancing"]
+  :pause  => ["space", "escape", "mouse", "finger", "Dance on", "Start over"]
+  :result => ["space", "Dance again"]
+}
+
+test "however a dance is started or a pause is ended, the whole stage is in view" {
+  set_time_limit(3m)
+  (waiting, (width, height)) = (each(Waiting.all), each((740, 360), (360, 480)))
+  way = each(ways_on(waiting))
+  tab = start_dance(frame_rate: 2)
+  match waiting {
+    :title => tab.reload()
+    :pause => tab.press("escape")
+    :result => {
+      lose_dance(tab)
+      wait(2s)
+    }
+  }
+
+  tab.resize(width, height)
+  scroll_to_strip(tab)
+  match way {
+    "space" | "escape" => tab.press(way)
+    "mouse" => {
+      tab.point_at(stage, 5.0, 300.0)
+      click_in_place(tab)
+    }
+    "finger" => {
+      tab.finger_down(stage, 5.0, 300.0)
+      tab.finger_up()
+    }
+    else => tab.click(way)
+  }
+
+  box = tab.bounding_box(stage)
+  expect tab.is_visible("Pause") and box.y >= 0.0 and box.y + box.height <= F64(height)
+}
