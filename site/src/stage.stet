@@ -29,6 +29,13 @@ task follow_window {
   }
 }
 
+// This runs as any dance starts and as any pause ends, whatever brought that about.
+task come_into_view {
+  run while game.can_pause
+
+  Window.scroll_into_view("stage")
+}
+
 fn animate(canvas: HTMLCanvasElement) {
   pen = canvas.get_context("2d") else return
   loop {
