@@ -1,5 +1,5 @@
 import test_tabs { BoundingBox, BrowserTab, css, in_row, open_tab, role, wait }
-import ./helpers { hold_space, hop, start_dance, win_hats }
+import ./helpers { hold_space, hop, leap_with, start_dance, win_hats }
 import ./rules/marks { Figure }
 
 with test_tabs
@@ -33,6 +33,23 @@ test "so does a pause, which goes on when they're closed" {
   hop(tab, 2)
   wait(100ms)
   expect tab.texts(css(".streak dd"))[0] == "2"
+}
+
+test "the Double is let go an eighth of a turn past the bottom, which wins where half that misses" {
+  set_time_limit(3m)
+  (tucks, words): (List<(Int, Int)>, Text) = each(
+    ([(200, 941), (1091, 1338)], "The hat is down! Double 18, on beat 3, steady 3: 24 marks"),
+    ([(200, 900), (1100, 1400)], "Missed!"),
+  )
+  tab = open_figures(frame_rate: 2)
+  expect cells(tab, 2)[2].contains("an eighth of a turn past the bottom")
+  tab.click("Close")
+  tab.press("space")
+  win_hats(tab, 5)
+  hop(tab, 7)
+  leap_with(tab, tucks)
+  wait(600ms)
+  expect coach(tab).starts_with(words)
 }
 
 test "on a phone, either way up, they fit the width and can be scrolled to their end" {
