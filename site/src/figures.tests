@@ -1,5 +1,7 @@
 import test_tabs { BoundingBox, BrowserTab, css, in_row, open_tab, role, wait }
 import ./helpers { hold_space, hop, leap_with, start_dance, win_hats }
+import ./rules/attempt { Attempt }
+import ./rules/contest { Trophy, hat_height_in, rounds }
 import ./rules/marks { Figure }
 
 with test_tabs
@@ -295,4 +297,36 @@ test "a low window that was scrolled to the strip goes back to the stage for a s
   expect tab.bounding_box(stage).y < 0.0
   tab.click("Show me the Triple")
   expect tab.bounding_box(stage).y == 0.0
+}
+
+// Any other words are too vague to follow.
+table degrees_in(words: Str) -> Int? {
+  "a twelfth of a turn" => 30
+  "an eighth of a turn" => 45
+  "a quarter of a turn" => 90
+  else                  => none
+}
+
+// Tucks at once, lets go so many degrees past the bottom, and tucks again until the green.
+fn double(round: Int, degrees: Int) -> Attempt {
+  var attempt = Attempt(1200 + 300 * round, hat_height_in(round))
+  for (delay, until) in [(200, 540 + degrees), (150, 700)] {
+    for _ in 0..min(delay, attempt.flight.time_left()) { attempt.step(false) }
+    while attempt.flight.time_left() > 0 and attempt.flight.landing_angle() < until * degree {
+      attempt.step(true)
+    }
+  }
+
+  while attempt.flight.time_left() > 0 { attempt.step(false) }
+  attempt
+}
+
+test "a player who lets go where the Double's line says wins one, at any hat but the first" {
+  (_, some(rest)) = steps(:double).cut_text("when the spark is ") else panic("it names no place")
+  degrees = degrees_in(rest.cut_text(" past the bottom").0) else panic("it doesn't say how far")
+  for round in 1..rounds {
+    attempt = double(round, degrees)
+    expect (round, attempt.outcome()) == (round, :won)
+    expect Trophy { attempt, timing: :on_beat }.figure() == :double
+  }
 }
