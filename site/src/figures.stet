@@ -31,8 +31,8 @@ fn steps(figure: Figure) -> Text {
     :kick_and_turn => "Two, with the kick in the first. Kick as in a Single, then tuck again at "
       + "once, until the next green."
     :double => "Two, with the kick in the second. Tuck at once, and hold past the first green. "
-      + "Let go to kick when the spark is a little past the bottom, then tuck again until the "
-      + "green. At the highest hats, one long tuck can do it."
+      + "Let go to kick when the spark is an eighth of a turn past the bottom, then tuck again "
+      + "until the green. At the highest hats, one long tuck can do it."
     :triple => "Three, at the highest hats. Kick as in a Double, then tuck again at once, past "
       + "one green and on to the next."
   }
