@@ -29,3 +29,40 @@ for (const steps of [
     await tab.close()
   })
 }
+
+// The clock stands still in a leap, where the coach's call shows whether he's tucked.
+test("he's tucked just while the left button is down, through any buttons and moves", async () => {
+  const tab = await openTab({ width: 740, height: 600 })
+  const places = { stage: [370, 250], pause: [653, 434], strip: [370, 540], outside: [800, 250] }
+  await tab.press(" ")
+  await tab.takeOff(2)
+  await tab.wait(200)
+  await tab.pointAt(...places.stage)
+
+  // A menu would take the mouse, and the page would never hear the left button come up.
+  await tab.run(() => addEventListener("contextmenu", event => {
+    window.hasMenu = !event.defaultPrevented
+    event.preventDefault()
+  }))
+
+  const choices = ["left", "left", "right", "middle", ...Object.keys(places)]
+  const steps = []
+  let seed = 1, place = "stage", isDown = false
+  while (steps.length < 600) {
+    seed = seed * 48271 % 2147483647
+    const step = choices[seed % choices.length]
+    if (step === "left" && !isDown && place !== "stage") continue
+    steps.push(step)
+    await tab.run(() => window.hasMenu = false)
+    if (step in places) await tab.pointAt(...places[place = step]); else await tab.toggle(step)
+    if (step === "left") isDown = !isDown
+
+    const story = `after ${steps.slice(-12).join(", ")}`
+    const [call] = await tab.texts(".coach strong")
+    assert.equal(call, isDown ? "Let go in the green!" : "Hold to tuck!", `"${call}" ${story}`)
+    assert.deepEqual(await tab.texts(".panel"), [], `a pause ${story}`)
+    assert.ok(!(isDown && await tab.run(() => hasMenu)), `a menu ${story}`)
+  }
+
+  await tab.close()
+})
