@@ -66,3 +66,28 @@ test("he's tucked just while the left button is down, through any buttons and mo
 
   await tab.close()
 })
+
+for (const first of ["left", "right"]) {
+  test(`with the right down, the left ends a showing and no more, if ${first} lifts first`, async () => {
+    const tab = await openTab({ width: 740, height: 600 })
+    const middleOf = selector => tab.run(selector => {
+      const { x, y, width, height } = document.querySelector(selector).getBoundingClientRect()
+      return [x + width / 2, y + height / 2]
+    }, selector)
+
+    await tab.click(...await middleOf(".title .quiet"))
+    for (const point of [await middleOf("dialog header button"), [5, 250]]) {
+      await tab.click(...await middleOf("dialog .call"))
+      await tab.pointAt(...point)
+      await tab.toggle("right")
+      assert.deepEqual(await tab.texts(".showing h1"), ["Watch the Single"])
+      for (const button of ["left", first, first === "left" ? "right" : "left"]) {
+        await tab.toggle(button)
+        await tab.settle()
+        assert.deepEqual(await tab.texts("dialog :focus"), ["Show me"])
+      }
+    }
+
+    await tab.close()
+  })
+}

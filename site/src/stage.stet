@@ -4,6 +4,7 @@ import ./art/camera { Screen }
 import ./art/scene
 import ./figures
 import ./game
+import ./rules/session { Holder }
 import ./sound
 
 // The stage fills the window, but for the strip below it. In a low window, the strip is
@@ -48,6 +49,20 @@ fn canvas() -> Element {
   document.get_element_by_id("stage") else panic("the stage is drawn")
 }
 
+// While another mouse button is down, the left one's press and release are reported as moves.
+fn follow_left_button(stage: HTMLCanvasElement) {
+  stage.on_pointermove(event => {
+    if event.pointer_type != "mouse" or event.button != 0 { return }
+    holder = Holder.pointer(event.pointer_id)
+    if (event.buttons & 1) == 0 { return game.release(holder, event.time_stamp) }
+    if figures.is_open { event.prevent_default() }
+
+    // The other button may have gone down off the stage, which then wouldn't have the pointer.
+    stage.set_pointer_capture(event.pointer_id)
+    game.press(holder, event.time_stamp)
+  })
+}
+
 pub view Stage() {
   <canvas
     id="stage"
@@ -57,7 +72,10 @@ pub view Stage() {
     width={(@screen.width * @screen.pixel_ratio).to_int_clamped()}
     height={(@screen.height * @screen.pixel_ratio).to_int_clamped()}
     style.height="{@screen.height}px"
-    on.mount={await animate(element)}
+    on.mount={
+      follow_left_button(element)
+      await animate(element)
+    }
     // A press that ends a showing mustn't take the focus from the list that comes back.
     on.pointerdown={
       if figures.is_open { event.prevent_default() }
