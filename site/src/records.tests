@@ -290,3 +290,14 @@ test "a strip from before the marks gets them, and the last dance stands in for 
   expect record(tab) == "Your best: 16 marks, 7 hats, and a streak of 42."
   expect kept_marks(tab) == [16] and not tab.is_visible("Best dance")
 }
+
+test "with the record of hats and streak lost, the best has the kept dance's hats, and no streak" {
+  set_time_limit(2m)
+  tab = start_dance(frame_rate: 2)
+  win_hats(tab, 2)
+  tab.reload()
+  expect record(tab) == "Your best: 32 marks, 2 hats, and a streak of 7."
+  tab.store(:local, "best", none)
+  tab.reload()
+  expect record(tab) == "Your best: 32 marks and 2 hats."
+}
