@@ -301,3 +301,54 @@ test "with the record of hats and streak lost, the best has the kept dance's hat
   tab.reload()
   expect record(tab) == "Your best: 32 marks and 2 hats."
 }
+
+// These are 13 marks each, so six of them score less than five on the beat.
+fn late_singles(count: Int) -> Contest {
+  var contest = Contest()
+  for trophy in model.singles(count).trophies { contest.record(trophy.attempt, :late) }
+  contest
+}
+
+test "whatever the browser has kept or lost, the best has the most hats of any of it" {
+  set_time_limit(3m)
+  (kept, hats, streak): (Text?, Int, Int) = each(
+    (none, 0, 0),
+    (`{"hats":`, 0, 0),
+    (`{"hats":0,"streak":2}`, 0, 2),
+    (`{"hats":1,"streak":0}`, 1, 0),
+    (`{"hats":7,"streak":42}`, 7, 42),
+  )
+  (best_hats, last_hats, marks) = each(
+    (0, 0, ""),
+    (0, 1, "13 marks"),
+    (2, 0, "32 marks"),
+    (2, 1, "32 marks"),
+    (5, 6, "80 marks (bronze)"),
+  )
+  tab = open_blank_tab()
+  tab.store(:local, "best", kept)
+  tab.store(:local, "best_dance", sealed(model.singles(best_hats)))
+  tab.store(:local, "strip", sealed(late_singles(last_hats)))
+  tab.visit("/")
+  most = max(hats, max(best_hats, last_hats)).with_noun("hat", "hats")
+  expect record(tab) == match (marks[..], streak) {
+    ("", 0) => if hats == 0 { "" } else { "Your best: {most}." }
+    ("", _) => "Your best: {most}, and a streak of {streak}."
+    (_, 0) => "Your best: {marks} and {most}."
+    else => "Your best: {marks}, {most}, and a streak of {streak}."
+  }
+}
+
+test "nor does it lose any when the last dance, which had the most, gives way to a new one" {
+  set_time_limit(2m)
+  tab = open_blank_tab()
+  tab.store(:local, "best_dance", sealed(model.singles(5)))
+  tab.store(:local, "strip", sealed(late_singles(6)))
+  tab.visit("/")
+  tab.resize(360, 520)
+  tab.set_frame_rate(2)
+  tab.press("space")
+  win_hats(tab, 1)
+  tab.reload()
+  expect record(tab) == "Your best: 80 marks (bronze), 6 hats, and a streak of 3."
+}
