@@ -152,17 +152,17 @@ view Record() {
   live best = records.best
   live score = game.best_hats.score()
 
-  if @score > 0 or @best.streak > 0 or @best.hats > 0 {
+  if @best.hats > 0 or @best.streak > 0 {
     <p class="hint record">
       "Your best: "
       if @score > 0 {
-        if medal_for(@score) is some(won) {
-          "{@score} marks ({won.name}), "
-        } else {
-          "{@score} marks, "
-        }
+        "{@score} marks"
+        if medal_for(@score) is some(won) { " ({won.name})" }
+        if @best.streak > 0 { ", " } else { " and " }
       }
-      "{@best.hats.with_noun("hat", "hats")}, and a streak of {@best.streak}."
+      {@best.hats.with_noun("hat", "hats")}
+      if @best.streak > 0 { ", and a streak of {@best.streak}" }
+      "."
     </p>
   }
 }

@@ -16,6 +16,7 @@ pub live is_over = @current.is_over()
 pub live can_start = @current.can_start()
 pub live can_pause = @current.can_pause()
 pub live hats_won = @current.hats_won()
+pub live most_hats = @current.most_hats()
 pub live strip = @current.strip()
 pub live shows_last_dance = @current.shows_last_dance()
 pub live best_hats = @current.best_hats

@@ -11,20 +11,18 @@ Best is Json
 // A lost record isn't worth breaking into a dance with a notice.
 live saved = storage.slot("best", Best {}, shows_notice: false)
 
-pub live best = @saved.value
+// The browser may have lost this record, and kept the dances.
+pub live best = Best { ..@saved.value, hats: max(@saved.value.hats, game.most_hats) }
 
-live this_dance = Best {
-  hats: game.dance.contest.trophies.size,
-  streak: game.dance.tally.longest_streak,
-}
+live reached = Best { hats: game.most_hats, streak: game.dance.tally.longest_streak }
 
 // This saves as the dance goes on, since it may never be finished.
 task keep_best {
   run while game.mode != :watching
-  restart on @this_dance
+  restart on @reached
 
-  Best { hats, streak } = @this_dance
-  if hats > @best.hats or streak > @best.streak {
+  Best { hats, streak } = @reached
+  if hats > @saved.value.hats or streak > @saved.value.streak {
     @saved.change(it => it = Best { hats: max(it.hats, hats), streak: max(it.streak, streak) })
   }
 }

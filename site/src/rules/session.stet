@@ -109,6 +109,17 @@ pub fn Session.hats_won(self) -> Int {
   if @mode == :watching { 0 } else { @dance.contest.trophies.size }
 }
 
+// The most hats in any of the player's dances that are still known. The best may not have them.
+pub fn Session.most_hats(self) -> Int {
+  spec own = if @mode == :watching { 0 } else { @dance.contest.trophies.size }
+  spec best = @best_hats.trophies.size
+  spec last = @latest_hats.trophies.size
+  claim result >= best and result >= last and result >= own
+  claim result == best or result == last or result == own
+
+  max(@hats_won(), max(@best_hats.trophies.size, @latest_hats.trophies.size))
+}
+
 pub fn Session.shows_last_dance(self) -> Bool {
   claim result
     == (@latest_hats.trophies.size > 0
