@@ -58,7 +58,7 @@ async function use(tab, label) {
 for (const [width, height, font, hasTouch] of [
   [1366, 650, 24, false], [1366, 650, 20, false], [360, 650, 24, true], [360, 650, 20, true],
 ]) {
-  test(`a champion dances again with no keys, at ${width} by ${height} and ${font} px`, async () => {
+  test(`a champion needs no keys at ${width} by ${height} and ${font} px`, async () => {
     const tab = await openTab({ width, height, font, hasTouch })
     for (const label of ["Figures", "Close", "Start dancing"]) await use(tab, label)
     await tab.winHats(7)
@@ -77,8 +77,9 @@ for (const hasTouch of [false, true]) {
   test(`${by} scrolls the words that don't fit, and the buttons stay in view`, async () => {
     const tab = await openTab({ width: 320, height: 280, font: 24, hasTouch })
     for (let swipe = 0; swipe < 3; swipe++) await scroll(tab, [160, 100], 80)
-    const [words, choices] = await tab.run(() => [...document.querySelectorAll(".title ol, .choices")]
-      .map(it => it.getBoundingClientRect().toJSON()))
+    const [words, choices] = await tab.run(() =>
+      [...document.querySelectorAll(".title > ol, .choices")]
+        .map(it => it.getBoundingClientRect().toJSON()))
     assert.ok(words.bottom <= choices.top)
     assert.ok((await tab.run(look)).buttons.every(button => button.point))
     await tab.close()

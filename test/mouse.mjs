@@ -68,7 +68,7 @@ test("he's tucked just while the left button is down, through any buttons and mo
 })
 
 for (const first of ["left", "right"]) {
-  test(`with the right down, the left ends a showing and no more, if ${first} lifts first`, async () => {
+  test(`right and left end a showing and do no more, if ${first} lifts first`, async () => {
     const tab = await openTab({ width: 740, height: 600 })
     const middleOf = selector => tab.run(selector => {
       const { x, y, width, height } = document.querySelector(selector).getBoundingClientRect()

@@ -31,13 +31,16 @@ view Panel(children: view(), ...section) {
   var scrolls = false
   var pressed_at: F64? = none
 
+  fn watch_size(panel: HTMLElement) {
+    ResizeObserver(_ => @scrolls = panel.scroll_height > panel.client_height).observe(panel)
+  }
+
   <section
     ...
     class="panel"
     role="presentation"
     class.scrolls={@scrolls}
-    on.mount={ResizeObserver(_ => @scrolls = element.scroll_height > element.client_height)
-      .observe(element)}
+    on.mount={watch_size(element)}
     on.pointerdown={@pressed_at = if event.target_is_self { event.time_stamp } else { none }}
     on.click={
       if event.target_is_self and @pressed_at is some(time) {

@@ -83,12 +83,14 @@ class Tab {
   constructor(fields) { Object.assign(this, fields) }
 
   send(method, params) { return send(method, params, this.sessionId) }
-  close() { return send("Target.disposeBrowserContext", { browserContextId: this.browserContextId }) }
+  close() { return send("Target.disposeBrowserContext", { browserContextId: this.context }) }
 
   // Calls a function in the page.
   async run(code, ...values) {
     const { result, exceptionDetails } = await this.send("Runtime.evaluate", {
-      expression: `(${code})(...${JSON.stringify(values)})`, awaitPromise: true, returnByValue: true,
+      expression: `(${code})(...${JSON.stringify(values)})`,
+      awaitPromise: true,
+      returnByValue: true,
     })
     if (exceptionDetails) throw new Error(result.description)
     return result.value
@@ -129,7 +131,8 @@ class Tab {
   }
 
   mouse(type, more) {
-    return this.send("Input.dispatchMouseEvent", { type, ...this.at, buttons: this.buttons, ...more })
+    const { at, buttons } = this
+    return this.send("Input.dispatchMouseEvent", { type, ...at, buttons, ...more })
   }
 
   pointAt(x, y) {
@@ -159,7 +162,9 @@ class Tab {
     for (let frame = 0; frame < 3; frame++) await this.settle()
   }
 
-  touch(type, ...touchPoints) { return this.send("Input.dispatchTouchEvent", { type, touchPoints }) }
+  touch(type, ...touchPoints) {
+    return this.send("Input.dispatchTouchEvent", { type, touchPoints })
+  }
 
   async tap(x, y, time = 0) {
     await this.touch("touchStart", { x, y })
@@ -171,7 +176,10 @@ class Tab {
   // The finger rests before it lifts, so that nothing is flung.
   async swipeUp(x, y, distance) {
     await this.touch("touchStart", { x, y })
-    for (const part of [0.25, 0.5, 0.75, 1]) await this.touch("touchMove", { x, y: y - part * distance })
+    for (const step of [1, 2, 3, 4]) {
+      await this.touch("touchMove", { x, y: y - distance * step / 4 })
+    }
+
     await new Promise(resolve => setTimeout(resolve, 100))
     await this.touch("touchEnd")
     await this.settle()
@@ -204,7 +212,7 @@ export async function openTab({ width, height, font = 16, hasTouch = false }) {
   const { browserContextId } = await send("Target.createBrowserContext")
   const { targetId } = await send("Target.createTarget", { url: "about:blank", browserContextId })
   const { sessionId } = await send("Target.attachToTarget", { targetId, flatten: true })
-  const tab = new Tab({ sessionId, browserContextId, hasTouch })
+  const tab = new Tab({ sessionId, context: browserContextId, hasTouch })
   await send("Browser.setDownloadBehavior", { behavior: "deny", browserContextId })
   await tab.send("Page.enable")
   await tab.send("Page.addScriptToEvaluateOnNewDocument", { source: `(${stopClock})()` })
