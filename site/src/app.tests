@@ -1,22 +1,22 @@
 import test_tabs { BrowserTab, css, role, wait }
-import ./helpers { hold_space, hop, leap, leap_with, recover, start_dance, win_hats }
+import ./helpers {
+  coach, hold_space, hop, leap, recover, start_dance, streak, streak_and_momentum, win_hats,
+}
 
 with test_tabs
 
 fn hat(tab: BrowserTab) -> List<Text> { tab.texts(css(".hat > *")) }
-fn streak(tab: BrowserTab) -> List<Text> { tab.texts(css(".streak dd")) }
 fn score(tab: BrowserTab) -> List<Text> { tab.texts(css(".score > *")) }
-fn coach(tab: BrowserTab) -> List<Text> { tab.texts(css(".coach > *")) }
 
 test "hops on the beat build the streak and momentum, and one that's off it breaks them" {
   tab = start_dance()
-  expect streak(tab) == ["0", "Momentum 0 of 8"]
+  expect streak_and_momentum(tab) == ["0", "Momentum 0 of 8"]
   hop(tab, 5)
   wait(300ms)
-  expect streak(tab) == ["5", "Momentum 5 of 8"]
+  expect streak_and_momentum(tab) == ["5", "Momentum 5 of 8"]
   hop(tab, 1)
   wait(100ms)
-  expect streak(tab) == ["0", "Momentum 2 of 8"]
+  expect streak_and_momentum(tab) == ["0", "Momentum 2 of 8"]
 }
 
 test "doing what the coach says wins the first hat" {
@@ -43,7 +43,7 @@ test "doing what the coach says wins the first hat" {
   expect coach(tab) == ["The hat is down!", "Single 10, on beat 3, steady 3: 16 marks"]
   expect score(tab) == ["Score", "16"]
   expect hat(tab) == ["Hat 2 of 7", "3.40 m", "3 tries left"]
-  expect streak(tab) == ["3", "Momentum 0 of 8"]
+  expect streak_and_momentum(tab) == ["3", "Momentum 0 of 8"]
 }
 
 test "a second tuck earns more marks if it's landed, and costs only a try if it isn't" {
@@ -58,7 +58,7 @@ test "a second tuck earns more marks if it's landed, and costs only a try if it 
   win_hats(tab, 1)
   hop(tab, 3)
   wait(delay)
-  leap_with(tab, [(200, 650), (850, end)])
+  leap(tab, [(200, 650), (850, end)])
   wait(400ms)
   expect (coach(tab)[1], score(tab)[1], hat(tab)[2]) == (detail, total, tries)
 }
@@ -91,14 +91,14 @@ test "Stretch, and land isn't green on a leap that will miss" {
 }
 
 test "each way of losing the hat is named, and its lesson stays up afterward" {
-  (hops, tuck, call, lesson) = each(
-    (2, 250ms, "Kicked it, but fell!", "Tuck for longer, until the spark is in the green."),
-    (2, 750ms, "Ouch!", "That spun too far. Let go of the tuck sooner."),
-    (0, 630ms, "Missed!", "That was too low. Hop more, and crouch deeper."),
+  (hops, end, call, lesson) = each(
+    (2, 450, "Kicked it, but fell!", "Tuck for longer, until the spark is in the green."),
+    (2, 950, "Ouch!", "That spun too far. Let go of the tuck sooner."),
+    (0, 830, "Missed!", "That was too low. Hop more, and crouch deeper."),
   )
   tab = start_dance()
   hop(tab, hops)
-  leap(tab, tuck)
+  leap(tab, [(200, end)])
   wait(200ms)
   expect coach(tab) == [call, lesson]
   recover()
@@ -115,7 +115,7 @@ test "a fall gets the same advice in the recovery, in the hops after it, and by 
   )
   tab = start_dance(frame_rate: 5)
   hop(tab, 2)
-  leap_with(tab, tucks)
+  leap(tab, tucks)
   wait(600ms)
   expect coach(tab) == [call, lesson] and tab.texts(role(:status)) == ["{call} {lesson}"]
   wait(1200ms)
@@ -143,7 +143,7 @@ test "the sound can be turned off in the middle of a dance, and stays off" {
   tab.click("Sound")
   hop(tab, 1)
   wait(100ms)
-  expect streak(tab)[0] == "1"
+  expect streak(tab) == "1"
   tab.reload()
   expect tab.attribute("Sound", "aria-pressed") == "false"
 }

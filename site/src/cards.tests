@@ -1,5 +1,7 @@
 import test_tabs { BrowserTab, css, wait }
-import ./helpers { hop, leap, leap_with, lose_dance, recover, seven_singles, start_dance, win_hats }
+import ./helpers {
+  fall_three_times, hop, leap, lose_dance, recover, seven_singles, stage, start_dance, win_hats,
+}
 
 with test_tabs
 
@@ -16,12 +18,7 @@ test "the result gives the score, any medal, and how far off the next one is" {
   set_time_limit(3m)
   hats = each(4, 5, 7)
   tab = start_dance(frame_rate: 2)
-  win_hats(tab, hats)
-  for _ in 0..if hats < 7 { 3 } else { 0 } {
-    leap(tab, 100ms)
-    recover()
-  }
-
+  if hats == 7 { win_hats(tab, hats) } else { lose_dance(tab, hats: hats) }
   wait(500ms)
   expect tab.texts(css(".award p")) == match hats {
     4 => ["64 marks New best!", "6 more for bronze"]
@@ -46,7 +43,7 @@ test "seven of Kick and turn, four of them steady, win gold, which has no next m
     (200, 530, 1350), (200, 510, 1285),
   ] {
     hop(tab, round + 2)
-    leap_with(tab, [(from, to), (to + 200, end)])
+    leap(tab, [(from, to), (to + 200, end)])
     recover()
   }
 
@@ -59,13 +56,13 @@ fn expect_clear_buttons(tab: BrowserTab, count: Int) {
   for width in [320, 360, 480, 568, 640, 641, 740, 1024, 1440] {
     for height in [280, 300, 320, 360, 420, 568, 641, 900] {
       tab.resize(width, height)
-      (stage, buttons) = (tab.bounding_box(css("#stage")), tab.bounding_boxes(css("button")))
+      (canvas, buttons) = (tab.bounding_box(stage), tab.bounding_boxes(css("button")))
       expect buttons.size == count
       for index, button in buttons {
         is_whole = button.x >= 0.0
           and button.y >= 0.0
-          and button.x + button.width <= stage.width
-          and button.y + button.height <= stage.height
+          and button.x + button.width <= canvas.width
+          and button.y + button.height <= canvas.height
         is_covered = buttons[..index].any(other => other.overlaps(button))
         expect (width, height, index, is_whole, is_covered) == (width, height, index, true, false)
       }
@@ -120,11 +117,8 @@ test "nor is any, when the best dance is offered too" {
 
   tab.resize(360, 520)
   tab.press("escape")
-  for _ in 0..3 {
-    leap(tab, 100ms)
-    recover()
-  }
-
+  fall_three_times(tab)
+  recover()
   wait(500ms)
   expect_clear_buttons(tab, 4)
   tab.reload()

@@ -1,5 +1,5 @@
 import test_tabs { BoundingBox, BrowserTab, css, in_row, open_tab, role, wait }
-import ./helpers { hold_space, hop, leap_with, start_dance, win_hats }
+import ./helpers { coach, hold_space, hop, leap, stage, start_dance, streak, win_hats }
 import ./rules/attempt { Attempt }
 import ./rules/contest { Trophy, hat_height_in, rounds }
 import ./rules/marks { Figure }
@@ -34,14 +34,14 @@ test "so does a pause, which goes on when they're closed" {
   tab.press("space")
   hop(tab, 2)
   wait(100ms)
-  expect tab.texts(css(".streak dd"))[0] == "2"
+  expect streak(tab) == "2"
 }
 
 test "the Double is let go an eighth of a turn past the bottom, which wins where half that misses" {
   set_time_limit(3m)
-  (tucks, words): (List<(Int, Int)>, Text) = each(
-    ([(200, 941), (1091, 1338)], "The hat is down! Double 18, on beat 3, steady 3: 24 marks"),
-    ([(200, 900), (1100, 1400)], "Missed!"),
+  (tucks, call, sum): (List<(Int, Int)>, Text, Text?) = each(
+    ([(200, 941), (1091, 1338)], "The hat is down!", "Double 18, on beat 3, steady 3: 24 marks"),
+    ([(200, 900), (1100, 1400)], "Missed!", none),
   )
   tab = open_figures(frame_rate: 2)
   expect cells(tab, 2)[2].contains("an eighth of a turn past the bottom")
@@ -49,9 +49,10 @@ test "the Double is let go an eighth of a turn past the bottom, which wins where
   tab.press("space")
   win_hats(tab, 5)
   hop(tab, 7)
-  leap_with(tab, tucks)
+  leap(tab, tucks)
   wait(600ms)
-  expect coach(tab).starts_with(words)
+  expect coach(tab)[0] == call
+  if sum is not none { expect coach(tab)[1] == sum }
 }
 
 test "on a phone, either way up, they fit the width and can be scrolled to their end" {
@@ -81,7 +82,6 @@ fn open_figures(frame_rate: Int = 5) -> BrowserTab {
 }
 
 fn label(tab: BrowserTab) -> List<Text> { tab.texts(css(".showing > *")) }
-fn coach(tab: BrowserTab) -> Text { tab.texts(css(".coach > *")).join(" ").trim() }
 
 // Whether the list is up, with nothing showing or being danced, and the focus on a figure's button.
 fn is_back_at(tab: BrowserTab, title: Str) -> Bool {
@@ -122,7 +122,8 @@ test "each figure is shown in turn, with its label, its calls and its marks" {
     var calls = List<Text>()
     for _ in 0..46 {
       wait(40ms)
-      if calls.last() != coach(tab) { calls.push(coach(tab)) }
+      words = Text(coach(tab).join(" ").trim())
+      if calls.last() != words { calls.push(words) }
     }
 
     expect calls.join(", ") == "Let go, {"Hold, Let go, ".repeat(tucks)}The hat is down! {sum}"
@@ -146,7 +147,7 @@ test "Space on a Show me that was reached by Tab shows the whole figure, and the
 
   hold_space(tab, 200ms)
   wait(4600ms)
-  expect coach(tab) == "The hat is down! Triple 22, on beat 3, steady 3: 28 marks"
+  expect coach(tab) == ["The hat is down!", "Triple 22, on beat 3, steady 3: 28 marks"]
   wait(400ms)
   expect is_back_at(tab, "Triple")
 
@@ -172,7 +173,7 @@ test "a dance that's paused in a tuck can still be won after a showing, and gain
 
   tab.click("Show me the Triple")
   wait(3200ms)
-  expect coach(tab) == "The hat is down! Triple 22, on beat 3, steady 3: 28 marks"
+  expect coach(tab) == ["The hat is down!", "Triple 22, on beat 3, steady 3: 28 marks"]
   expect tab.count(css("dialog, .panel, .scoreboard")) == 0 and tab.count(css(".won")) == 1
   wait(1800ms)
   expect is_back_at(tab, "Triple") and tab.screen() == screen
@@ -181,17 +182,15 @@ test "a dance that's paused in a tuck can still be won after a showing, and gain
   tab.click("Close")
   hold_space(tab, 250ms)
   wait(1400ms)
-  expect coach(tab) == "The hat is down! Single 10, on beat 3, steady 3: 16 marks"
+  expect coach(tab) == ["The hat is down!", "Single 10, on beat 3, steady 3: 16 marks"]
   expect tab.texts(css(".score dd")) == ["32"]
 }
-
-const stage = css("#stage")
 
 fn show_double_in_the_air() -> BrowserTab {
   tab = open_figures()
   tab.click("Show me the Double")
   wait(1600ms)
-  expect coach(tab) == "Hold"
+  expect coach(tab).join("") == "Hold"
   tab
 }
 

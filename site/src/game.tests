@@ -1,19 +1,17 @@
 // These are about starting, stopping and being interrupted.
-import test_tabs { BrowserTab, css, open_blank_tab, open_tab, wait }
-import ./helpers { hold_space, hop, leap, lose_dance, recover, start_dance, win_hats }
+import test_tabs { BrowserTab, css, open_tab, wait }
+import ./helpers {
+  coach, fall, hold_space, hop, lose_dance, open_phone, recover, stage, start_dance, streak,
+  streak_and_momentum, win_hats,
+}
 
 with test_tabs
-
-const stage = css("#stage")
-
-fn streak(tab: BrowserTab) -> Text { tab.texts(css(".streak dd"))[0] }
-fn call(tab: BrowserTab) -> Text { tab.texts(css(".coach strong"))[0] }
 
 test "the teacher's hats aren't the player's" {
   tab = open_tab("/")
   tab.set_frame_rate(5)
   wait(5s)
-  expect call(tab) == "The hat is down!"
+  expect coach(tab)[0] == "The hat is down!"
   tab.click("Start dancing")
   expect streak(tab) == "0" and tab.is_visible("Hat 1 of 7")
 }
@@ -64,15 +62,6 @@ test "the mouse is the button too, even if it's let go off the stage" {
   expect streak(tab) == "1"
 }
 
-fn start_by_touch() -> BrowserTab {
-  tab = open_blank_tab()
-  tab.add_touch_screen()
-  tab.visit("/")
-  tab.set_frame_rate(10)
-  tab.tap("Start dancing")
-  tab
-}
-
 type Input = key | mouse | touch
 
 fn quick_tap(tab: BrowserTab, input: Input) {
@@ -94,7 +83,8 @@ fn quick_tap(tab: BrowserTab, input: Input) {
 
 test "quick taps on the roses all score, by key, mouse or touch" {
   input = each(Input.key, Input.mouse, Input.touch)
-  tab = if input == :touch { start_by_touch() } else { start_dance() }
+  tab = if input == :touch { open_phone(390, 740, frame_rate: 10) } else { start_dance() }
+  if input == :touch { tab.tap("Start dancing") }
   wait(600ms)
   for _ in 0..4 {
     quick_tap(tab, input)
@@ -102,11 +92,12 @@ test "quick taps on the roses all score, by key, mouse or touch" {
   }
 
   wait(100ms)
-  expect tab.texts(css(".streak dd")) == ["4", "Momentum 4 of 8"]
+  expect streak_and_momentum(tab) == ["4", "Momentum 4 of 8"]
 }
 
 test "a second finger can't let go for the first" {
-  tab = start_by_touch()
+  tab = open_phone(390, 740, frame_rate: 10)
+  tab.tap("Start dancing")
   tab.finger_down(stage, 200.0, 200.0)
   tab.finger_down(stage, 300.0, 200.0, finger: 2)
   tab.finger_up(finger: 2)
@@ -117,7 +108,8 @@ test "a second finger can't let go for the first" {
 }
 
 test "a touch that's canceled doesn't jump, and the next one works" {
-  tab = start_by_touch()
+  tab = open_phone(390, 740, frame_rate: 10)
+  tab.tap("Start dancing")
   tab.finger_down(stage, 200.0, 200.0)
   wait(150ms)
   tab.cancel_touch()
@@ -142,7 +134,7 @@ test "leaving the tab in a crouch pauses the dance, and keeps the momentum" {
   tab.press("space")
   wait(200ms)
   expect not tab.is_visible("The fiddler waits")
-  expect call(tab) == "Now hold for a deep crouch"
+  expect coach(tab)[0] == "Now hold for a deep crouch"
 }
 
 test "leaving the window pauses the dance, even while it's still in view" {
@@ -181,7 +173,7 @@ test "a leap that's paused in its tuck can still be won" {
   wait(1s)
   hold_space(tab, 300ms)
   wait(1200ms)
-  expect call(tab) == "The hat is down!"
+  expect coach(tab)[0] == "The hat is down!"
 }
 
 test "so can one that's paused before its tuck, by doing what the coach says" {
@@ -191,10 +183,10 @@ test "so can one that's paused before its tuck, by doing what the coach says" {
   wait(200ms)
   tab.press("escape")
   wait(1s)
-  expect call(tab) == "Hold to tuck!"
+  expect coach(tab)[0] == "Hold to tuck!"
   hold_space(tab, 500ms)
   wait(1300ms)
-  expect call(tab) == "The hat is down!"
+  expect coach(tab)[0] == "The hat is down!"
 }
 
 test "Start over, in a pause, goes back to the first hat" {
@@ -209,15 +201,15 @@ test "Start over, in a pause, goes back to the first hat" {
 test "three misses end the dance, and only a deliberate press starts another" {
   tab = start_dance()
   win_hats(tab, 1)
-  leap(tab, 100ms)
+  fall(tab)
   recover()
   expect tab.is_visible("2 tries left")
-  leap(tab, 100ms)
+  fall(tab)
   recover()
 
   // The last fall is off the beat, so the longest streak isn't the one that the dance ends with.
   wait(300ms)
-  leap(tab, 100ms)
+  fall(tab)
   recover()
 
   wait(100ms)

@@ -1,4 +1,7 @@
-import test_tabs { BrowserTab, open_tab, wait }
+// What the page tests share: ways to open the page, to dance, and to read it back.
+import test_tabs { BrowserTab, css, open_blank_tab, open_tab, wait }
+
+pub const stage = css("#stage")
 
 // The page kept this strip before there were marks. Its leaps are all steady and on the beat.
 pub const seven_singles: [u8] = embed "golden/strip_before_marks.txt"
@@ -11,6 +14,29 @@ pub fn start_dance(frame_rate: Int = 10) -> BrowserTab {
   tab.set_frame_rate(frame_rate)
   tab.press("space")
   tab
+}
+
+// Opens the title on a touch screen.
+pub fn open_phone(width: Int, height: Int, frame_rate: Int = 2) -> BrowserTab {
+  tab = open_blank_tab()
+  tab.add_touch_screen()
+  tab.visit("/")
+  tab.resize(width, height)
+  tab.set_frame_rate(frame_rate)
+  tab
+}
+
+pub fn streak(tab: BrowserTab) -> Text { tab.texts(css(".streak dd"))[0] }
+pub fn streak_and_momentum(tab: BrowserTab) -> List<Text> { tab.texts(css(".streak dd")) }
+pub fn captions(tab: BrowserTab) -> List<Text> { tab.texts(css(".won p")) }
+
+// The coach's call, and then the line below it.
+pub fn coach(tab: BrowserTab) -> List<Text> { tab.texts(css(".coach > *")) }
+
+// The color of a pixel of the stage, as CSS would write it.
+pub fn stage_color(tab: BrowserTab, x: F64, y: F64) -> Text {
+  pixel = tab.color_at(stage, x, y)
+  "#{pixel.r.hex(2)}{pixel.g.hex(2)}{pixel.b.hex(2)}"
 }
 
 pub fn hold_space(tab: BrowserTab, time: Duration) {
@@ -27,16 +53,9 @@ pub fn hop(tab: BrowserTab, count: Int) {
   }
 }
 
-// Crouches for two beats, leaps, tucks for a while, and lands.
-pub fn leap(tab: BrowserTab, tuck: Duration) {
-  hold_space(tab, 1200ms)
-  wait(200ms)
-  hold_space(tab, tuck)
-  wait(1600ms - tuck)
-}
-
-// The same, with each tuck's start and end in milliseconds after the takeoff.
-pub fn leap_with(tab: BrowserTab, tucks: [(Int, Int)]) {
+// Crouches for two beats, leaps and lands. Each tuck has a start and an end, in milliseconds after
+// the takeoff.
+pub fn leap(tab: BrowserTab, tucks: [(Int, Int)]) {
   hold_space(tab, 1200ms)
   var elapsed = 0
   for (from, to) in tucks {
@@ -48,24 +67,31 @@ pub fn leap_with(tab: BrowserTab, tucks: [(Int, Int)]) {
   wait(Duration.from_ms(1800 - elapsed))
 }
 
+pub fn fall(tab: BrowserTab) { leap(tab, [(200, 300)]) }
 pub fn recover() { wait(1800ms) }
 
-// These are the lengths of tuck that add half a turn, from the first hat to the last.
-const half_turns = [500ms, 450ms, 410ms, 380ms, 350ms, 330ms, 310ms]
+// A tuck from 200 ms until one of these wins a steady Single, from the first hat to the last.
+const single_ends = [700, 650, 610, 580, 550, 530, 510]
 
 pub fn win_hats(tab: BrowserTab, count: Int) {
   for round in 0..count {
     hop(tab, round + 2)
-    leap(tab, half_turns[round])
+    leap(tab, [(200, single_ends[round])])
     recover()
   }
 }
 
-// Wins a hat and falls three times, and stops as the result comes up.
-pub fn lose_dance(tab: BrowserTab) {
-  win_hats(tab, 1)
-  for _ in 0..3 {
-    leap(tab, 100ms)
-    recover()
+// This stops at the last landing, so the recovery from it is still to come.
+pub fn fall_three_times(tab: BrowserTab) {
+  for count in 0..3 {
+    if count > 0 { recover() }
+    fall(tab)
   }
+}
+
+// This stops as the result comes up.
+pub fn lose_dance(tab: BrowserTab, hats: Int = 1) {
+  win_hats(tab, hats)
+  fall_three_times(tab)
+  recover()
 }

@@ -1,5 +1,7 @@
 import test_tabs { BrowserTab, TestColor, css, open_blank_tab, open_tab, wait }
-import ./helpers { hop, leap, lose_dance, seven_singles, start_dance, win_hats }
+import ./helpers {
+  captions, fall, hop, leap, lose_dance, seven_singles, start_dance, streak, win_hats,
+}
 import ./rules/helpers as model
 
 with test_tabs
@@ -32,7 +34,7 @@ test "the dance goes on when nothing can be saved" {
   tab.set_storage_full(true)
   hop(tab, 2)
   wait(100ms)
-  expect tab.texts(css(".streak dd"))[0] == "2"
+  expect streak(tab) == "2"
 }
 
 fn last_dance(tab: BrowserTab) -> List<Text> { tab.texts(css(".last-dance .won p")) }
@@ -52,7 +54,7 @@ fn first_picture(tab: BrowserTab) -> List<TestColor> {
 fn win_first_hat_late(tab: BrowserTab) {
   hop(tab, 2)
   wait(200ms)
-  leap(tab, 560ms)
+  leap(tab, [(200, 760)])
   wait(1s)
 }
 
@@ -67,7 +69,7 @@ test "an unfinished dance's pictures outlast reloads, the teacher and a dance th
   win_hats(tab, 1)
   hop(tab, 3)
   wait(200ms)
-  leap(tab, 450ms)
+  leap(tab, [(200, 650)])
   wait(1s)
   captions: List<Text> = ["3.10 m 16 marks", "3.40 m 13 marks"]
   picture = first_picture(tab)
@@ -79,7 +81,7 @@ test "an unfinished dance's pictures outlast reloads, the teacher and a dance th
   expect last_dance(tab) == captions and first_picture(tab) == picture
 
   tab.press("space")
-  leap(tab, 100ms)
+  fall(tab)
   wait(1s)
   expect tab.texts(css(".hat > *")) == ["Hat 1 of 7", "3.10 m", "Free tries"]
   tab.reload()
@@ -94,7 +96,7 @@ test "a new dance's first hat takes the place of the kept ones, with its own pic
   start_over(tab)
   expect first_picture(tab) == old_picture
   win_first_hat_late(tab)
-  expect tab.texts(css(".won p")) == ["3.10 m 10 marks"] and not tab.is_visible("Last dance")
+  expect captions(tab) == ["3.10 m 10 marks"] and not tab.is_visible("Last dance")
   new_picture = first_picture(tab)
   expect new_picture != old_picture
   tab.reload()
@@ -141,7 +143,7 @@ test "of two tabs that dance at once, the one that won a hat last has its strip 
   win_first_hat_late(second)
 
   // The first goes on showing its own hats, and neither a miss nor starting over saves them again.
-  leap(first, 100ms)
+  fall(first)
   wait(1s)
   expect first.count(css(".won")) == 2 and first.is_visible("2 tries left")
   start_over(first)

@@ -1,13 +1,11 @@
 // The scoreboard and the buttons are laid over the canvas, and mustn't hide what's drawn on it.
 import test_tabs { BoundingBox, BrowserTab, css, open_tab, wait }
 import ./art/camera { Camera, Screen }
-import ./helpers { hold_space, hop, leap, start_dance, win_hats }
+import ./helpers { hold_space, hop, leap, stage, stage_color, start_dance, win_hats }
 import ./rules/contest { hat_height_in, rounds }
 import ./rules/point { Point, at }
 
 with test_tabs
-
-const stage = css("#stage")
 
 // These are the top left and bottom right corners of a thing, in centimeters, with the height taken
 // from the hat's. The hat's include the top of its flight, once it's kicked.
@@ -60,8 +58,7 @@ fn expect_seventh_leap_drawn(tab: BrowserTab) {
   canvas = tab.bounding_box(stage)
   colors = [at(0.0, 42.0), at(26.0, 6.0), at(208.0, -215.0)].map(point => {
     pixel = pixel_at(canvas, 490.0, point)
-    color = tab.color_at(stage, pixel.x, pixel.y)
-    "#{color.r.hex(2)}{color.g.hex(2)}{color.b.hex(2)}"
+    stage_color(tab, pixel.x, pixel.y)
   })
 
   expect colors == ["#6fe0a0", "#211c2b", "#274b86"]
@@ -106,7 +103,7 @@ test "nor does a score of three digits" {
   tab = start_dance(frame_rate: 2)
   win_hats(tab, 6)
   hop(tab, 8)
-  leap(tab, 310ms)
+  leap(tab, [(200, 510)])
   wait(600ms)
   expect tab.texts(css(".score dd")) == ["112"]
   expect_nothing_hidden(tab)

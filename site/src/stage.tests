@@ -1,7 +1,7 @@
 // These read pixels back from the canvas. In a window of this size, the first round is drawn at two
 // pixels to the centimeter, and the dancer's feet are at (600, 770).
 import test_tabs { BrowserTab, css, wait }
-import ./helpers { hold_space, hop, leap, recover, start_dance }
+import ./helpers { hold_space, hop, leap, recover, stage_color, start_dance }
 import ./rules/helpers as model
 import ./rules/point { Point, at }
 
@@ -12,11 +12,6 @@ fn start_large() -> BrowserTab {
   tab.resize(1200, 1038)
   wait(600ms)
   tab
-}
-
-fn color(tab: BrowserTab, x: F64, y: F64) -> Text {
-  pixel = tab.color_at(css("#stage"), x, y)
-  "#{pixel.r.hex(2)}{pixel.g.hex(2)}{pixel.b.hex(2)}"
 }
 
 const hat_black = "#211c2b"
@@ -30,28 +25,28 @@ test "the roses pass the ring on the beat" {
   tab = start_large()
 
   // A beat is 144 pixels long.
-  expect (color(tab, 744.0, 834.0), color(tab, 672.0, 834.0)) == (patch, cloth)
+  expect (stage_color(tab, 744.0, 834.0), stage_color(tab, 672.0, 834.0)) == (patch, cloth)
   wait(300ms)
-  expect (color(tab, 744.0, 834.0), color(tab, 672.0, 834.0)) == (cloth, patch)
+  expect (stage_color(tab, 744.0, 834.0), stage_color(tab, 672.0, 834.0)) == (cloth, patch)
 }
 
 test "the landing mark is green only while letting go would land on the beat" {
   tab = start_large()
   tab.key_down("space")
   wait(150ms)
-  expect color(tab, 708.0, 786.0) == green
+  expect stage_color(tab, 708.0, 786.0) == green
   wait(150ms)
-  expect color(tab, 708.0, 786.0) == cream
+  expect stage_color(tab, 708.0, 786.0) == cream
 }
 
 test "the landing mark of a quick tap stays on the next rose, in the crouch and in the air" {
   tab = start_large()
   tab.key_down("space")
   wait(40ms)
-  expect color(tab, 734.0, 786.0) == green
+  expect stage_color(tab, 734.0, 786.0) == green
   tab.key_up("space")
   wait(260ms)
-  expect color(tab, 672.0, 786.0) == green
+  expect stage_color(tab, 672.0, 786.0) == green
 }
 
 test "the line of a deep crouch is at the hat, and green, once there's enough momentum" {
@@ -59,7 +54,7 @@ test "the line of a deep crouch is at the hat, and green, once there's enough mo
   hop(tab, 2)
   tab.key_down("space")
   wait(1s)
-  expect color(tab, 740.0, 150.0) == green
+  expect stage_color(tab, 740.0, 150.0) == green
 }
 
 test "with one hop too few, the line stops 30 cm below the hat" {
@@ -67,19 +62,19 @@ test "with one hop too few, the line stops 30 cm below the hat" {
   hop(tab, 1)
   tab.key_down("space")
   wait(1s)
-  expect color(tab, 740.0, 210.0) == cream and color(tab, 740.0, 150.0) != green
+  expect stage_color(tab, 740.0, 210.0) == cream and stage_color(tab, 740.0, 150.0) != green
 }
 
 test "the hat is drawn at 3.10 m until it's kicked, and then it ends up on the floor" {
   set_time_limit(2m)
   tab = start_large()
   hop(tab, 2)
-  expect color(tab, 652.0, 138.0) == hat_black and color(tab, 836.0, 732.0) != hat_black
+  expect stage_color(tab, 652.0, 138.0) == hat_black and stage_color(tab, 836.0, 732.0) != hat_black
   hold_space(tab, 1200ms)
   wait(200ms)
   hold_space(tab, 500ms)
   wait(1900ms)
-  expect color(tab, 652.0, 138.0) != hat_black and color(tab, 836.0, 732.0) == hat_black
+  expect stage_color(tab, 652.0, 138.0) != hat_black and stage_color(tab, 836.0, 732.0) == hat_black
 }
 
 test "the spark goes round the dial while the dancer is tucked, and stays where it's let go" {
@@ -90,10 +85,10 @@ test "the spark goes round the dial while the dancer is tucked, and stays where 
   wait(200ms)
 
   // The dial's center is at (600, 330). The spark has a dark rim.
-  expect color(tab, 600.0, 618.0) == "#1b1730"
+  expect stage_color(tab, 600.0, 618.0) == "#1b1730"
   hold_space(tab, 250ms)
   wait(400ms)
-  expect color(tab, 312.0, 330.0) == "#1b1730" and color(tab, 600.0, 618.0) != "#1b1730"
+  expect stage_color(tab, 312.0, 330.0) == "#1b1730" and stage_color(tab, 600.0, 618.0) != "#1b1730"
 }
 
 // The pixel that's so many degrees past the top of the dial, in a full leap at the first hat.
@@ -103,12 +98,12 @@ fn on_dial(degrees: F64, radius: F64 = 264.0) -> Point {
 
 fn dial_color(tab: BrowserTab, degrees: F64, radius: F64 = 264.0) -> Text {
   pixel = on_dial(degrees, radius: radius)
-  color(tab, pixel.x, pixel.y)
+  stage_color(tab, pixel.x, pixel.y)
 }
 
 // This looks at a petal, since a rose has a hole in the middle.
 fn spark_color(tab: BrowserTab, degrees: F64) -> Text {
-  color(tab, on_dial(degrees).x + 5.0, on_dial(degrees).y - 12.0)
+  stage_color(tab, on_dial(degrees).x + 5.0, on_dial(degrees).y - 12.0)
 }
 
 // Leaps at the first hat, and starts a tuck some time after the takeoff.
@@ -199,7 +194,7 @@ test "each point of momentum lights one rose of the ladder, from the bottom" {
   tab = start_large()
   for lit in [[false, false], [true, false], [true, true]] {
     wait(100ms)
-    expect [199.0, 139.0].map(y => color(tab, 501.0, y) == "#ffc857") == lit
+    expect [199.0, 139.0].map(y => stage_color(tab, 501.0, y) == "#ffc857") == lit
     wait(500ms)
     hop(tab, 1)
   }
@@ -209,10 +204,10 @@ test "after a win, a new hat goes up at 3.40 m" {
   tab = start_large()
   tab.set_frame_rate(5)
   hop(tab, 2)
-  leap(tab, 500ms)
+  leap(tab, [(200, 700)])
   recover()
   wait(200ms)
 
   // The view has pulled back to 1.855 pixels to the centimeter, so the old height is at 184.
-  expect color(tab, 648.0, 128.0) == hat_black and color(tab, 648.0, 184.0) != hat_black
+  expect stage_color(tab, 648.0, 128.0) == hat_black and stage_color(tab, 648.0, 184.0) != hat_black
 }

@@ -1,22 +1,23 @@
 import test_tabs { BrowserTab, becomes_true, css, open_tab, wait }
-import ./helpers { hop, leap, leap_with, lose_dance, recover, seven_singles, start_dance, win_hats }
+import ./helpers {
+  captions, fall, hop, leap, lose_dance, recover, seven_singles, stage, start_dance, streak,
+  win_hats,
+}
 
 with test_tabs
-
-fn captions(tab: BrowserTab) -> List<Text> { tab.texts(css(".won p")) }
 
 test "the strip records each success, with its height and its marks, and no failure" {
   tab = start_dance(frame_rate: 5)
   expect captions(tab) == [] and tab.texts(css(".next p")) == ["3.10 m"]
   win_hats(tab, 1)
   hop(tab, 3)
-  leap(tab, 200ms)
+  leap(tab, [(200, 400)])
   recover()
   expect captions(tab) == ["3.10 m 16 marks"]
 
   hop(tab, 3)
   wait(200ms)
-  leap(tab, 450ms)
+  leap(tab, [(200, 650)])
   wait(200ms)
   expect captions(tab) == ["3.10 m 16 marks", "3.40 m 13 marks"]
   expect tab.texts(css(".waiting p")) == ["3.70 m", "4.00 m", "4.30 m", "4.60 m", "4.90 m"]
@@ -34,7 +35,7 @@ test "a caption is whole unless the window is narrow, and always fits under its 
   win_hats(tab, 1)
   hop(tab, 3)
   wait(200ms)
-  leap_with(tab, [(200, 650), (850, 1755)])
+  leap(tab, [(200, 650), (850, 1755)])
   wait(1s)
   if each(false, true) { tab.reload() }
   for width in [320, 360, 640, 641, 860, 861, 1000, 1001, 1440] {
@@ -78,12 +79,7 @@ test "a picture has two pale poses before the kick, and two after it" {
 
 test "the strip can be saved as a picture, with a frame for each hat" {
   tab = start_dance(frame_rate: 2)
-  win_hats(tab, 2)
-  for _ in 0..3 {
-    leap(tab, 100ms)
-    recover()
-  }
-
+  lose_dance(tab, hats: 2)
   wait(500ms)
   tab.click("Save the strip")
   expect becomes_true(5s, () => not tab.downloads().is_empty())
@@ -146,24 +142,24 @@ test "seven hats outlast a player who goes on tapping Space to the tune" {
   expect save(tab).be32(16) == 528
 }
 
-fn win_hat(tab: BrowserTab, hops: Int, tuck: Duration, delay: Duration = 0ms) {
+fn win_hat(tab: BrowserTab, hops: Int, tuck_end: Int, delay: Duration = 0ms) {
   hop(tab, hops)
   wait(delay)
-  leap(tab, tuck)
+  leap(tab, [(200, tuck_end)])
   wait(2400ms - delay)
 }
 
 test "Best dance shows and saves the older of two equal dances, until the newer does better" {
   set_time_limit(3m)
   tab = start_dance(frame_rate: 2)
-  win_hat(tab, 2, 500ms)
-  win_hat(tab, 3, 500ms)
+  win_hat(tab, 2, 700)
+  win_hat(tab, 3, 700)
   tab.click("Pause")
   first_picture = save(tab)
   expect not tab.is_visible("Best dance")
   tab.click("Start over")
-  win_hat(tab, 2, 560ms)
-  win_hat(tab, 3, 450ms)
+  win_hat(tab, 2, 760)
+  win_hat(tab, 3, 650)
   expect not tab.is_visible("Best dance")
   tab.click("Pause")
   second_pair: List<Text> = ["3.10 m 13 marks", "3.40 m 16 marks"]
@@ -178,7 +174,7 @@ test "Best dance shows and saves the older of two equal dances, until the newer 
   tab.click("Dance on")
   expect captions(tab) == second_pair and tab.count(css(".shelf h2")) == 0
 
-  win_hat(tab, 4, 450ms, delay: 200ms)
+  win_hat(tab, 4, 650, delay: 200ms)
   tab.reload()
   expect tab.texts(css(".record"))[0].starts_with("Your best: 39 marks,")
   expect captions(tab) == second_pair + ["3.70 m 10 marks"] and tab.is_visible("Last dance")
@@ -216,7 +212,7 @@ fn leave(tab: BrowserTab, exit: Exit) {
     :reload_and_watch => wait(5s)
     :reload_and_dance => {
       tab.press("space")
-      leap(tab, 100ms)
+      fall(tab)
       recover()
     }
   }
@@ -227,15 +223,13 @@ test "no two ways of leaving a dance lose its hat" {
   tab = start_dance(frame_rate: 2)
   hop(tab, 2)
   wait(200ms)
-  leap(tab, 500ms)
+  leap(tab, [(200, 700)])
   wait(500ms)
   for exit in [each(Exit.all), each(Exit.all)] {
     leave(tab, exit)
     expect captions(tab) == ["3.10 m 13 marks"] and tab.is_visible("Last dance")
   }
 }
-
-const stage = css("#stage")
 
 fn swipe_up(tab: BrowserTab) {
   canvas = tab.bounding_box(stage)
@@ -287,5 +281,5 @@ test "during a dance, a finger that slides is still a press, and scrolls nothing
   wait(600ms)
   swipe_up(tab)
   wait(200ms)
-  expect tab.bounding_box(stage).y == 0.0 and tab.texts(css(".streak dd"))[0] == "1"
+  expect tab.bounding_box(stage).y == 0.0 and streak(tab) == "1"
 }

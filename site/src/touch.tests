@@ -1,19 +1,8 @@
 // A touch presses what it began on, and nothing else.
-import test_tabs { BrowserTab, becomes_true, css, open_blank_tab, wait }
-import ./helpers { leap, recover, seven_singles, win_hats }
+import test_tabs { BrowserTab, becomes_true, css, wait }
+import ./helpers { fall_three_times, open_phone, seven_singles, stage, win_hats }
 
 with test_tabs
-
-const stage = css("#stage")
-
-fn open_phone(width: Int, height: Int) -> BrowserTab {
-  tab = open_blank_tab()
-  tab.add_touch_screen()
-  tab.visit("/")
-  tab.resize(width, height)
-  tab.set_frame_rate(2)
-  tab
-}
 
 fn tap_stage(tab: BrowserTab, x: F64, y: F64) {
   tab.finger_down(stage, x, y)
@@ -26,15 +15,8 @@ fn tap_pause(tab: BrowserTab, x: F64, y: F64) {
   tab.finger_up()
 }
 
-// Wins a hat and falls three times, and stops 50 ms before the result comes up.
-fn all_but_lose(tab: BrowserTab) {
-  win_hats(tab, 1)
-  for _ in 0..2 {
-    leap(tab, 100ms)
-    recover()
-  }
-
-  leap(tab, 100ms)
+// Waits from the last landing of a lost dance until 50 ms before its result comes up.
+fn all_but_recover(tab: BrowserTab) {
   wait(1500ms)
   tab.set_frame_rate(50)
   wait(250ms)
@@ -74,7 +56,9 @@ test "a finger that's down as the result comes up saves nothing, and a fresh tap
   set_time_limit(2m)
   tab = open_phone(390, 740)
   tab.press("space")
-  all_but_lose(tab)
+  win_hats(tab, 1)
+  fall_three_times(tab)
+  all_but_recover(tab)
   tab.finger_down(stage, 280.0, 285.0)
   wait(100ms)
   expect tab.is_visible("The tune is over")
@@ -97,7 +81,12 @@ fn just_before(change: Change, width: Int, height: Int) -> BrowserTab {
   tab.store(:local, "best_dance", seven_singles.utf8_lossy())
   if change != :start { tab.press("space") }
   if change == :go_on { tab.press("escape") }
-  if change is :result | :dance_again { all_but_lose(tab) }
+  if change is :result | :dance_again {
+    win_hats(tab, 1)
+    fall_three_times(tab)
+    all_but_recover(tab)
+  }
+
   if change == :dance_again {
     tab.set_frame_rate(2)
     wait(2s)
