@@ -1,28 +1,21 @@
 import ./attempt { Outcome, Part }
 import ./body { Body }
+import ./helpers { hold, hop }
 import ./point { Point }
-
-// Holds the button from one time on the dance's clock until another.
-fn hold(edit dance: Dance, from: Int, to: Int) {
-  dance.advance(from - dance.time)
-  dance.press()
-  dance.advance(to - from)
-  dance.release()
-}
 
 // Taps on the first few beats, and stops on the beat where the last hop lands.
 fn after_hops(count: Int) -> Dance {
   var dance = Dance()
-  for hop in 0..count { hold(edit dance, 600 * hop, 600 * hop + 150) }
-  dance.advance(450)
+  hop(edit dance, count)
   dance
 }
 
-fn score(dance: Dance) -> (Int, Int, Int) {
+// The streak, the momentum and the hats.
+fn counts(dance: Dance) -> (Int, Int, Int) {
   (dance.tally.streak, dance.tally.momentum, dance.contest.trophies.size)
 }
 
-test "taps on the beat build a streak and momentum" { expect score(after_hops(3)) == (3, 3, 0) }
+test "taps on the beat build a streak and momentum" { expect counts(after_hops(3)) == (3, 3, 0) }
 
 // Plays a new dance, in which each press is a time and a length, and lists its landings.
 fn play(presses: [(Int, Int)]) -> (List<Int>, Dance) {
@@ -48,7 +41,7 @@ fn landings_and_streak(presses: List<(Int, Int)>) -> (List<Int>, Int) {
 
 test "quick taps on the roses land on the roses, and build momentum" {
   (landings, dance) = play([(600, 40), (1200, 40), (1800, 40), (2400, 40)])
-  expect landings == [1200, 1800, 2400, 3000] and score(dance) == (4, 4, 0)
+  expect landings == [1200, 1800, 2400, 3000] and counts(dance) == (4, 4, 0)
 }
 
 test "a quick tap lands a beat after it's pressed, and is judged there" {
@@ -163,7 +156,7 @@ test "a press just before a landing goes on into the next crouch" {
   hold(edit dance, 0, 150)
   hold(edit dance, 500, 750)
   dance.advance(450)
-  expect score(dance) == (2, 2, 0)
+  expect counts(dance) == (2, 2, 0)
 }
 
 test "a tap that ends just before a landing isn't lost, but an earlier one is only a tuck" {
@@ -181,9 +174,9 @@ test "two hops, a crouch and a tuck win the first hat" {
   hold(edit dance, 1200, 2400)
   hold(edit dance, 2600, 3100)
   dance.advance(1099)
-  expect score(dance) == (2, 2, 0)
+  expect counts(dance) == (2, 2, 0)
   dance.tick()
-  expect score(dance) == (3, 0, 1)
+  expect counts(dance) == (3, 0, 1)
 }
 
 // What first touches the hat at 3.10 m, and the angle at the end, in a leap that's tucked for a
@@ -231,25 +224,25 @@ test "a hat that's landed off the beat counts, and ends the streak" {
   hold(edit dance, 1200, 2200)
   hold(edit dance, 2400, 2900)
   dance.advance(1100)
-  expect score(dance) == (0, 0, 1)
+  expect counts(dance) == (0, 0, 1)
 }
 
 test "a fall on the beat is still a landing on the beat" {
   var dance = after_hops(2)
   hold(edit dance, 1200, 2400)
   dance.advance(1800)
-  expect score(dance) == (3, 0, 0)
+  expect counts(dance) == (3, 0, 0)
 }
 
 test "momentum drains a beat at a time after three seconds of standing, but not in a crouch" {
   var dance = after_hops(4)
   dance.advance(2999)
-  expect score(dance) == (4, 4, 0)
+  expect counts(dance) == (4, 4, 0)
   dance.advance(601)
-  expect score(dance) == (4, 2, 0)
+  expect counts(dance) == (4, 2, 0)
   dance.press()
   dance.advance(9000)
-  expect score(dance) == (4, 2, 0)
+  expect counts(dance) == (4, 2, 0)
 }
 
 test "the landing that's foretold is the one that comes" {
@@ -268,7 +261,7 @@ test "the landing that's foretold is the one that comes" {
 test "a crouch without the momentum for the hat can be waited out" {
   var dance = after_hops(1)
   hold(edit dance, 600, 2400)
-  expect dance.phase is :standing(_) and score(dance) == (1, 1, 0)
+  expect dance.phase is :standing(_) and counts(dance) == (1, 1, 0)
 }
 
 test "a crouch that's given up doesn't jump, even when the release comes later" {
