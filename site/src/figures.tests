@@ -1,8 +1,10 @@
-import test_tabs { BoundingBox, BrowserTab, css, in_row, open_tab, role, wait }
-import ./helpers { coach, hold_space, hop, leap, stage, start_dance, streak, win_hats }
+import test_tabs { BrowserTab, css, in_row, open_tab, role, wait }
+import ./helpers {
+  coach, hold_space, hop, is_back_at, leap, open_figures, showing_label, stage, start_dance, streak,
+  win_hats,
+}
 import ./rules/attempt { Attempt }
 import ./rules/contest { Trophy, hat_height_in, rounds }
-import ./rules/marks { Figure }
 
 with test_tabs
 
@@ -55,39 +57,6 @@ test "the Double is let go an eighth of a turn past the bottom, which wins where
   if sum is not none { expect coach(tab)[1] == sum }
 }
 
-test "on a phone, either way up, they fit the width and can be scrolled to their end" {
-  (width, height) = each((320, 280), (320, 568), (360, 640), (740, 360))
-  tab = open_tab("/")
-  tab.set_frame_rate(2)
-  tab.resize(width, height)
-  tab.tap("Figures")
-  expect tab.bounding_box("Close").y >= 0.0
-  for box in tab.bounding_boxes(css(".figures td")) {
-    expect box.x >= 0.0 and box.x + box.width <= F64(width)
-  }
-
-  expect not tab.overflows_horizontally(css(".figures td"))
-  tab.scroll_by(css(".figures"), 0.0, 2000.0)
-  wait(500ms)
-  medals = tab.bounding_box(css(".figures p:last-child"))
-  expect medals.y + medals.height <= F64(height)
-}
-
-fn open_figures(frame_rate: Int = 5) -> BrowserTab {
-  tab = open_tab("/")
-  tab.resize(360, 520)
-  tab.set_frame_rate(frame_rate)
-  tab.click("Figures")
-  tab
-}
-
-fn label(tab: BrowserTab) -> List<Text> { tab.texts(css(".showing > *")) }
-
-// Whether the list is up, with nothing showing or being danced, and the focus on a figure's button.
-fn is_back_at(tab: BrowserTab, title: Str) -> Bool {
-  tab.count(role(:dialog)) == 1 and label(tab).is_empty() and tab.is_focused("Show me the {title}")
-}
-
 test "the four figures have a Show me, and the two bonuses don't" {
   tab = open_figures()
   expect tab.texts(css(".figures tbody tr > :first-child")) == [
@@ -112,7 +81,7 @@ test "each figure is shown in turn, with its label, its calls and its marks" {
     ("Triple", "4.90 m", 2, "Triple 22, on beat 3, steady 3: 28 marks"),
   ] {
     tab.click("Show me the {title}")
-    expect label(tab) == ["Watch the {title}", height]
+    expect showing_label(tab) == ["Watch the {title}", height]
     expect tab.count(css("dialog, .panel, .scoreboard")) == 0
 
     // He takes off after 1.2 s, and lands after 3 s. The Triple's last call lasts only 50 ms.
@@ -130,7 +99,7 @@ test "each figure is shown in turn, with its label, its calls and its marks" {
     expect tab.texts(role(:status)) == ["The hat is down! {sum}"]
     tab.set_frame_rate(10)
     wait(1600ms)
-    expect label(tab) == ["Watch the {title}", height] and tab.count(role(:dialog)) == 0
+    expect showing_label(tab) == ["Watch the {title}", height] and tab.count(role(:dialog)) == 0
     wait(200ms)
     expect is_back_at(tab, title)
   }
@@ -254,48 +223,13 @@ test "ending a showing doesn't end the pause that it was asked for from" {
   for way in ["space", "escape", "touch"] {
     tab.tap("Show me the Single")
     wait(400ms)
-    expect label(tab)[0] == "Watch the Single"
+    expect showing_label(tab)[0] == "Watch the Single"
     if way == "touch" { tab.tap(stage) } else { tab.press(way) }
     expect is_back_at(tab, "Single")
   }
 
   tab.click("Close")
   expect tab.is_visible("The fiddler waits")
-}
-
-fn is_in_view(box: BoundingBox, width: Int, height: Int) -> Bool {
-  box.x >= 0.0
-    and box.y >= 0.0
-    and box.x + box.width <= F64(width)
-    and box.y + box.height <= F64(height)
-}
-
-test "on a phone, each Show me is reached with no scrolling sideways, and comes back in view" {
-  set_time_limit(2m)
-  (width, height) = each((320, 568), (360, 640), (740, 360))
-  tab = open_figures(frame_rate: 2)
-  tab.resize(width, height)
-  expect not tab.overflows_horizontally(css("html, .figures, .figures *"))
-  for figure in Figure.all {
-    wait(1s)  // Any sooner, and the page would take this tap for half of a double one.
-    tab.tap("Show me the {figure.title}")
-    expect label(tab)[0] == "Watch the {figure.title}"
-    tab.tap(stage)
-    expect is_back_at(tab, figure.title)
-    expect is_in_view(tab.bounding_box("Show me the {figure.title}"), width, height)
-  }
-}
-
-test "a low window that was scrolled to the strip goes back to the stage for a showing" {
-  tab = open_figures(frame_rate: 2)
-  tab.resize(740, 360)
-  tab.click("Close")
-  tab.scroll_by(stage, 0.0, 120.0)
-  wait(500ms)
-  tab.click("Figures")
-  expect tab.bounding_box(stage).y < 0.0
-  tab.click("Show me the Triple")
-  expect tab.bounding_box(stage).y == 0.0
 }
 
 // Any other words are too vague to follow.

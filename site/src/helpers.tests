@@ -1,5 +1,5 @@
 // What the page tests share: ways to open the page, to dance, and to read it back.
-import test_tabs { BrowserTab, css, open_blank_tab, open_tab, wait }
+import test_tabs { BrowserTab, css, open_blank_tab, open_tab, role, wait }
 
 pub const stage = css("#stage")
 
@@ -26,17 +26,40 @@ pub fn open_phone(width: Int, height: Int, frame_rate: Int = 2) -> BrowserTab {
   tab
 }
 
+pub fn open_figures(frame_rate: Int = 5) -> BrowserTab {
+  tab = open_tab("/")
+  tab.resize(360, 520)
+  tab.set_frame_rate(frame_rate)
+  tab.click("Figures")
+  tab
+}
+
+pub fn hat(tab: BrowserTab) -> List<Text> { tab.texts(css(".hat > *")) }
+pub fn score(tab: BrowserTab) -> List<Text> { tab.texts(css(".score > *")) }
 pub fn streak(tab: BrowserTab) -> Text { tab.texts(css(".streak dd"))[0] }
 pub fn streak_and_momentum(tab: BrowserTab) -> List<Text> { tab.texts(css(".streak dd")) }
 pub fn captions(tab: BrowserTab) -> List<Text> { tab.texts(css(".won p")) }
+pub fn showing_label(tab: BrowserTab) -> List<Text> { tab.texts(css(".showing > *")) }
 
 // The coach's call, and then the line below it.
 pub fn coach(tab: BrowserTab) -> List<Text> { tab.texts(css(".coach > *")) }
+
+// Whether the list is up, with nothing showing or being danced, and the focus on a figure's button.
+pub fn is_back_at(tab: BrowserTab, title: Str) -> Bool {
+  tab.count(role(:dialog)) == 1
+    and showing_label(tab).is_empty()
+    and tab.is_focused("Show me the {title}")
+}
 
 // The color of a pixel of the stage, as CSS would write it.
 pub fn stage_color(tab: BrowserTab, x: F64, y: F64) -> Text {
   pixel = tab.color_at(stage, x, y)
   "#{pixel.r.hex(2)}{pixel.g.hex(2)}{pixel.b.hex(2)}"
+}
+
+pub fn click_in_place(tab: BrowserTab) {
+  tab.pointer_down()
+  tab.pointer_up()
 }
 
 pub fn hold_space(tab: BrowserTab, time: Duration) {

@@ -1,130 +1,109 @@
-// The scoreboard and the buttons are laid over the canvas, and mustn't hide what's drawn on it.
-import test_tabs { BoundingBox, BrowserTab, css, open_tab, wait }
-import ./art/camera { Camera, Screen }
-import ./helpers { hold_space, hop, leap, stage, stage_color, start_dance, win_hats }
-import ./rules/contest { hat_height_in, rounds }
-import ./rules/point { Point, at }
+// What the scoreboard and the coach say as a dance goes on.
+import test_tabs { css, role, wait }
+import ./helpers {
+  coach, hat, hold_space, hop, leap, recover, score, start_dance, streak_and_momentum, win_hats,
+}
 
 with test_tabs
 
-// These are the top left and bottom right corners of a thing, in centimeters, with the height taken
-// from the hat's. The hat's include the top of its flight, once it's kicked.
-table Sight | top_left: Point  | bottom_right: Point {
-  dial      | at(-145.0, 65.0) | at(145.0, -235.0)
-  hat       | at(0.0, 100.0)   | at(145.0, -20.0)
-  girl      | at(145.0, -95.0) | at(230.0, -260.0)
+test "hops on the beat build the streak and momentum, and one that's off it breaks them" {
+  tab = start_dance()
+  expect streak_and_momentum(tab) == ["0", "Momentum 0 of 8"]
+  hop(tab, 5)
+  wait(300ms)
+  expect streak_and_momentum(tab) == ["5", "Momentum 5 of 8"]
+  hop(tab, 1)
+  wait(100ms)
+  expect streak_and_momentum(tab) == ["0", "Momentum 2 of 8"]
 }
 
-fn pixel_at(canvas: BoundingBox, hat_height: F64, point: Point) -> Point {
-  camera =
-    Camera(Screen { width: canvas.width, height: canvas.height, pixel_ratio: 1.0 }, hat_height)
-  camera.origin() + at(point.x, -hat_height - point.y) * camera.scale
+test "a second tuck earns more marks if it's landed, and costs only a try if it isn't" {
+  set_time_limit(2m)
+  (delay, end, detail, total, note) = each(
+    (0ms, 1755, "Kick and turn 14, on beat 3, steady 3: 20 marks", "36", "3 tries left"),
+    (200ms, 1755, "Kick and turn 14, steady 3: 17 marks", "33", "3 tries left"),
+    (0ms, 1600, "Tuck for longer, until the spark is in the green.", "16", "2 tries left"),
+  )
+  tab = start_dance(frame_rate: 5)
+  expect score(tab)[1] == "0"
+  win_hats(tab, 1)
+  hop(tab, 3)
+  wait(delay)
+  leap(tab, [(200, 650), (850, end)])
+  wait(400ms)
+  expect (coach(tab)[1], score(tab)[1], hat(tab)[2]) == (detail, total, note)
 }
 
-fn hidden(canvas: BoundingBox, hat_height: F64, covers: [BoundingBox]) -> List<Sight> {
-  Sight.all.filter(sight => {
-    from = pixel_at(canvas, hat_height, sight.top_left)
-    size = pixel_at(canvas, hat_height, sight.bottom_right) - from
-    box = BoundingBox { x: canvas.x + from.x, y: canvas.y + from.y, width: size.x, height: size.y }
-    covers.any(cover => cover.overlaps(box))
-  })
-}
-
-fn covers(tab: BrowserTab) -> List<BoundingBox> {
-  tab.bounding_boxes(css(".scoreboard > div, .showing, .tools button"))
-}
-
-test "on a phone, nothing hides the leap at the seventh hat" {
-  set_time_limit(3m)
-  tab = start_dance(frame_rate: 2)
-  win_hats(tab, 6)
-  hop(tab, 8)
+test "in a second tuck that can't get round in time, the coach says that it's too late" {
+  tab = start_dance(frame_rate: 20)
+  hop(tab, 2)
   hold_space(tab, 1200ms)
-  tab.set_frame_rate(20)
-  wait(450ms)
-
-  // The dial has its green only in a tuck.
+  wait(200ms)
+  hold_space(tab, 500ms)
+  wait(500ms)
   tab.key_down("space")
-  for (width, height) in [(390, 740), (360, 640)] {
-    tab.resize(width, height)
-    wait(100ms)
-    expect_seventh_leap_drawn(tab)
-    expect covers(tab).size == 5 and hidden(tab.bounding_box(stage), 490.0, covers(tab)) == []
-  }
+  wait(50ms)
+  expect coach(tab)[0] == "Let go in the green!"
+  wait(150ms)
+  expect coach(tab)[0] == "Too late!"
+  wait(500ms)
+  expect coach(tab)[0] == "Kicked it, but fell!" and score(tab)[1] == "0"
 }
 
-// The dial's green, the hat's crown and the girl's skirt are really drawn in those places.
-fn expect_seventh_leap_drawn(tab: BrowserTab) {
-  canvas = tab.bounding_box(stage)
-  colors = [at(0.0, 42.0), at(26.0, 6.0), at(208.0, -215.0)].map(point => {
-    pixel = pixel_at(canvas, 490.0, point)
-    stage_color(tab, pixel.x, pixel.y)
-  })
-
-  expect colors == ["#6fe0a0", "#211c2b", "#274b86"]
+test "Stretch, and land isn't green on a leap that will miss" {
+  tab = start_dance()
+  hop(tab, 2)
+  hold_space(tab, 1200ms)
+  wait(900ms)
+  hold_space(tab, 500ms)
+  expect tab.texts(css(".coach.plain strong")) == ["Stretch, and land"]
+  wait(500ms)
+  expect coach(tab)[0] == "Missed!"
 }
 
-test "a showing of the Triple is drawn as that leap is, with the green on its dial" {
-  tab = open_tab("/")
-  tab.resize(360, 640)
-  tab.set_frame_rate(10)
-  tab.click("Figures")
-  tab.click("Show me the Triple")
-  wait(1400ms)
-  expect_seventh_leap_drawn(tab)
+test "each way of losing the hat is named, and its lesson stays up afterward" {
+  (hops, end, call, lesson) = each(
+    (2, 450, "Kicked it, but fell!", "Tuck for longer, until the spark is in the green."),
+    (2, 950, "Ouch!", "That spun too far. Let go of the tuck sooner."),
+    (0, 830, "Missed!", "That was too low. Hop more, and crouch deeper."),
+  )
+  tab = start_dance()
+  hop(tab, hops)
+  leap(tab, [(200, end)])
+  wait(200ms)
+  expect coach(tab) == [call, lesson]
+  recover()
+  expect coach(tab) == ["Tap as each rose meets the ring", lesson]
+  expect hat(tab) == ["Hat 1 of 7", "3.10 m", "Free tries"]
 }
 
-fn expect_nothing_hidden(tab: BrowserTab) {
-  for width in [320, 360, 390, 430, 500, 568, 640, 641, 700, 768, 1024, 1440] {
-    for height in [280, 360, 480, 568, 640, 740, 900, 1200] {
-      tab.resize(width, height)
-      (canvas, boxes) = (tab.bounding_box(stage), covers(tab))
-      expect not boxes.is_empty()
-      for round in 0..rounds {
-        sights = hidden(canvas, F64(hat_height_in(round)), boxes)
-        expect (width, height, round, sights) == (width, height, round, [])
-      }
-    }
-  }
-}
-
-test "nothing hides the dial, the hat or the girl, at any hat and in any window" {
-  set_time_limit(3m)
-  tab = open_tab("/")
-  tab.set_frame_rate(1)
-
-  // The first screen has no scoreboard, and its button is in another place.
-  if each(true, false) { tab.press("space") }
-  expect_nothing_hidden(tab)
-}
-
-test "nor does a score of three digits" {
-  set_time_limit(3m)
-  tab = start_dance(frame_rate: 2)
-  win_hats(tab, 6)
-  hop(tab, 8)
-  leap(tab, [(200, 510)])
+test "a fall gets the same advice in the recovery, in the hops after it, and by a screen reader" {
+  set_time_limit(2m)
+  (tucks, call, lesson): (List<(Int, Int)>, Text, Text) = each(
+    ([(700, 900)], "Kicked it, but fell!", "Tuck for longer, until the spark is in the green."),
+    ([(900, 1100)], "Kicked it, but fell!", "That tuck came too late. Start it sooner."),
+    ([], "Ouch!", "Hold again in the air, to tuck."),
+  )
+  tab = start_dance(frame_rate: 5)
+  hop(tab, 2)
+  leap(tab, tucks)
   wait(600ms)
-  expect tab.texts(css(".score dd")) == ["112"]
-  expect_nothing_hidden(tab)
+  expect coach(tab) == [call, lesson] and tab.texts(role(:status)) == ["{call} {lesson}"]
+  wait(1200ms)
+  hold_space(tab, 150ms)
+  wait(250ms)
+  expect coach(tab) == ["Tap as each rose meets the ring", lesson]
+  expect tab.texts(role(:status)) == ["{call} {lesson}"]
 }
 
-test "nor does the label of a showing, the longest or the Triple's, and he's clear on the floor too" {
-  set_time_limit(3m)
-  (title, hat_height) = each(("Kick and turn", 340.0), ("Triple", 490.0))
-  tab = open_tab("/")
-  tab.set_frame_rate(1)
-  tab.click("Figures")
-  tab.click("Show me the {title}")
-  expect_nothing_hidden(tab)
-  for (width, height) in [(320, 568), (360, 640), (740, 360)] {
-    tab.resize(width, height)
-    canvas = tab.bounding_box(stage)
-    (from, to) = (
-      pixel_at(canvas, hat_height, at(-100.0, 0.0)),
-      pixel_at(canvas, hat_height, at(100.0, -hat_height)),
-    )
-    teacher = BoundingBox { x: from.x, y: from.y, width: to.x - from.x, height: to.y - from.y }
-    expect covers(tab).size == 2 and not covers(tab).any(cover => cover.overlaps(teacher))
-  }
+test "a crouch with too little momentum can be waited out, and costs no try" {
+  tab = start_dance()
+  win_hats(tab, 1)
+  tab.key_down("space")
+  wait(1s)
+  expect coach(tab) == ["Not enough momentum", "Keep holding to stand up again."]
+  wait(1s)
+  tab.key_up("space")
+  wait(2s)
+  expect hat(tab)[2] == "3 tries left"
 }

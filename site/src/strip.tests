@@ -1,8 +1,5 @@
 import test_tabs { BrowserTab, becomes_true, css, open_tab, wait }
-import ./helpers {
-  captions, fall, hop, leap, lose_dance, recover, seven_singles, stage, start_dance, streak,
-  win_hats,
-}
+import ./helpers { captions, fall, hop, leap, lose_dance, recover, start_dance, win_hats }
 
 with test_tabs
 
@@ -27,28 +24,6 @@ test "the strip records each success, with its height and its marks, and no fail
   tab.click("Start over")
   expect captions(tab) == ["3.10 m 16 marks", "3.40 m 13 marks"] and tab.is_visible("Last dance")
   expect tab.count(css(".next")) == 0
-}
-
-test "a caption is whole unless the window is narrow, and always fits under its picture" {
-  set_time_limit(2m)
-  tab = start_dance(frame_rate: 2)
-  win_hats(tab, 1)
-  hop(tab, 3)
-  wait(200ms)
-  leap(tab, [(200, 650), (850, 1755)])
-  wait(1s)
-  if each(false, true) { tab.reload() }
-  for width in [320, 360, 640, 641, 860, 861, 1000, 1001, 1440] {
-    tab.resize(width, 600)
-    expect captions(tab) == match width {
-      ..=640 => ["3.10 m 16 marks", "3.40 m 17 marks"]
-      641..=860 => ["3.10 m on beat Single, 16", "3.40 m late Kick and turn, 17"]
-      else => ["3.10 m on beat Single, 16 marks", "3.40 m late Kick and turn, 17 marks"]
-    }
-
-    expect (width, tab.overflows_horizontally(css(".won p"))) == (width, false)
-    expect tab.bounding_boxes(css(".won p")).all(box => box.y + box.height <= 600.0)
-  }
 }
 
 test "a picture shows the kick: a red vest lying back, under a black hat" {
@@ -181,23 +156,6 @@ test "Best dance shows and saves the older of two equal dances, until the newer 
   expect not tab.is_visible("Best dance")
 }
 
-test "the title and the result offer the best dance too, and bring it into a low window" {
-  set_time_limit(2m)
-  tab = start_dance(frame_rate: 2)
-  tab.store(:local, "best_dance", seven_singles.utf8_lossy())
-  lose_dance(tab)
-  wait(2s)
-  if each(false, true) { tab.reload() }
-  tab.resize(740, 360)
-  tab.click("Best dance")
-  wait(1s)
-  expect captions(tab).size == 7 and tab.texts(css(".shelf h2")) == ["Best dance: 112 marks"]
-  expect is_strip_in_view(tab, 360) and tab.bounding_box("Best dance").y >= 0.0
-  tab.press("space")
-  expect captions(tab).size == 1 and tab.texts(css(".shelf h2")) == ["Last dance"]
-  expect tab.bounding_box(stage).y == 0.0 and tab.is_visible("Hat 1 of 7")
-}
-
 type Exit = start_over | reload | reload_and_watch | reload_and_dance
 
 fn leave(tab: BrowserTab, exit: Exit) {
@@ -229,57 +187,4 @@ test "no two ways of leaving a dance lose its hat" {
     leave(tab, exit)
     expect captions(tab) == ["3.10 m 13 marks"] and tab.is_visible("Last dance")
   }
-}
-
-fn swipe_up(tab: BrowserTab) {
-  canvas = tab.bounding_box(stage)
-  tab.finger_down(stage, canvas.width - 70.0, canvas.height - 70.0)
-  tab.finger_move(stage, canvas.width - 70.0, canvas.height - 270.0)
-  tab.finger_up()
-  wait(500ms)
-}
-
-fn is_strip_in_view(tab: BrowserTab, window_height: Int) -> Bool {
-  strip = tab.bounding_box(css(".strip"))
-  strip.y + strip.height <= F64(window_height)
-}
-
-test "on a phone that's held sideways, a finger can scroll to the strip when the dance is over" {
-  set_time_limit(2m)
-  tab = start_dance(frame_rate: 2)
-  tab.resize(740, 360)
-  lose_dance(tab)
-  wait(2s)
-  expect not is_strip_in_view(tab, 360)
-  swipe_up(tab)
-  expect is_strip_in_view(tab, 360)
-
-  // The next dance has the whole stage in view again.
-  tab.tap("Dance again")
-  expect tab.bounding_box(stage).y == 0.0
-}
-
-test "in any window, the strip of a finished dance is in view or a swipe away" {
-  set_time_limit(2m)
-  tab = start_dance(frame_rate: 2)
-  lose_dance(tab)
-  for width in [320, 568, 844] {
-    for height in [280, 360, 420, 480, 556, 900] {
-      tab.resize(width, height)
-      tab.scroll_by(stage, 0.0, -1000.0)
-      wait(500ms)
-      expect tab.bounding_box(stage).y == 0.0
-      swipe_up(tab)
-      expect (width, height, is_strip_in_view(tab, height)) == (width, height, true)
-    }
-  }
-}
-
-test "during a dance, a finger that slides is still a press, and scrolls nothing" {
-  tab = start_dance()
-  tab.resize(740, 360)
-  wait(600ms)
-  swipe_up(tab)
-  wait(200ms)
-  expect tab.bounding_box(stage).y == 0.0 and streak(tab) == "1"
 }

@@ -1,8 +1,34 @@
-// A touch presses what it began on, and nothing else.
+// A finger is the button too, and presses only what it began on. Swipes are in scrolling.tests.
 import test_tabs { BrowserTab, becomes_true, css, wait }
-import ./helpers { fall_three_times, open_phone, seven_singles, stage, win_hats }
+import ./helpers { fall_three_times, open_phone, seven_singles, stage, streak, win_hats }
 
 with test_tabs
+
+test "a second finger can't let go for the first" {
+  tab = open_phone(390, 740, frame_rate: 10)
+  tab.tap("Start dancing")
+  tab.finger_down(stage, 200.0, 200.0)
+  tab.finger_down(stage, 300.0, 200.0, finger: 2)
+  tab.finger_up(finger: 2)
+  wait(150ms)
+  tab.finger_up()
+  wait(550ms)
+  expect streak(tab) == "1"
+}
+
+test "a touch that's canceled doesn't jump, and the next one works" {
+  tab = open_phone(390, 740, frame_rate: 10)
+  tab.tap("Start dancing")
+  tab.finger_down(stage, 200.0, 200.0)
+  wait(150ms)
+  tab.cancel_touch()
+  wait(450ms)
+  tab.finger_down(stage, 200.0, 200.0)
+  wait(150ms)
+  tab.finger_up()
+  wait(550ms)
+  expect streak(tab) == "1"
+}
 
 fn tap_stage(tab: BrowserTab, x: F64, y: F64) {
   tab.finger_down(stage, x, y)
