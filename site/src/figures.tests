@@ -26,7 +26,7 @@ test "the title gives each figure, how to dance it and its marks, and Space ther
   expect tab.is_visible("Hat 1 of 7")
 }
 
-test "so does a pause, which goes on when they're closed" {
+test "a pause gives the figures too, and goes on waiting when they're closed" {
   tab = start_dance()
   tab.click("Pause")
   tab.click("Figures")
@@ -185,7 +185,7 @@ test "Space or Escape ends a showing at once, and does nothing more, however lon
   expect_only_the_list_came_back(tab)
 }
 
-test "so does a click or a touch, whatever part of the list comes up under it" {
+test "a click or a touch only ends a showing, whatever part of the list comes up under it" {
   set_time_limit(3m)
   is_touch = each(false, true)
   tab = show_double_in_the_air()

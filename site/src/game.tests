@@ -45,7 +45,7 @@ test "a leap that's paused in its tuck can still be won" {
   expect coach(tab)[0] == "The hat is down!"
 }
 
-test "so can one that's paused before its tuck, by doing what the coach says" {
+test "a leap that's paused before its tuck can still be won, by doing what the coach says" {
   tab = start_dance()
   hop(tab, 2)
   hold_space(tab, 1200ms)

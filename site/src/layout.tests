@@ -68,7 +68,7 @@ test "in any window, no button of the pause, the result or the title is covered 
   expect_clear_buttons(tab, 3)
 }
 
-test "nor is one of the pause or the title, when there's a strip to save" {
+test "with a strip to save, no button of the pause or the title is covered or cut off" {
   set_time_limit(3m)
   tab = start_dance(frame_rate: 2)
   win_hats(tab, 1)
@@ -78,7 +78,7 @@ test "nor is one of the pause or the title, when there's a strip to save" {
   expect_clear_buttons(tab, 4)
 }
 
-test "nor is a button of the champion's result, whose words take more lines" {
+test "no button of the champion's result, whose words take more lines, is covered or cut off" {
   set_time_limit(3m)
   tab = start_dance(frame_rate: 2)
   win_hats(tab, 7)
@@ -86,7 +86,7 @@ test "nor is a button of the champion's result, whose words take more lines" {
   expect_clear_buttons(tab, 3)
 }
 
-test "nor is any, when the best dance is offered too" {
+test "with the best dance on offer, no button of any panel is covered or cut off" {
   set_time_limit(4m)
   tab = start_dance(frame_rate: 2)
   tab.store(:local, "best_dance", seven_singles.utf8_lossy())
@@ -104,7 +104,7 @@ test "nor is any, when the best dance is offered too" {
   expect_clear_buttons(tab, 5)
 }
 
-test "on a phone, either way up, they fit the width and can be scrolled to their end" {
+test "on a phone, either way up, Figures fits the width and can be scrolled to its end" {
   (width, height) = each((320, 280), (320, 568), (360, 640), (740, 360))
   tab = open_tab("/")
   tab.set_frame_rate(2)
@@ -258,7 +258,7 @@ test "nothing hides the dial, the hat or the girl, at any hat and in any window"
   expect_nothing_hidden(tab)
 }
 
-test "nor does a score of three digits" {
+test "a score of three digits doesn't hide the dial, the hat or the girl" {
   set_time_limit(3m)
   tab = start_dance(frame_rate: 2)
   win_hats(tab, 6)
@@ -269,7 +269,7 @@ test "nor does a score of three digits" {
   expect_nothing_hidden(tab)
 }
 
-test "nor does the label of a showing, the longest or the Triple's, and he's clear on the floor too" {
+test "a showing's label doesn't hide the dial, the hat, the girl or the teacher" {
   set_time_limit(3m)
   (title, hat_height) = each(("Kick and turn", 340.0), ("Triple", 490.0))
   tab = open_tab("/")

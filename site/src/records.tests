@@ -167,7 +167,7 @@ test "a kept strip reads back, but not once it's cut short or any of its bytes i
   }
 }
 
-test "nor does one with the right checksum, if its hat wasn't won" {
+test "a kept strip with the right checksum doesn't read back if its hat wasn't won" {
   (from, to) = each((`"foot"`, `"other"`), (`"first_touch"`, `"gone"`), (":310,", ":490,"))
   text = json.encode(one_hat()).replace(from, to)
   expect unsealed("{crc.crc32(0, text)} {text}") is none
@@ -341,7 +341,7 @@ test "whatever the browser has kept or lost, the best has the most hats of any o
   }
 }
 
-test "nor does it lose any when the last dance, which had the most, gives way to a new one" {
+test "Your best loses no hats when the last dance, which had the most, gives way to a new one" {
   set_time_limit(2m)
   tab = open_blank_tab()
   tab.store(:local, "best_dance", sealed(model.singles(5)))

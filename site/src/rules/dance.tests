@@ -53,7 +53,7 @@ test "a quick tap lands a beat after it's pressed, and is judged there" {
   expect [1099, 1301, 1400, 2000].map(beat.timing) == [:early, :late, :late, :late]
 }
 
-test "so does one that's begun in the air, but no sooner than 450 ms after the last landing" {
+test "a quick tap in the air lands a beat later, but no sooner than 450 ms after the last landing" {
   expect landings_and_streak([(660, 40), (1170, 40)]) == ([1260, 1770], 2)
   expect landings_and_streak([(700, 40), (1100, 60)]) == ([1300, 1750], 2)
 }
@@ -121,13 +121,13 @@ test "a tap that ends with over 150 ms of a recovery to go starts nothing, even 
   expect play([(0, 650), (4200, 50)]).0 == [2450, 4800]
 }
 
+test "a tap that ends as a leap is about to land starts nothing" {
+  expect play([(0, 650), (2400, 40)]).0 == [2450]
+}
+
 test "a quick tap on the third rose after a leap scores, wherever on the beat the leap landed" {
   (late, length) = (each(-100, 0, 1, 50, 100), each(0, 40, 99, 150))
   expect landings_and_streak([(0, 600 + late), (4200, length)]) == ([2400 + late, 4800], 2)
-}
-
-test "nor does one that ends as a leap is about to land" {
-  expect play([(0, 650), (2400, 40)]).0 == [2450]
 }
 
 test "after a late hop, a tap on the next rose is held back, or is only a tuck" {

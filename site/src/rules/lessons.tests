@@ -67,7 +67,7 @@ test "a Kick and turn that falls short needs a longer tuck" {
     == ("The hat is down!", "Kick and turn 14: 14 marks")
 }
 
-test "so does a Double or a Triple, unless it's nearer to the turn before" {
+test "a Double or a Triple that falls short needs a longer tuck, unless it's nearer the turn before" {
   expect words_after(6, [(100, 900)]) == ("Kicked it, but fell!", tuck_longer)
   expect words_after(6, [(100, 990), (1120, 1600)]) == ("Kicked it, but fell!", tuck_longer)
   expect words_after(6, [(100, 990), (1120, 1300)]) == ("Kicked it, but fell!", too_far)
@@ -226,7 +226,7 @@ test "the advice after any fall is the first that fits, and a longer tuck would 
   _ = checked_advice(at_takeoff(round, hops, crouch_time: 900 - shortfall), tucks)
 }
 
-test "so it is over a sweep of tucks, which gets every piece of advice" {
+test "over a sweep of tucks, each piece of advice is given, and is the first that fits" {
   set_time_limit(2m)
   first_tucks: List<List<(Int, Int)>> = [[], [(200, 350)], [(100, 700)]]
   var heard = Set<Text>()

@@ -87,7 +87,7 @@ test "a press that's older than the last frame counts from that frame" {
   expect (session.dance.time, session.dance.next_landing()) == (645, some(1220))
 }
 
-test "so does a release that's older than the last frame" {
+test "a release that's older than the last frame counts from that frame" {
   var session = started()
   session.press(:key, at(600))
   frames(edit session, 600, 860)

@@ -21,7 +21,7 @@ test "the teacher wins each figure's hat with that figure, on the beat and stead
   expect (won.attempt.hat_height, showing.hat_height()) == (height, height)
 }
 
-test "he starts on the floor with the momentum, and takes off two beats later" {
+test "the teacher starts on the floor with the momentum, and takes off two beats later" {
   for figure in Figure.all {
     start = Showing(figure).dance
     expect start.phase is :standing(_) and start.is_ready_to_leap()

@@ -13,7 +13,7 @@ test "the teacher wins every hat, and lands every jump on the beat" {
   expect dance.tune_time() == 55_000
 }
 
-test "he dances a Single, four of Kick and turn, a Double and a Triple, all of them steady" {
+test "the teacher dances a Single, four of Kick and turn, a Double and a Triple, all steady" {
   var dance = Dance()
   perform(edit dance, 55_000)
   expect dance.contest.trophies.map(trophy => trophy.figure())
