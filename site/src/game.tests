@@ -1,8 +1,8 @@
 // These are about starting, stopping and being interrupted.
 import test_tabs { css, open_tab, wait }
 import ./helpers {
-  click_in_place, coach, fall, hold_space, hop, lose_dance, recover, stage, start_dance, streak,
-  win_hats,
+  click_in_place, coach, fall, hat, hold_space, hop, lose_dance, recover, stage, start_dance,
+  streak, win_hats,
 }
 
 with test_tabs
@@ -102,4 +102,31 @@ test "a stray tap where Dance again has just appeared doesn't dismiss the result
   wait(1600ms)
   click_in_place(tab)
   expect tab.count(css(".last-dance .won")) == 1 and tab.is_visible("Hat 1 of 7")
+}
+
+test "Escape does nothing on the title, after the last landing or at the result" {
+  set_time_limit(2m)
+  tab = open_tab("/")
+  tab.resize(360, 520)
+  tab.set_frame_rate(5)
+  title = tab.screen()
+  tab.press("escape")
+  expect tab.screen() == title
+
+  tab.press("space")
+  win_hats(tab, 1)
+  for _ in 0..2 {
+    fall(tab)
+    recover()
+  }
+
+  expect hat(tab)[2] == "1 try left" and tab.is_visible("Pause")
+  fall(tab)
+  wait(500ms)
+  tab.press("escape")
+  expect not tab.is_visible("Pause") and not tab.is_visible("The fiddler waits")
+  wait(1500ms)
+  expect tab.is_visible("The tune is over")
+  tab.press("escape")
+  expect tab.is_visible("The tune is over") and not tab.is_visible("The fiddler waits")
 }

@@ -62,13 +62,18 @@ pub fn click_in_place(tab: BrowserTab) {
   tab.pointer_up()
 }
 
+pub fn start_over(tab: BrowserTab) {
+  if not tab.is_visible("Start over") { tab.click("Pause") }
+  tab.click("Start over")
+}
+
 pub fn hold_space(tab: BrowserTab, time: Duration) {
   tab.key_down("space")
   wait(time)
   tab.key_up("space")
 }
 
-// The helpers below begin and end on a beat.
+// The helpers below take whole beats, unless a crouch is cut short.
 pub fn hop(tab: BrowserTab, count: Int) {
   for _ in 0..count {
     hold_space(tab, 150ms)
@@ -76,10 +81,9 @@ pub fn hop(tab: BrowserTab, count: Int) {
   }
 }
 
-// Crouches for two beats, leaps and lands. Each tuck has a start and an end, in milliseconds after
-// the takeoff.
-pub fn leap(tab: BrowserTab, tucks: [(Int, Int)]) {
-  hold_space(tab, 1200ms)
+// Crouches, leaps and lands. Each tuck has a start and an end, in milliseconds after the takeoff.
+pub fn leap(tab: BrowserTab, tucks: [(Int, Int)], crouch: Duration = 1200ms) {
+  hold_space(tab, crouch)
   var elapsed = 0
   for (from, to) in tucks {
     wait(Duration.from_ms(from - elapsed))

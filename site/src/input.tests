@@ -53,23 +53,56 @@ test "the mouse is the button too, even if it's let go off the stage" {
   expect streak(tab) == "1"
 }
 
+test "Enter on Start dancing gives the stage the focus, where Space hops and Enter doesn't" {
+  tab = open_tab("/")
+  tab.set_frame_rate(10)
+  tab.press_in("Start dancing", "enter")
+  expect tab.is_visible("Hat 1 of 7") and tab.is_focused(stage)
+  tab.press("space")
+  wait(600ms)
+  tab.press("enter")
+  wait(100ms)
+  expect streak(tab) == "1"
+  wait(700ms)
+  expect streak_and_momentum(tab) == ["1", "Momentum 1 of 8"]
+}
+
 type Input = key | mouse | touch
 
-fn quick_tap(tab: BrowserTab, input: Input) {
+fn hold_down(tab: BrowserTab, input: Input) {
   match input {
-    :key => hold_space(tab, 40ms)
+    :key => tab.key_down("space")
     :mouse => {
       tab.point_at(stage, 200.0, 200.0)
       tab.pointer_down()
-      wait(40ms)
-      tab.pointer_up()
     }
-    :touch => {
-      tab.finger_down(stage, 200.0, 200.0)
-      wait(40ms)
-      tab.finger_up()
-    }
+    :touch => tab.finger_down(stage, 200.0, 200.0)
   }
+}
+
+fn let_go(tab: BrowserTab, input: Input) {
+  match input {
+    :key => tab.key_up("space")
+    :mouse => tab.pointer_up()
+    :touch => tab.finger_up()
+  }
+}
+
+test "a click can't end a tuck that Space is holding, and nor can Space end the mouse's" {
+  (first, second) = each((Input.key, Input.mouse), (Input.mouse, Input.key))
+  tab = start_dance()
+  hop(tab, 2)
+  hold_space(tab, 1200ms)
+  wait(200ms)
+  hold_down(tab, first)
+  wait(100ms)
+  hold_down(tab, second)
+  wait(100ms)
+  let_go(tab, second)
+  wait(300ms)
+  let_go(tab, first)
+  wait(1300ms)
+  expect coach(tab)[1] == "Single 10, on beat 3, steady 3: 16 marks"
 }
 
 test "quick taps on the roses all score, by key, mouse or touch" {
@@ -78,7 +111,9 @@ test "quick taps on the roses all score, by key, mouse or touch" {
   if input == :touch { tab.tap("Start dancing") }
   wait(600ms)
   for _ in 0..4 {
-    quick_tap(tab, input)
+    hold_down(tab, input)
+    wait(40ms)
+    let_go(tab, input)
     wait(560ms)
   }
 

@@ -1,7 +1,5 @@
 import test_tabs { BrowserTab, TestColor, css, open_blank_tab, open_tab, wait }
-import ./helpers {
-  captions, fall, hop, leap, lose_dance, seven_singles, start_dance, streak, win_hats,
-}
+import ./helpers { captions, fall, hop, leap, lose_dance, seven_singles, start_dance, start_over, streak, win_hats }
 import ./rules/helpers as model
 
 with test_tabs
@@ -56,11 +54,6 @@ fn win_first_hat_late(tab: BrowserTab) {
   wait(200ms)
   leap(tab, [(200, 760)])
   wait(1s)
-}
-
-fn start_over(tab: BrowserTab) {
-  if not tab.is_visible("Start over") { tab.click("Pause") }
-  tab.click("Start over")
 }
 
 test "an unfinished dance's pictures outlast reloads, the teacher and a dance that wins nothing" {

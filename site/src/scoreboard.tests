@@ -1,7 +1,8 @@
 // What the scoreboard and the coach say as a dance goes on.
 import test_tabs { css, role, wait }
 import ./helpers {
-  coach, hat, hold_space, hop, leap, recover, score, start_dance, streak_and_momentum, win_hats,
+  captions, coach, hat, hold_space, hop, leap, recover, score, start_dance, streak,
+  streak_and_momentum, win_hats,
 }
 
 with test_tabs
@@ -106,4 +107,39 @@ test "a crouch with too little momentum can be waited out, and costs no try" {
   tab.key_up("space")
   wait(2s)
   expect hat(tab)[2] == "3 tries left"
+}
+
+test "a Single that lands early gets no marks for the beat, says so, and ends the streak" {
+  tab = start_dance()
+  tab.resize(1000, 600)
+  hop(tab, 1)
+  wait(600ms)
+  expect coach(tab)[1] == "Land 1 more hop on the beat."
+  hop(tab, 1)
+  leap(tab, [(200, 700)], crouch: 1s)
+  wait(200ms)
+  expect coach(tab)[1] == "Single 10, steady 3: 13 marks"
+  expect captions(tab) == ["3.10 m early Single, 13 marks"] and streak(tab) == "0"
+}
+
+test "a foul is called, to a screen reader too, and costs no try at the first hat" {
+  tab = start_dance()
+  hop(tab, 2)
+  leap(tab, [(0, 800)])
+  wait(200ms)
+  expect coach(tab) == ["Foul!", "A foot has to touch the hat first."]
+  expect tab.texts(role(:status)) == ["Foul! A foot has to touch the hat first."]
+  expect hat(tab)[2] == "Free tries"
+}
+
+test "a tuck that's held past the green is called too far, in the air and after the fall" {
+  tab = start_dance()
+  hop(tab, 2)
+  hold_space(tab, 1200ms)
+  wait(200ms)
+  hold_space(tab, 700ms)
+  wait(100ms)
+  expect coach(tab)[0] == "Too far!"
+  wait(1s)
+  expect coach(tab) == ["Ouch!", "That spun too far. Let go of the tuck sooner."]
 }

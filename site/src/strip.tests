@@ -1,5 +1,7 @@
 import test_tabs { BrowserTab, becomes_true, css, open_tab, wait }
-import ./helpers { captions, fall, hop, leap, lose_dance, recover, start_dance, win_hats }
+import ./helpers {
+  captions, fall, hop, leap, lose_dance, recover, showing_label, start_dance, start_over, win_hats,
+}
 
 with test_tabs
 
@@ -187,4 +189,35 @@ test "no two ways of leaving a dance lose its hat" {
     leave(tab, exit)
     expect captions(tab) == ["3.10 m 13 marks"] and tab.is_visible("Last dance")
   }
+}
+
+fn name_of_strip(tab: BrowserTab) -> Text { tab.name_of(css(".strip")) }
+
+test "a screen reader hears whose hats are in the strip, and a showing leaves the best there" {
+  set_time_limit(2m)
+  tab = start_dance(frame_rate: 2)
+  win_hats(tab, 2)
+  expect name_of_strip(tab) == "Hats won"
+  expect tab.name_of(css(".won:first-child canvas")) == "The kick at 3.10 m"
+  start_over(tab)
+  expect name_of_strip(tab) == "Hats won in the last dance"
+  win_hats(tab, 1)
+  tab.click("Pause")
+  tab.click("Best dance")
+  expect name_of_strip(tab) == "Hats won in the best dance"
+
+  tab.click("Figures")
+  tab.click("Show me the Single")
+  for _ in 0..4 {
+    wait(1s)
+    expect showing_label(tab)[0] == "Watch the Single" and tab.count(css(".won canvas")) == 2
+    expect tab.texts(css(".shelf h2")) == ["Best dance: 32 marks"]
+  }
+
+  wait(1500ms)
+  tab.click("Close")
+  expect tab.is_visible("The fiddler waits")
+    and tab.attribute("Best dance", "aria-pressed") == "true"
+  start_over(tab)
+  expect tab.texts(css(".shelf h2")) == ["Last dance"] and tab.count(css(".won canvas")) == 1
 }
