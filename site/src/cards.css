@@ -48,7 +48,7 @@ h1 { font-size: 3.1rem; letter-spacing: -0.02em }
 }
 
 .kicker { margin-bottom: -8px }
-.lesson { position: absolute; top: 18px; right: 24px; margin: 0; pointer-events: none }
+.teacher { position: absolute; top: 18px; right: 24px; margin: 0; pointer-events: none }
 ol { padding-left: 1.3em; font-size: 0.98rem; line-height: 1.4 }
 li + li { margin-top: 5px }
 b, li::marker { color: var(--gold) }
@@ -127,7 +127,7 @@ dd { margin: 0; font: 700 1.5rem / 1.2 var(--font-heading) }
   .title .kicker { display: none }
 }
 
-/* The stage is too low here for the result's figures, so they go side by side. */
+/* The stage is too low here for the result's numbers, so they go side by side. */
 @media (max-height: 640px), (max-height: 40em) {
   .result { gap: 6px; min-width: 290px }
   .result h2 { font-size: 1.3rem }

@@ -72,7 +72,7 @@ pub view Title() {
     </div>
     <Record/>
   </Panel>
-  <p class="kicker lesson">"Watch how it's done"</p>
+  <p class="kicker teacher">"Watch how it's done"</p>
 }
 
 pub view Paused() {

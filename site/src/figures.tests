@@ -1,5 +1,8 @@
 import test_tabs { BrowserTab, css, in_row, open_tab, role, wait }
-import ./helpers { coach, hold_space, hop, is_back_at, leap, open_figures, showing_label, stage, start_dance, streak, win_hats }
+import ./helpers {
+  coach, hold_space, hop, is_back_at, leap, open_figures, showing_label, stage, start_dance, streak,
+  win_hats,
+}
 import ./rules/attempt { Attempt }
 import ./rules/contest { Trophy, hat_height_in, rounds }
 

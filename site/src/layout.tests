@@ -2,7 +2,10 @@
 // test/fonts.mjs.
 import test_tabs { BoundingBox, BrowserTab, css, open_tab, wait }
 import ./art/camera { Camera, Screen }
-import ./helpers { captions, fall_three_times, hold_space, hop, is_back_at, leap, lose_dance, open_figures, recover, seven_singles, showing_label, stage, stage_color, start_dance, win_hats }
+import ./helpers {
+  captions, fall_three_times, hold_space, hop, is_back_at, leap, lose_dance, open_figures, recover,
+  seven_singles, showing_label, stage, stage_color, start_dance, win_hats,
+}
 import ./rules/contest { hat_height_in, rounds }
 import ./rules/marks { Figure }
 import ./rules/point { Point, at }

@@ -1,5 +1,7 @@
 import test_tabs { BrowserTab, TestColor, css, open_blank_tab, open_tab, wait }
-import ./helpers { captions, fall, hop, leap, lose_dance, seven_singles, start_dance, start_over, streak, win_hats }
+import ./helpers {
+  captions, fall, hop, leap, lose_dance, seven_singles, start_dance, start_over, streak, win_hats,
+}
 import ./rules/helpers as model
 
 with test_tabs
@@ -166,7 +168,7 @@ test "a kept strip with the right checksum doesn't read back if its hat wasn't w
   expect unsealed("{crc.crc32(0, text)} {text}") is none
 }
 
-test "a damaged strip is left out, the best figures stay, and the next hat is kept" {
+test "a damaged strip is left out, Your best stays, and the next hat is kept" {
   set_time_limit(2m)
   tab = start_dance(frame_rate: 2)
   win_hats(tab, 1)

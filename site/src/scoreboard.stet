@@ -1,4 +1,4 @@
-// The words and figures that are laid over the stage.
+// The words and numbers that are laid over the stage.
 import ./game
 import ./rules/coach
 import ./rules/contest { in_meters, rounds, tries }

@@ -1,6 +1,8 @@
 // In a low window the strip is below the screen, so the page scrolls between it and the stage.
 import test_tabs { BrowserTab, css, wait }
-import ./helpers { captions, click_in_place, lose_dance, open_figures, seven_singles, stage, start_dance, streak }
+import ./helpers {
+  captions, click_in_place, lose_dance, open_figures, seven_singles, stage, start_dance, streak,
+}
 
 with test_tabs
 

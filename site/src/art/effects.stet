@@ -5,7 +5,7 @@ import ../rules/body { Body }
 import ../rules/dance { Dance, is_cheering }
 import ../rules/point { Point, at }
 import ../rules/pose { ease }
-import ./figure
+import ./person
 import ./hat
 import ./ink { Pen, scatter }
 
@@ -33,7 +33,7 @@ fn draw_trail(pen: Pen, attempt: Attempt) {
   for snapshot in attempt.snapshots {
     age = attempt.flight.elapsed - snapshot.elapsed
     ink.faded(pen, 0.3 * (1.0 - ease(age, 600)), () => {
-      figure.draw_ghost(pen, Body.in_leap(snapshot), ink.cream)
+      person.draw_ghost(pen, Body.in_leap(snapshot), ink.cream)
     })
   }
 }

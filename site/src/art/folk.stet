@@ -6,7 +6,7 @@ import ../rules/body { Body }
 import ../rules/dance { Dance, is_cheering, recovery_time }
 import ../rules/point { Point, at }
 import ../rules/pose { Pose, ease, limb }
-import ./figure { Costume }
+import ./person { Costume }
 import ./ink { Pen, line, shape }
 import ./motion { cheer, hands_on_hips, pulse }
 
@@ -23,12 +23,12 @@ const onlookers = [
   Onlooker {
     x: -345.0,
     size: 0.76,
-    costume: Costume { ..figure.bunad, cloth: "#211c2b", hair: "#b5552d" },
+    costume: Costume { ..person.bunad, cloth: "#211c2b", hair: "#b5552d" },
   },
   Onlooker {
     x: 335.0,
     size: 0.52,
-    costume: Costume { ..figure.bunad, vest: "#2f6b55", cloth: "#a92c2f" },
+    costume: Costume { ..person.bunad, vest: "#2f6b55", cloth: "#a92c2f" },
   },
   Onlooker {
     x: 385.0,
@@ -38,9 +38,9 @@ const onlookers = [
   Onlooker {
     x: 462.0,
     size: 0.77,
-    costume: Costume { ..figure.bunad, cloth: "#1f4a3e", hair: "#6b4226" },
+    costume: Costume { ..person.bunad, cloth: "#1f4a3e", hair: "#6b4226" },
   },
-  Onlooker { x: 520.0, size: 0.56, costume: Costume { ..figure.dancer, vest: "#2f5f9e" } },
+  Onlooker { x: 520.0, size: 0.56, costume: Costume { ..person.dancer, vest: "#2f5f9e" } },
 ]
 
 pub fn draw(pen: Pen, dance: Dance) {
@@ -67,7 +67,7 @@ fn draw_onlooker(pen: Pen, onlooker: Onlooker, time: Int, joy: F64) {
   bounce = joy * 16.0 * (F64(time) / 130.0 + onlooker.x).sin().abs()
   ink.placed(pen, at(onlooker.x, 12.0 + bounce), size: onlooker.size, () => {
     if onlooker.x > 0.0 { pen.scale(-1, 1) }
-    figure.draw(pen, Body.on_floor(clapping.toward(cheer, joy)), onlooker.costume)
+    person.draw(pen, Body.on_floor(clapping.toward(cheer, joy)), onlooker.costume)
   })
 }
 
@@ -83,7 +83,7 @@ fn draw_fiddler(pen: Pen, time: Int) {
     far_arm: limb(66.0, 112.0),
   })
 
-  figure.draw(pen, body, fiddler)
+  person.draw(pen, body, fiddler)
   bridge = body.shoulder + at(29.0, 2.0)
   ink.placed(pen, bridge, turn: 8.0, () => {
     shape(

@@ -7,7 +7,7 @@ import ../rules/dance { Dance, recovery_time }
 import ../rules/flight { leap_time }
 import ../rules/point { Point, at }
 import ../rules/pose { ease }
-import ./figure
+import ./person
 import ./ink { Pen }
 
 // The pole goes up, and gets a new hat, at the end of the dancer's recovery.
@@ -61,7 +61,7 @@ pub fn draw(pen: Pen, dance: Dance, dancer: Body) {
 
 fn draw_on_pole(pen: Pen, dance: Dance, size: F64) {
   sway = 5.0 * (F64(dance.time) / 380.0).sin()
-  ink.placed(pen, pole_tip(dance), turn: sway - 8.0, size: size, () => figure.draw_hat(pen))
+  ink.placed(pen, pole_tip(dance), turn: sway - 8.0, size: size, () => person.draw_hat(pen))
 }
 
 // A hat comes down on the floor, but the last one of all comes down on the champion's head.
@@ -81,5 +81,5 @@ fn draw_falling(pen: Pen, attempt: Attempt, since_touch: Int, to: Point) {
   from = hat_position(attempt.hat_height)
   lift = toss * share * (1.0 - share) * (1.0 - share)
   position = at(from.toward(to, share).x, from.toward(to, share * share).y + lift)
-  ink.placed(pen, position, turn: 360.0 * turns * share, () => figure.draw_hat(pen))
+  ink.placed(pen, position, turn: 360.0 * turns * share, () => person.draw_hat(pen))
 }

@@ -6,7 +6,7 @@ import ../rules/contest { Contest, Trophy, in_meters }
 import ../rules/flight { Flight, degree, leap_time }
 import ../rules/marks { medal_for }
 import ../rules/point { Point, at }
-import ./figure
+import ./person
 import ./ink { Pen }
 import ./landscape
 import ./medal
@@ -35,8 +35,8 @@ pub fn paint(pen: Pen, trophy: Trophy) {
 
   hat = kick_center + hat_position(attempt.hat_height) - center_in(kick)
   ink.glow(pen, hat, 90.0, "255 232 180", 0.9)
-  figure.draw(pen, posed(kick, kick_center), figure.dancer)
-  ink.placed(pen, hat, turn: 20.0, () => figure.draw_hat(pen))
+  person.draw(pen, posed(kick, kick_center), person.dancer)
+  ink.placed(pen, hat, turn: 20.0, () => person.draw_hat(pen))
   pen.restore()
 }
 
@@ -90,7 +90,7 @@ fn draw_backdrop(pen: Pen, hat_height: Int) {
 fn draw_ghost(pen: Pen, flight: Flight, x: F64) {
   center = at(x, 62.0 + 70.0 * F64(flight.height()) / F64(flight.path.rise))
   ink.placed(pen, center, size: 0.56, () => {
-    ink.faded(pen, 0.7, () => figure.draw_ghost(pen, posed(flight, Point {}), ink.cream))
+    ink.faded(pen, 0.7, () => person.draw_ghost(pen, posed(flight, Point {}), ink.cream))
   })
 }
 

@@ -44,7 +44,7 @@ const sprawl = Pose {
 }
 
 // The hops take turns at a heel slap, a front kick, a high knee and a stag leap.
-const hop_figures = [
+const hop_poses = [
   Pose { ..cheer, toes: 45.0, near_leg: limb(-12.0, -135.0), near_arm: limb(-28.0, -30.0) },
   Pose { ..cheer, toes: 20.0, near_leg: limb(84.0, 80.0), near_arm: limb(-80.0, -95.0) },
   Pose { ..hands_on_hips, toes: 45.0, near_leg: limb(92.0, -12.0), far_arm: limb(120.0, 175.0) },
@@ -79,9 +79,9 @@ fn landing_dip(dance: Dance) -> F64 {
 }
 
 fn hop_pose(flight: Flight, time: Int) -> Pose {
-  figure = hop_figures[(time - flight.elapsed + beat.leeway) / beat.length % hop_figures.size]
+  shape = hop_poses[(time - flight.elapsed + beat.leeway) / beat.length % hop_poses.size]
   flourish = (pi * F64(flight.elapsed) / F64(flight.path.jump.duration())).sin()
-  hands_on_hips.toward(figure, flourish).toward(pose.tuck, 0.5 * ease(flight.fold, folding_time))
+  hands_on_hips.toward(shape, flourish).toward(pose.tuck, 0.5 * ease(flight.fold, folding_time))
 }
 
 // Once the takeoff is over, what's drawn is exactly the body that's tested against the hat.

@@ -7,11 +7,11 @@ import ./beat_band
 import ./camera { Camera, Screen, apron_height }
 import ./effects
 import ./farm
-import ./figure
+import ./person
 import ./folk
 import ./guides
 import ./hat
-import ./holder
+import ./girl
 import ./ink { Pen }
 import ./landscape
 import ./motion
@@ -30,7 +30,7 @@ pub fn paint(pen: Pen, screen: Screen, dance: Dance, dial_green: [Stretch]) {
   farm.draw(pen, near.extent(), dusk, dance.tune_time())
   hat.draw_halo(pen, dance)
   folk.draw(pen, dance)
-  holder.draw(pen, hat.pole_tip(dance))
+  girl.draw(pen, hat.pole_tip(dance))
   guides.draw(pen, dance, dial_green)
   draw_dancer(pen, dance)
 
@@ -41,7 +41,7 @@ pub fn paint(pen: Pen, screen: Screen, dance: Dance, dial_green: [Stretch]) {
 fn draw_dancer(pen: Pen, dance: Dance) {
   body = motion.dancer_body(dance)
   effects.draw_behind(pen, dance, body)
-  figure.draw(pen, body, figure.dancer)
+  person.draw(pen, body, person.dancer)
   hat.draw(pen, dance, body)
   effects.draw_in_front(pen, dance, body)
 }

@@ -17,7 +17,7 @@ pub fn offset(time: Int) -> Int {
 }
 
 pub fn timing(time: Int) -> Timing {
-  // These are README.md's own figures, so that a change to a constant can't change the rule too.
+  // These are README.md's own numbers, so that a change to a constant can't change the rule too.
   spec since = time.floor_mod(600)
   claim (result == :on_beat) == (since <= 100 or since >= 500)
   claim (result == :late) == (100 < since < 300)

@@ -1,4 +1,4 @@
-// Where each part of a figure is. The hat is tested against the same joints that are drawn.
+// Where each part of a person is. The hat is tested against the same joints that are drawn.
 import ./flight { Flight, degree, folding_time }
 import ./point { Point, at }
 import ./pose { Limb, Pose, ease }

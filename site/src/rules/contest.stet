@@ -93,7 +93,7 @@ pub fn Trophy.marks(self) -> Int {
   @figure().marks + for_beat + if @is_steady() { steady_marks } else { 0 }
 }
 
-// These are README.md's own figures, so that a change to a table can't change the rule too.
+// These are README.md's own numbers, so that a change to a table can't change the rule too.
 pub spec fn marks_due(trophy: Trophy) -> Int {
   (kick, landing) = (trophy.attempt.first_touch?.flight.angle else 0, trophy.attempt.flight.angle)
   for_figure = if landing < 540_000 {

@@ -1,4 +1,4 @@
-// The angles of a figure's joints, in degrees.
+// The angles of a person's joints, in degrees.
 
 // Each half of a limb has its own angle, where 0 hangs straight down and 90 points forward.
 pub data Limb { upper: F64, lower: F64 }

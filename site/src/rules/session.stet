@@ -267,14 +267,14 @@ pub fn Session.catch_up(edit self, now: F64) {
       }
     }
     :watching => if @dance.is_over() {
-      @restart_lesson(now)
+      @restart_teacher(now)
     } else {
       teacher.perform(edit @dance, gap)
     }
   }
 }
 
-fn Session.restart_lesson(edit self, now: F64) {
+fn Session.restart_teacher(edit self, now: F64) {
   proved require @mode == :watching and @showing is none
 
   @dance = Dance()

@@ -1,4 +1,5 @@
-// A dancer who knows the steps. He plays on the first screen, by the same button as anyone else.
+// A dancer who knows the steps, and uses the same button as anyone else. He dances all seven hats
+// behind the title, and one leap of that dance in a showing.
 import ./attempt { Attempt }
 import ./beat
 import ./crouch

@@ -1,4 +1,4 @@
-// Dresses a body in folk costume.
+// Draws a person, by dressing a body in folk costume.
 import browser
 import ../rules/body { Arm, Body, Leg, head_radius }
 import ../rules/point { Point, at }
@@ -21,7 +21,7 @@ pub fn draw(pen: Pen, body: Body, costume: Costume) {
   draw_arm(pen, body.shoulder, body.arms[1], ink.cream)
 }
 
-// A figure in one color. It's a single stroke, so that it's even when it's faded.
+// A person in one color. It's a single stroke, so that it's even when it's faded.
 pub fn draw_ghost(pen: Pen, body: Body, color: Str) {
   var joints = List.filled_by(9, step => body.head + at(0.0, 6.0).turned(45.0 * F64(step)))
   joints.extend([body.head, body.shoulder])

@@ -4,7 +4,7 @@ import ../rules/body { Body }
 import ../rules/contest { hat_height_in }
 import ../rules/point { Point, at }
 import ../rules/pose { Pose, limb }
-import ./figure
+import ./person
 import ./ink { Pen, box, line, shape }
 import ./motion { hands_on_hips }
 
@@ -28,7 +28,7 @@ pub fn draw(pen: Pen, tip: Point) {
   line(pen, pole, 2.4, "#ecc98f")
   ink.placed(pen, feet, size: size, () => {
     pen.scale(-1, 1)
-    figure.draw(pen, holding, figure.bunad)
+    person.draw(pen, holding, person.bunad)
   })
 }
 
