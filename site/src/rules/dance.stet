@@ -427,13 +427,7 @@ fn Dance.hop(edit self, take flight: Flight) {
   @last_leap = none
   @lesson = none
   @tally.land_hop(beat.timing(@time) == :on_beat)
-  @phase = if @will_rebound {
-    rebound(@time - @pressed_at, @tally, @contest)
-  } else {
-    on_the_floor(@time, @is_held)
-  }
-
-  @will_rebound = false
+  @phase = once_free(edit @will_rebound, @is_held, @pressed_at, @time, @tally, @contest)
 }
 
 fn Dance.leap(edit self, take attempt: Attempt) {
@@ -460,19 +454,23 @@ fn Dance.recover(edit self, since: Int) {
 
   @time += 1
   if @time - since < recovery_time or @contest.is_over() { return }
-  @phase = if @will_rebound {
-    rebound(@time - @pressed_at, @tally, @contest)
-  } else {
-    on_the_floor(@time, @is_held)
+  @phase = once_free(edit @will_rebound, @is_held, @pressed_at, @time, @tally, @contest)
+}
+
+// What the dancer does as a hop lands or a recovery ends, which uses up any press that was kept. It
+// isn't a method, since a dance's claims don't hold again until it has its new phase.
+fn once_free(
+  edit will_rebound: Bool,
+  is_held: Bool,
+  pressed_at: Int,
+  time: Int,
+  tally: Tally,
+  contest: Contest,
+) -> Phase {
+  if not will_rebound {
+    return if is_held { :crouching(time) } else { :standing(time) }
   }
 
-  @will_rebound = false
-}
-
-fn rebound(since_press: Int, tally: Tally, contest: Contest) -> Phase {
-  :hopping(Flight(crouch.spring(0, since_press, tally.momentum, contest.hat_height())))
-}
-
-fn on_the_floor(time: Int, is_held: Bool) -> Phase {
-  if is_held { :crouching(time) } else { :standing(time) }
+  will_rebound = false
+  :hopping(Flight(crouch.spring(0, time - pressed_at, tally.momentum, contest.hat_height())))
 }

@@ -131,16 +131,17 @@ pub fn green_means_the_hat(take dance: Dance, leap: Attempt) -> Bool {
 
   hats = dance.contest.trophies.size
   dance.release()
-  proof with_the_button_up(dance, leap, leap.flight.time_left())
+  proof as_the_leap_flies(dance, leap, leap.flight.time_left())
   dance.advance(leap.flight.time_left())
   dance.contest.trophies.size == hats + if is_spark_green(leap) { 1 } else { 0 }
 }
 
-proof fn with_the_button_up(start: Dance, leap: Attempt, count: Int) {
-  require start.phase == :leaping(leap) and not start.is_held
+// While the button stays as it is, up or down, the dance flies the leap just as green.stet does.
+proof fn as_the_leap_flies(start: Dance, leap: Attempt, count: Int) {
+  require start.phase == :leaping(leap)
   require 0 <= count <= leap.flight.time_left()
   claim if after_ticks(start, count) is some(now) {
-    left_alone(leap, count) is some(flown)
+    (if start.is_held { held_on(leap, count) } else { left_alone(leap, count) }) is some(flown)
       and flown.flight.time_left() == leap.flight.time_left() - count
       and has_flown(start, now, flown)
   }
@@ -149,23 +150,7 @@ proof fn with_the_button_up(start: Dance, leap: Attempt, count: Int) {
     now.last_leap is some(flown) and now.lesson == lesson_for(flown, start.tuck)
   }
 
-  if count > 0 { with_the_button_up(start, leap, count - 1) }
-}
-
-proof fn with_the_button_down(start: Dance, leap: Attempt, count: Int) {
-  require start.phase == :leaping(leap) and start.is_held
-  require 0 <= count <= leap.flight.time_left()
-  claim if after_ticks(start, count) is some(now) {
-    held_on(leap, count) is some(flown)
-      and flown.flight.time_left() == leap.flight.time_left() - count
-      and has_flown(start, now, flown)
-  }
-
-  claim if after_ticks(start, count) is some(now) and count == leap.flight.time_left() {
-    now.last_leap is some(flown) and now.lesson == lesson_for(flown, start.tuck)
-  }
-
-  if count > 0 { with_the_button_down(start, leap, count - 1) }
+  if count > 0 { as_the_leap_flies(start, leap, count - 1) }
 }
 
 // Whether the leap in `start` has got as far as `flown`, with no press or release on the way.
@@ -215,12 +200,12 @@ fn after_last_tuck(take dance: Dance, leap: Attempt, length: Int, is_dropped: Bo
   }
 
   dance.press()
-  proof with_the_button_down(dance, leap, length)
+  proof as_the_leap_flies(dance, leap, length)
   dance.advance(length)
   if is_dropped { dance.relax() } else { dance.release() }
   if dance.phase is :leaping(let_go) {
     time_left = let_go.flight.time_left()
-    proof with_the_button_up(dance, let_go, time_left)
+    proof as_the_leap_flies(dance, let_go, time_left)
     proof green.it_stays_settled(let_go, 0, time_left)
     dance.advance(time_left)
   }
