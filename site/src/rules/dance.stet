@@ -9,7 +9,7 @@ import ./green { Pass, held_on, is_spark_green, left_alone, time_to_green, turns
 import ./lessons { Lesson, lesson_for }
 import ./tally { Tally }
 
-part proofs/dance
+part proofs/dance, proofs/tick
 
 // After a leap, the dancer takes this long to bow or to pick himself up.
 pub const recovery_time = 3 * beat.length
@@ -276,98 +276,14 @@ fn ticked(take dance: Dance) -> Dance? {
   dance
 }
 
+// One millisecond. What these claims say is spelled out in proofs/tick.stet.
 pub fn Dance.tick(edit self) {
-  spec was_flying = flight_in(old @phase)
-  spec lands = was_flying is some(flight) and flight.time_left() == 1
-  spec is_freed = match old @phase {
-    :hopping(_) => lands
-    :recovering(since, _) => old @time + 1 - since >= 1800 and not (old @contest).is_over()
-    else => false
-  }
-
   claim @time == old @time + 1 and @pressed_at == old @pressed_at and @is_held == old @is_held
-  claim @last_landing == if lands { some(@time) } else { old @last_landing }
-
-  // Each landing on the beat adds exactly one to the streak, and nothing else adds to it.
-  claim if lands and beat.timing(@time) == :on_beat { @tally.streak == old @tally.streak + 1 }
-  claim if lands and beat.timing(@time) != :on_beat { @tally.streak == 0 }
-  claim if not lands { @tally.streak == old @tally.streak }
-  claim @tally.longest_streak == max(old @tally.longest_streak, @tally.streak)
-
-  // A hop on the beat adds momentum, one that's off it halves it, and a leap spends it. It drains
-  // on each beat after three seconds of standing, and nothing else changes it.
-  spec had = old @tally.momentum
-  claim @tally.momentum == match old @phase {
-    :hopping(_) if lands => if beat.timing(@time) == :on_beat { min(had + 1, 8) } else { had / 2 }
-    :leaping(_) if lands => 0
-    :standing(since) if @time - since >= 3000 and @time % 600 == 0 => max(had - 1, 0)
-    else => had
-  }
-
-  // Whether or not the button is held, a flight goes on along the same path until it lands.
-  claim if was_flying is some(before) and not lands {
-    flight_in(@phase) is some(after)
-      and after.path == before.path
-      and after.elapsed == before.elapsed + 1
-  }
-
-  // Only a press that was kept starts a hop here, and it always does. That hop also lands a beat
-  // after the button went down, but no sooner than 450 ms from now.
-  claim @will_rebound == (old @will_rebound and not is_freed)
-  claim (@phase is :hopping(_))
-    == if is_freed { old @will_rebound } else { old @phase is :hopping(_) }
-  claim if is_freed and @phase is :hopping(_) {
-    @next_landing() == max(@pressed_at + 600, @time + 450)
-  }
-
-  // Back on his feet, the dancer crouches if the button is down, and otherwise stands.
-  claim if is_freed and not old @will_rebound { is_back_on_his_feet(self) }
-  claim if old @phase is :recovering(_, _) and not is_freed { identical(@phase, old @phase) }
-
-  // He stays like that, except that a crouch without the momentum for the hat ends by itself.
-  claim if old @phase is :standing(_) { identical(@phase, old @phase) }
-  claim if old @phase is :crouching(since) {
-    @phase
-      == if @time - since >= 1800 and not @is_ready_to_leap() {
-        :standing(@time)
-      } else {
-        :crouching(since)
-      }
-  }
-
-  // In a leap, holding the button adds to the spin, and nothing else does.
-  claim if old @phase is :leaping(before) and @phase is :leaping(after) {
-    (after.flight.landing_angle() > before.flight.landing_angle()) == old @is_held
-  }
-
-  // A hat is won just when a leap lands, and is judged to have won.
-  claim @contest.trophies.size - old @contest.trophies.size
-    == if lands and is_cheering(@phase) { 1 } else { 0 }
-
-  // A leap is carried from each step to the next, first touch and all, and the one that was flown
-  // is the one that's judged. Nothing else starts a leap, wins a hat or costs a try.
-  claim if old @phase is :leaping(before) and not lands {
-    @phase is :leaping(after) and is_next_step(before, after, old @is_held)
-  }
-
-  claim if old @phase is :leaping(before) and lands {
-    @phase is :recovering(since, flown)
-      and since == @time
-      and is_next_step(before, flown, old @is_held)
-      and @last_leap == flown
-      and is_judged(flown, @time, old @contest, @contest)
-  }
-
-  // A lesson comes from the leap that has just landed, and from its own last tuck. It stays until
-  // the next landing.
-  claim @tuck == if lands and old @phase is :leaping(_) { none } else { old @tuck }
-  claim @lesson == match @phase {
-    :recovering(_, flown) if lands => lesson_for(flown, old @tuck)
-    else => if lands { none } else { old @lesson }
-  }
-
-  claim if @phase is :leaping(_) { old @phase is :leaping(_) }
-  claim if not (lands and old @phase is :leaping(_)) { identical(@contest, old @contest) }
+  claim counts_the_streak(old self, self)
+  claim counts_the_momentum(old self, self)
+  claim keeps_to_the_path(old self, self)
+  claim follows_the_phase(old self, self)
+  claim judges_only_a_landed_leap(old self, self)
 
   match @phase {
     :standing(since) => @stand(since)
@@ -375,27 +291,6 @@ pub fn Dance.tick(edit self) {
     :hopping(flight) => @hop(flight)
     :leaping(attempt) => @leap(attempt)
     :recovering(since, _) => @recover(since)
-  }
-}
-
-spec fn is_back_on_his_feet(dance: Dance) -> Bool {
-  if dance.is_held {
-    dance.phase == :crouching(dance.time)
-  } else {
-    dance.phase == :standing(dance.time)
-  }
-}
-
-// What a leap that lands at `time` does to the contest.
-spec fn is_judged(flown: Attempt, time: Int, before: Contest, after: Contest) -> Bool {
-  if flown.first_touch?.part == :foot and landing_at(flown.flight.angle) == :upright {
-    identical(
-      after.trophies,
-      before.trophies + [Trophy { attempt: flown, timing: beat.timing(time) }],
-    ) and after.misses == 0
-  } else {
-    identical(after.trophies, before.trophies)
-      and after.misses == if before.trophies.is_empty() { 0 } else { before.misses + 1 }
   }
 }
 
