@@ -1,5 +1,10 @@
 // A whole dance, played with one button. It moves a millisecond at a time, so that it comes out the
 // same at any frame rate.
+//
+// A dancer who is standing crouches at a press, and hops or leaps at the release. A hop brings him
+// back to his feet. A leap is judged as it lands, and he then recovers before he can jump again.
+//
+// After the type come the passing of time, the button, and what can be asked of a dance.
 import ./attempt { Attempt, is_next_step, landing_at }
 import ./beat
 import ./contest { Contest, Trophy }
@@ -74,170 +79,6 @@ pub type Dance {
 
 pub fn Dance.new() -> Dance { Dance {} }
 
-pub fn flight_in(phase: Phase) -> Flight? {
-  match phase {
-    :hopping(flight) => flight
-    :leaping(attempt) => attempt.flight
-    :standing(_) | :crouching(_) | :recovering(_, _) => none
-  }
-}
-
-pub fn is_cheering(phase: Phase) -> Bool {
-  phase is :recovering(_, attempt) and attempt.outcome() == :won
-}
-
-// Whether the dancer is within 150 ms of being free to jump again.
-spec fn is_nearly_free(dance: Dance) -> Bool {
-  match dance.phase {
-    :hopping(hop) => hop.time_left() <= 150
-    :recovering(since, _) => since + 1800 - dance.time <= 150 and not dance.contest.is_over()
-    :standing(_) | :crouching(_) | :leaping(_) => false
-  }
-}
-
-fn time_aloft(phase: Phase) -> Int { flight_in(phase)?.elapsed else 0 }
-
-pub fn Dance.is_over(self) -> Bool {
-  @contest.is_over() and @phase is :recovering(since, _) and @time - since >= recovery_time
-}
-
-// How far the tune has got. It stops when a dance is lost, and plays on for a champion.
-pub fn Dance.tune_time(self) -> Int {
-  if @is_over() and not @contest.is_won() and @phase is :recovering(since, _) {
-    return since + recovery_time
-  }
-
-  @time
-}
-
-// The jump that letting go would start now, if the dancer is crouching.
-pub fn Dance.aim(self) -> Path? {
-  // A crouch of less than 0.4 s makes a hop. A deep one with the momentum for the hat reaches it.
-  claim (result is none) == (@phase is not :crouching(_))
-  claim if @phase is :crouching(began) and result is some(path) {
-    (path.jump == :leap) == (@time - began >= 400)
-      and if @time - began >= 900 {
-        (crouch.reach_of(path.rise) == @contest.hat_height()) == @is_ready_to_leap()
-      }
-  }
-
-  claim if result is some(leap) and leap.jump == :leap {
-    crouch.reach_of(leap.rise) <= @contest.hat_height()
-  }
-
-  :crouching(since) = @phase else return none
-  crouch.spring(@time - since, @time - @pressed_at, @tally.momentum, @contest.hat_height())
-}
-
-// When the jump that's under way will land, or else the one that letting go would start.
-pub fn Dance.next_landing(self) -> Int? {
-  if flight_in(@phase) is some(flight) { return @time + flight.time_left() }
-  @time + (try @aim()).jump.duration()
-}
-
-// The spark's present or next pass over the top, while the dancer is tucked in a leap.
-pub fn Dance.pass(self) -> Pass? {
-  claim (result is not none) == (@is_held and @phase is :leaping(_))
-
-  :leaping(attempt) = @phase else return none
-  if not @is_held { return none }
-  Pass { tuck: try @tuck, turns: turns_ahead(attempt) }
-}
-
-pub fn Dance.is_ready_to_leap(self) -> Bool {
-  // The first hat takes two hops, and the last takes all eight, so none is out of reach.
-  claim result == (@tally.momentum >= min(@contest.trophies.size, 6) + 2)
-
-  @tally.momentum >= crouch.momentum_for(@contest.hat_height())
-}
-
-pub fn Dance.press(edit self) {
-  claim only_the_button_changed(old self, self)
-  claim @is_held and @pressed_at == if old @is_held { old @pressed_at } else { @time }
-  claim if old @phase is :standing(_) {
-    @phase == :crouching(@time)
-  } else {
-    identical(@phase, old @phase)
-  }
-
-  if not @is_held { @pressed_at = @time }
-  if not @is_held and @phase is :leaping(attempt) { @tuck = attempt }
-  @is_held = true
-  @will_rebound = false
-  if @phase is :standing(_) { @phase = :crouching(@time) }
-}
-
-pub fn Dance.release(edit self) {
-  spec springs = old @is_held and old @phase is :crouching(_)
-  claim only_the_button_changed(old self, self) and @pressed_at == old @pressed_at
-  claim not @is_held
-
-  // A quick tap lands a beat after the button went down, however soon it came up. A longer press
-  // is timed from its end. Either way, that's the landing that was foretold.
-  claim if springs and @time - @pressed_at <= 150 {
-    @phase is :hopping(_) and @next_landing() == @pressed_at + 600
-  }
-
-  claim if springs and @time - @pressed_at > 150 {
-    @next_landing() == @time + if @phase is :hopping(_) { 450 } else { 1800 }
-  }
-
-  claim @next_landing() == old @next_landing()
-
-  // The jump is the one that was aimed, and a leap begins upright, with nothing touched.
-  claim if springs {
-    flight_in(@phase) is some(flight) and old @aim() == flight.path and flight.elapsed == 0
-  }
-
-  claim if springs and @phase is :leaping(attempt) {
-    attempt.first_touch is none and attempt.snapshots.is_empty()
-  }
-
-  // A press that ends in the last 150 ms of a hop, or of the recovery from a leap, is kept until
-  // that's over. One that ends any earlier starts nothing.
-  claim if not springs { identical(@phase, old @phase) }
-  claim @will_rebound == if old @is_held { is_nearly_free(old self) } else { old @will_rebound }
-
-  if not @is_held { return }
-  if @aim() is some(path) { @phase = launch(path, @contest.hat_height()) }
-  @is_held = false
-  @will_rebound = match @phase {
-    :hopping(flight) => flight.time_left() <= rebound_time
-    :recovering(since, _) =>
-      @time - since >= recovery_time - rebound_time and not @contest.is_over()
-    :standing(_) | :crouching(_) | :leaping(_) => false
-  }
-}
-
-// Lets go of the button without a jump.
-pub fn Dance.relax(edit self) {
-  claim only_the_button_changed(old self, self) and @pressed_at == old @pressed_at
-  claim not @is_held and @will_rebound == old @will_rebound
-  claim if old @phase is :crouching(_) {
-    @phase == :standing(@time)
-  } else {
-    identical(@phase, old @phase)
-  }
-
-  @is_held = false
-  if @phase is :crouching(_) { @phase = :standing(@time) }
-}
-
-// The button never scores by itself, and never moves a dancer who is in the air.
-spec fn only_the_button_changed(before: Dance, after: Dance) -> Bool {
-  after.time == before.time
-    and identical(after.tally, before.tally)
-    and identical(after.contest, before.contest)
-    and (flight_in(before.phase) is none or identical(after.phase, before.phase))
-}
-
-fn launch(path: Path, hat_height: Int) -> Phase {
-  match path.jump {
-    :hop(_) => :hopping(Flight(path))
-    :leap => :leaping(Attempt(path.rise, hat_height))
-  }
-}
-
 // This is what the page calls. It's exactly that many ticks, so all that's claimed of a tick holds
 // in each of its milliseconds.
 pub fn Dance.advance(edit self, milliseconds: Int) {
@@ -250,30 +91,6 @@ pub fn Dance.advance(edit self, milliseconds: Int) {
 
     @tick()
   }
-}
-
-// A contest that's over stays as it is. One that ends meanwhile does so at a landing.
-spec fn is_end_in_order(before: Dance, after: Dance) -> Bool {
-  if before.contest.is_over() {
-    return identical(after.contest, before.contest) and identical(after.phase, before.phase)
-  }
-
-  if after.contest.is_over() {
-    after.phase is :recovering(since, _) and since > before.time
-  } else {
-    true
-  }
-}
-
-// This is none only if a tick panics.
-pub spec fn after_ticks(dance: Dance, count: Int) -> Dance? {
-  if count <= 0 { return dance }
-  ticked(try after_ticks(dance, count - 1))
-}
-
-fn ticked(take dance: Dance) -> Dance? {
-  dance.tick()
-  dance
 }
 
 // One millisecond. What these claims say is spelled out in proofs/tick.stet.
@@ -369,3 +186,167 @@ fn once_free(
   will_rebound = false
   :hopping(Flight(crouch.spring(0, time - pressed_at, tally.momentum, contest.hat_height())))
 }
+
+pub fn Dance.press(edit self) {
+  claim only_the_button_changed(old self, self)
+  claim @is_held and @pressed_at == if old @is_held { old @pressed_at } else { @time }
+  claim if old @phase is :standing(_) {
+    @phase == :crouching(@time)
+  } else {
+    identical(@phase, old @phase)
+  }
+
+  if not @is_held { @pressed_at = @time }
+  if not @is_held and @phase is :leaping(attempt) { @tuck = attempt }
+  @is_held = true
+  @will_rebound = false
+  if @phase is :standing(_) { @phase = :crouching(@time) }
+}
+
+pub fn Dance.release(edit self) {
+  spec springs = old @is_held and old @phase is :crouching(_)
+  claim only_the_button_changed(old self, self) and @pressed_at == old @pressed_at
+  claim not @is_held
+
+  // A quick tap lands a beat after the button went down, however soon it came up. A longer press
+  // is timed from its end. Either way, that's the landing that was foretold.
+  claim if springs and @time - @pressed_at <= 150 {
+    @phase is :hopping(_) and @next_landing() == @pressed_at + 600
+  }
+
+  claim if springs and @time - @pressed_at > 150 {
+    @next_landing() == @time + if @phase is :hopping(_) { 450 } else { 1800 }
+  }
+
+  claim @next_landing() == old @next_landing()
+
+  // The jump is the one that was aimed, and a leap begins upright, with nothing touched.
+  claim if springs {
+    flight_in(@phase) is some(flight) and old @aim() == flight.path and flight.elapsed == 0
+  }
+
+  claim if springs and @phase is :leaping(attempt) {
+    attempt.first_touch is none and attempt.snapshots.is_empty()
+  }
+
+  // A press that ends in the last 150 ms of a hop, or of the recovery from a leap, is kept until
+  // that's over. One that ends any earlier starts nothing.
+  claim if not springs { identical(@phase, old @phase) }
+  claim @will_rebound == if old @is_held { is_nearly_free(old self) } else { old @will_rebound }
+
+  if not @is_held { return }
+  if @aim() is some(path) { @phase = launch(path, @contest.hat_height()) }
+  @is_held = false
+  @will_rebound = match @phase {
+    :hopping(flight) => flight.time_left() <= rebound_time
+    :recovering(since, _) =>
+      @time - since >= recovery_time - rebound_time and not @contest.is_over()
+    :standing(_) | :crouching(_) | :leaping(_) => false
+  }
+}
+
+// Lets go of the button without a jump.
+pub fn Dance.relax(edit self) {
+  claim only_the_button_changed(old self, self) and @pressed_at == old @pressed_at
+  claim not @is_held and @will_rebound == old @will_rebound
+  claim if old @phase is :crouching(_) {
+    @phase == :standing(@time)
+  } else {
+    identical(@phase, old @phase)
+  }
+
+  @is_held = false
+  if @phase is :crouching(_) { @phase = :standing(@time) }
+}
+
+// The button never scores by itself, and never moves a dancer who is in the air.
+spec fn only_the_button_changed(before: Dance, after: Dance) -> Bool {
+  after.time == before.time
+    and identical(after.tally, before.tally)
+    and identical(after.contest, before.contest)
+    and (flight_in(before.phase) is none or identical(after.phase, before.phase))
+}
+
+fn launch(path: Path, hat_height: Int) -> Phase {
+  match path.jump {
+    :hop(_) => :hopping(Flight(path))
+    :leap => :leaping(Attempt(path.rise, hat_height))
+  }
+}
+
+pub fn Dance.is_over(self) -> Bool {
+  @contest.is_over() and @phase is :recovering(since, _) and @time - since >= recovery_time
+}
+
+// How far the tune has got. It stops when a dance is lost, and plays on for a champion.
+pub fn Dance.tune_time(self) -> Int {
+  if @is_over() and not @contest.is_won() and @phase is :recovering(since, _) {
+    return since + recovery_time
+  }
+
+  @time
+}
+
+// The jump that letting go would start now, if the dancer is crouching.
+pub fn Dance.aim(self) -> Path? {
+  // A crouch of less than 0.4 s makes a hop. A deep one with the momentum for the hat reaches it.
+  claim (result is none) == (@phase is not :crouching(_))
+  claim if @phase is :crouching(began) and result is some(path) {
+    (path.jump == :leap) == (@time - began >= 400)
+      and if @time - began >= 900 {
+        (crouch.reach_of(path.rise) == @contest.hat_height()) == @is_ready_to_leap()
+      }
+  }
+
+  claim if result is some(leap) and leap.jump == :leap {
+    crouch.reach_of(leap.rise) <= @contest.hat_height()
+  }
+
+  :crouching(since) = @phase else return none
+  crouch.spring(@time - since, @time - @pressed_at, @tally.momentum, @contest.hat_height())
+}
+
+// When the jump that's under way will land, or else the one that letting go would start.
+pub fn Dance.next_landing(self) -> Int? {
+  if flight_in(@phase) is some(flight) { return @time + flight.time_left() }
+  @time + (try @aim()).jump.duration()
+}
+
+// The spark's present or next pass over the top, while the dancer is tucked in a leap.
+pub fn Dance.pass(self) -> Pass? {
+  claim (result is not none) == (@is_held and @phase is :leaping(_))
+
+  :leaping(attempt) = @phase else return none
+  if not @is_held { return none }
+  Pass { tuck: try @tuck, turns: turns_ahead(attempt) }
+}
+
+pub fn Dance.is_ready_to_leap(self) -> Bool {
+  // The first hat takes two hops, and the last takes all eight, so none is out of reach.
+  claim result == (@tally.momentum >= min(@contest.trophies.size, 6) + 2)
+
+  @tally.momentum >= crouch.momentum_for(@contest.hat_height())
+}
+
+pub fn flight_in(phase: Phase) -> Flight? {
+  match phase {
+    :hopping(flight) => flight
+    :leaping(attempt) => attempt.flight
+    :standing(_) | :crouching(_) | :recovering(_, _) => none
+  }
+}
+
+pub fn is_cheering(phase: Phase) -> Bool {
+  phase is :recovering(_, attempt) and attempt.outcome() == :won
+}
+
+// Whether the dancer is within 150 ms of being free to jump again.
+spec fn is_nearly_free(dance: Dance) -> Bool {
+  match dance.phase {
+    :hopping(hop) => hop.time_left() <= 150
+    :recovering(since, _) => since + 1800 - dance.time <= 150 and not dance.contest.is_over()
+    :standing(_) | :crouching(_) | :leaping(_) => false
+  }
+}
+
+fn time_aloft(phase: Phase) -> Int { flight_in(phase)?.elapsed else 0 }

@@ -1,4 +1,4 @@
-// What Dance.tick is proved to do. Each function compares a dance with itself a millisecond later.
+// What Dance.tick is proved to do. `after` is the same dance as `before`, a millisecond later.
 part of dance
 
 spec fn is_about_to_land(dance: Dance) -> Bool {
@@ -118,4 +118,30 @@ spec fn judges_only_a_landed_leap(before: Dance, after: Dance) -> Bool {
   identical(after.contest, before.contest)
     and after.tuck == before.tuck
     and after.lesson == if is_about_to_land(before) { none } else { before.lesson }
+}
+
+// The rest is for Dance.advance, which is a run of ticks.
+
+// A contest that's over stays as it is. One that ends meanwhile does so at a landing.
+spec fn is_end_in_order(before: Dance, after: Dance) -> Bool {
+  if before.contest.is_over() {
+    return identical(after.contest, before.contest) and identical(after.phase, before.phase)
+  }
+
+  if after.contest.is_over() {
+    after.phase is :recovering(since, _) and since > before.time
+  } else {
+    true
+  }
+}
+
+// This is none only if a tick panics.
+pub spec fn after_ticks(dance: Dance, count: Int) -> Dance? {
+  if count <= 0 { return dance }
+  ticked(try after_ticks(dance, count - 1))
+}
+
+fn ticked(take dance: Dance) -> Dance? {
+  dance.tick()
+  dance
 }
