@@ -142,18 +142,22 @@ view FiguresButton() {
 
 view StripButtons() {
   if game.offers_best {
-    <SideButton class="quiet" aria-pressed={game.shows_best} on.use={game.toggle_best()}>
+    <SideButton
+      class="quiet"
+      aria-pressed={game.in_strip == :best_dance}
+      on.use={game.toggle_best()}
+    >
       "Best dance"
     </SideButton>
   }
-  if game.hats_won > 0 or game.shows_last_dance or game.shows_best {
+  if game.can_save_strip {
     <SideButton class="quiet" on.use={strip.save_picture()}>"Save the strip"</SideButton>
   }
 }
 
 view Record() {
   live best = records.best
-  live score = game.best_hats.score()
+  live score = game.best_dance.score()
 
   if @best.hats > 0 or @best.streak > 0 {
     <p class="hint record">

@@ -15,14 +15,15 @@ pub live started_at = @current.started_at
 pub live is_over = @current.is_over()
 pub live can_start = @current.can_start()
 pub live can_pause = @current.can_pause()
+
 pub live hats_won = @current.hats_won()
 pub live most_hats = @current.most_hats()
+pub live best_dance = @current.album.best_dance
+pub live is_new_best = @current.album.is_new_best
+pub live in_strip = @current.in_strip()
 pub live strip = @current.strip()
-pub live shows_last_dance = @current.shows_last_dance()
-pub live best_hats = @current.best_hats
-pub live is_new_best = @current.is_new_best
+pub live can_save_strip = @current.can_save_strip()
 pub live offers_best = @current.offers_best()
-pub live shows_best = @current.shows_best
 
 // A forecast is too slow for every frame, so it follows the pass and not the dance.
 live pass = @on_stage.pass()
@@ -37,8 +38,8 @@ pub fn cancel(by: Holder) { @current.cancel(by) }
 pub fn pause() { @current.pause() }
 pub fn toggle_pause(now: F64) { @current.toggle_pause(now) }
 pub fn toggle_best() { @current.toggle_best() }
-pub fn recall(kept: Contest) { @current.recall(kept) }
-pub fn recall_best(kept: Contest) { @current.recall_best(kept) }
+pub fn recall_last_dance(kept: Contest) { @current.recall_last_dance(kept) }
+pub fn recall_best_dance(kept: Contest) { @current.recall_best_dance(kept) }
 
 task pause_when_left {
   loop {

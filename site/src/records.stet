@@ -52,7 +52,7 @@ task keep_strip {
 task recall_strip {
   restart on @kept_strip.value
 
-  game.recall(@kept_strip.value)
+  game.recall_last_dance(@kept_strip.value)
 }
 
 live kept_best =
@@ -60,9 +60,9 @@ live kept_best =
 
 // Another tab may have kept a better one that this hasn't heard of, so `change` compares again.
 task keep_best_dance {
-  restart on game.best_hats, game.hats_won
+  restart on game.best_dance, game.hats_won
 
-  hats = game.best_hats
+  hats = game.best_dance
   if hats.beats(@kept_best.value) {
     @kept_best.change(it => if hats.beats(it) { it = copy hats })
   }
@@ -72,8 +72,8 @@ task keep_best_dance {
 task recall_best_dance {
   restart on @kept_best.value, @kept_strip.value
 
-  game.recall_best(@kept_best.value)
-  game.recall_best(@kept_strip.value)
+  game.recall_best_dance(@kept_best.value)
+  game.recall_best_dance(@kept_strip.value)
 }
 
 // A frozen tab misses what others save, and could take a tie with it for a new best.

@@ -5,37 +5,36 @@ import ./game
 import ./rules/contest { Trophy, hat_height_in, in_meters, rounds }
 
 pub view Strip() {
-  live is_past = game.shows_best or game.shows_last_dance
-  live label = if game.shows_best {
-    "Hats won in the best dance"
-  } else if game.shows_last_dance {
-    "Hats won in the last dance"
-  } else {
-    "Hats won"
+  live is_present = game.in_strip == :present_dance
+  live is_best = game.in_strip == :best_dance
+  live label = match game.in_strip {
+    :present_dance => "Hats won"
+    :last_dance => "Hats won in the last dance"
+    :best_dance => "Hats won in the best dance"
   }
 
   // In a low window, the best dance would be put below the screen.
   task follow_best {
-    restart on game.shows_best
+    restart on @is_best
 
-    Window.scroll_into_view(if game.shows_best { "shelf" } else { "stage" })
+    Window.scroll_into_view(if @is_best { "shelf" } else { "stage" })
   }
 
   <div
     id="shelf"
     class="shelf"
-    class.last-dance={game.shows_last_dance}
-    class.best-dance={game.shows_best}
+    class.last-dance={game.in_strip == :last_dance}
+    class.best-dance={@is_best}
   >
-    if game.shows_best { <h2>"Best dance: {game.strip.score()} marks"</h2> }
-    if game.shows_last_dance { <h2>"Last dance"</h2> }
+    if @is_best { <h2>"Best dance: {game.strip.score()} marks"</h2> }
+    if game.in_strip == :last_dance { <h2>"Last dance"</h2> }
     <ol class="strip" aria-label={@label}>
       for round in 0..rounds {
         if game.strip.trophies.get(round) is some(trophy) {
           // A picture is painted once, so another leap in the same place needs a new one.
           <Keepsake key={trophy} trophy={trophy}/>
         } else {
-          <li class="waiting" class.next={round == game.strip.trophies.size and not @is_past}>
+          <li class="waiting" class.next={round == game.strip.trophies.size and @is_present}>
             <div class="frame"></div>
             <p>{in_meters(hat_height_in(round))}</p>
           </li>
@@ -73,11 +72,11 @@ view Keepsake(trophy: Trophy) {
 pub action save_picture() {
   skip if running
 
-  hats = game.strip
+  contest = game.strip
   sheet = document.create_element("canvas")
-  sheet.width = keepsake.sheet_width(hats.trophies.size)
+  sheet.width = keepsake.sheet_width(contest.trophies.size)
   sheet.height = keepsake.sheet_height
-  keepsake.paint_sheet(sheet.get_context("2d") else return, hats)
+  keepsake.paint_sheet(sheet.get_context("2d") else return, contest)
   picture = await sheet.blob("image/png") else return
   Files.download(File([picture], "kick-down-the-hat.png"))
 }

@@ -47,18 +47,18 @@ pub const sheet_height = captions_end + 144.0
 pub fn sheet_width(count: Int) -> F64 { margin + F64(count) * (width + margin) }
 
 // The pictures in a row, with their captions and the score, to keep or to send to someone.
-pub fn paint_sheet(pen: Pen, hats: Contest) {
-  ink.box(pen, Point {}, sheet_width(hats.trophies.size), sheet_height, ink.night)
-  ink.placed(pen, at(sheet_width(hats.trophies.size) / 2.0, captions_end), () => {
-    if medal_for(hats.score()) is some(won) {
+pub fn paint_sheet(pen: Pen, contest: Contest) {
+  ink.box(pen, Point {}, sheet_width(contest.trophies.size), sheet_height, ink.night)
+  ink.placed(pen, at(sheet_width(contest.trophies.size) / 2.0, captions_end), () => {
+    if medal_for(contest.score()) is some(won) {
       ink.placed(pen, at(-440.0, 0.0), size: 0.55, () => medal.paint(pen, won))
     }
 
     pen.scale(1, -1)
-    ink.write(pen, score_line(hats.score()), at(0.0, -72.0), 60.0, ink.cream)
+    ink.write(pen, score_line(contest.score()), at(0.0, -72.0), 60.0, ink.cream)
   })
 
-  for round, trophy in hats.trophies {
+  for round, trophy in contest.trophies {
     ink.placed(pen, at(sheet_width(round), margin), () => {
       paint(pen, trophy)
       (leap, marks) = caption(trophy)

@@ -1,5 +1,6 @@
 // A dance as it's played on the page: its clock, its pause, and who is holding the button. Every
 // `now` is on the page's clock, and is the time stamp of a frame or of an event.
+import ./album { Album, InStrip }
 import ./contest { Contest }
 import ./dance { Dance, after_ticks, flight_in, recovery_time }
 import ./marks { Figure }
@@ -22,13 +23,7 @@ pub type Session {
   pub readonly showing: Showing? = none,
   // The page's time when the clock of the dance that's on the stage read 0.
   pub readonly started_at: F64 = 0.0,
-  // The player's latest dance that won a hat, as it was at its last win.
-  pub readonly latest_hats: Contest = Contest(),
-  // The player's highest-scoring dance, and whether that's this one.
-  pub readonly best_hats: Contest = Contest(),
-  pub readonly is_new_best: Bool = false,
-  // Whether the best dance has been put in the strip, over what was there.
-  pub readonly shows_best: Bool = false,
+  pub readonly album: Album = Album(),
   // Only the key or the finger that pressed the button can let it go.
   holder: Holder? = none,
 }
@@ -47,37 +42,6 @@ pub type Session {
       }
     }
   }
-  // The player's latest hats stay until the player wins another, and are never the teacher's.
-  claim every method except [recall] {
-    if @mode != :watching and @dance.contest.trophies.size > old @dance.contest.trophies.size {
-      identical(@latest_hats.trophies, @dance.contest.trophies)
-    } else {
-      identical(@latest_hats.trophies, old @latest_hats.trophies)
-    }
-  }
-  // The best dance gives way only to a higher score, so a tie keeps the older one.
-  claim every method {
-    identical(@best_hats, old @best_hats) or @best_hats.score() > old @best_hats.score()
-  }
-  // Here that's the player's dance, as soon as it scores more, and never the teacher's.
-  claim every method except [recall_best] {
-    if @mode != :watching and @dance.contest.score() > old @best_hats.score() {
-      identical(@best_hats.trophies, @dance.contest.trophies) and @is_new_best
-    } else {
-      identical(@best_hats, old @best_hats)
-        and @is_new_best == (old @is_new_best and not @dance.contest.trophies.is_empty())
-    }
-  }
-  claim if @mode != :watching { @dance.contest.score() <= @best_hats.score() }
-  claim if @is_new_best {
-    @mode != :watching
-      and @best_hats.score() > 0
-      and identical(@best_hats.trophies, @dance.contest.trophies)
-  }
-  // While the player dances, the best dance is never in the strip.
-  claim if @shows_best {
-    @best_hats.trophies.size > 0 and (@mode != :playing or @dance.is_over())
-  }
   claim if @showing is some(showing) { @mode != :playing and not showing.is_over() }
   // From the start of a showing to its end, the title or the pause stays, and so does its dance.
   claim every method except [start] {
@@ -86,9 +50,38 @@ pub type Session {
     }
   }
   // Only time moves a showing on, so the player has no hand in it.
-  claim every method except [show, catch_up] {
+  claim every method except [show, catch_up, advance_showing] {
     @showing is none or identical(@showing, old @showing)
   }
+  // The last dance stays until the player wins another hat, and is never the teacher's.
+  claim every method except [recall_last_dance] {
+    if @mode != :watching and @dance.contest.trophies.size > old @dance.contest.trophies.size {
+      identical(@album.last_dance.trophies, @dance.contest.trophies)
+    } else {
+      identical(@album.last_dance.trophies, old @album.last_dance.trophies)
+    }
+  }
+  // The best dance gives way only to a higher score, so a tie keeps the older one.
+  claim every method {
+    identical(@album.best_dance, old @album.best_dance)
+      or @album.best_dance.score() > old @album.best_dance.score()
+  }
+  // Here that's the player's dance, as soon as it scores more, and never the teacher's.
+  claim every method except [recall_best_dance] {
+    if @mode != :watching and @dance.contest.score() > old @album.best_dance.score() {
+      identical(@album.best_dance.trophies, @dance.contest.trophies) and @album.is_new_best
+    } else {
+      identical(@album.best_dance, old @album.best_dance)
+        and @album.is_new_best
+          == (old @album.is_new_best and not @dance.contest.trophies.is_empty())
+    }
+  }
+  claim if @mode != :watching { @dance.contest.score() <= @album.best_dance.score() }
+  claim if @album.is_new_best {
+    @mode != :watching and identical(@album.best_dance.trophies, @dance.contest.trophies)
+  }
+  // While the player dances, the best dance is never in the strip.
+  claim if @album.is_best_chosen { @mode != :playing or @dance.is_over() }
 
 // Whether the result, which comes up 1.8 s after the last landing, has by then had 1.5 s to be
 // read.
@@ -104,70 +97,6 @@ pub fn Session.on_stage(self) -> read Dance {
 
 // The fiddler plays for the player and for a showing, but not behind the title or in a pause.
 pub fn Session.has_music(self) -> Bool { @mode == :playing or @showing is not none }
-
-pub fn Session.hats_won(self) -> Int {
-  if @mode == :watching { 0 } else { @dance.contest.trophies.size }
-}
-
-// The most hats in any of the player's dances that are still known. The best may not have them.
-pub fn Session.most_hats(self) -> Int {
-  spec own = if @mode == :watching { 0 } else { @dance.contest.trophies.size }
-  spec best = @best_hats.trophies.size
-  spec last = @latest_hats.trophies.size
-  claim result >= best and result >= last and result >= own
-  claim result == best or result == last or result == own
-
-  max(@hats_won(), max(@best_hats.trophies.size, @latest_hats.trophies.size))
-}
-
-pub fn Session.shows_last_dance(self) -> Bool {
-  claim result
-    == (@latest_hats.trophies.size > 0
-      and not @shows_best
-      and (@mode == :watching or @dance.contest.trophies.is_empty()))
-
-  @hats_won() == 0 and not @latest_hats.trophies.is_empty() and not @shows_best
-}
-
-pub fn Session.strip(self) -> Contest {
-  if @shows_best { return @best_hats }
-  if @shows_last_dance() { @latest_hats } else { @dance.contest }
-}
-
-// The best dance is offered in place of any other, on the title, in a pause and at the result.
-pub fn Session.offers_best(self) -> Bool {
-  if @best_hats.trophies.is_empty() or (@mode == :playing and not @dance.is_over()) { return false }
-  if @shows_best { return true }
-  if @hats_won() > 0 { not @is_new_best } else { @latest_hats.trophies != @best_hats.trophies }
-}
-
-pub fn Session.toggle_best(edit self) {
-  claim identical(self, Session { ..old self, shows_best: @shows_best })
-  claim @shows_best == (old @offers_best() and not old @shows_best)
-
-  if @offers_best() { @shows_best = not @shows_best }
-}
-
-// Takes the hats that the browser has kept, from an earlier visit or from another tab.
-pub fn Session.recall(edit self, kept: Contest) {
-  claim identical(self, Session { ..old self, latest_hats: @latest_hats })
-  claim identical(@latest_hats, if kept.trophies.is_empty() { old @latest_hats } else { kept })
-
-  if not kept.trophies.is_empty() { @latest_hats = kept }
-}
-
-// Takes a dance that the browser has kept as the best, if it is.
-pub fn Session.recall_best(edit self, kept: Contest) {
-  claim if kept.score() > old @best_hats.score() {
-    identical(self, Session { ..old self, best_hats: kept, is_new_best: false })
-  } else {
-    identical(self, old self)
-  }
-
-  if not kept.beats(@best_hats) { return }
-  @best_hats = kept
-  @is_new_best = false
-}
 
 pub fn Session.is_over(self) -> Bool { @mode != :watching and @dance.is_over() }
 pub fn Session.can_pause(self) -> Bool { @mode == :playing and not @dance.contest.is_over() }
@@ -188,14 +117,8 @@ pub fn Session.start(edit self, now: F64) {
     @mode == :playing and identical(@dance, Dance())
   }
 
-  if @can_start() {
-    self = Session {
-      mode: :playing,
-      started_at: now,
-      latest_hats: @latest_hats,
-      best_hats: @best_hats,
-    }
-  }
+  if not @can_start() { return }
+  self = Session { mode: :playing, started_at: now, album: @album.for_new_dance() }
 }
 
 // The figures can be asked for from the title and from a pause.
@@ -247,38 +170,35 @@ pub fn Session.catch_up(edit self, now: F64) {
 
   gap = @gap_to(now)
   if gap > longest_gap { return @set_clock(now) }
-  if @showing is some(shown) {
-    var showing = shown
-    showing.advance(gap)
-    if showing.is_over() { @end_showing(now) } else { @showing = showing }
-    return
-  }
-
+  if @showing is not none { return @advance_showing(gap, now) }
   match @mode {
-    :paused => return
-    :playing => {
-      hats = @dance.contest.trophies.size
-      @dance.advance(gap)
-      if @dance.contest.trophies.size == hats { return }
-      @latest_hats = @dance.contest
-      if @dance.contest.beats(@best_hats) {
-        @best_hats = @dance.contest
-        @is_new_best = true
-      }
-    }
-    :watching => if @dance.is_over() {
-      @restart_teacher(now)
-    } else {
-      teacher.perform(edit @dance, gap)
-    }
+    :watching => @advance_teacher(gap, now)
+    :playing => @advance_player(gap)
+    :paused => {}
   }
 }
 
-fn Session.restart_teacher(edit self, now: F64) {
+fn Session.advance_showing(edit self, gap: Int, now: F64) {
+  var showing = @showing else return
+  showing.advance(gap)
+  if showing.is_over() { @end_showing(now) } else { @showing = showing }
+}
+
+// The teacher starts again once his dance is over.
+fn Session.advance_teacher(edit self, gap: Int, now: F64) {
   proved require @mode == :watching and @showing is none
 
+  if not @dance.is_over() { return teacher.perform(edit @dance, gap) }
   @dance = Dance()
-  @started_at = now
+  @set_clock(now)
+}
+
+fn Session.advance_player(edit self, gap: Int) {
+  proved require @mode == :playing
+
+  hats = @dance.contest.trophies.size
+  @dance.advance(gap)
+  if @dance.contest.trophies.size > hats { @album.add_win(@dance.contest) }
 }
 
 // The player's dance at the moment of an event, before the event does anything to it.
@@ -390,7 +310,69 @@ fn Session.unpause(edit self, by: Holder?, now: F64) {
   proved require @mode == :paused and @showing is none and (by is not none or not @dance.is_held)
 
   @mode = :playing
-  @shows_best = false
+  @album = @album.with_best_chosen(false)
   @holder = by
   @set_clock(now)
+}
+
+// The rest is how the page reaches the album.
+
+pub fn Session.hats_won(self) -> Int {
+  if @mode == :watching { 0 } else { @dance.contest.trophies.size }
+}
+
+// The most hats in any of the player's dances that are still known.
+pub fn Session.most_hats(self) -> Int {
+  spec own = if @mode == :watching { 0 } else { @dance.contest.trophies.size }
+  spec best = @album.best_dance.trophies.size
+  spec last = @album.last_dance.trophies.size
+  claim result >= best and result >= last and result >= own
+  claim result == best or result == last or result == own
+
+  max(@hats_won(), @album.most_hats())
+}
+
+pub fn Session.in_strip(self) -> InStrip {
+  claim (result == :best_dance) == @album.is_best_chosen
+  claim (result == :last_dance)
+    == (@album.last_dance.trophies.size > 0
+      and not @album.is_best_chosen
+      and (@mode == :watching or @dance.contest.trophies.is_empty()))
+
+  @album.in_strip(@hats_won())
+}
+
+pub fn Session.strip(self) -> Contest {
+  match @in_strip() {
+    :present_dance => @dance.contest
+    :last_dance => @album.last_dance
+    :best_dance => @album.best_dance
+  }
+}
+
+// Whether the strip has hats of the player's, and so isn't empty or the teacher's.
+pub fn Session.can_save_strip(self) -> Bool { @hats_won() > 0 or @in_strip() != :present_dance }
+
+// The best dance is offered on the title, in a pause and at the result.
+pub fn Session.offers_best(self) -> Bool {
+  (@mode != :playing or @dance.is_over()) and @album.offers_best(@hats_won())
+}
+
+pub fn Session.toggle_best(edit self) {
+  spec is_chosen = old @offers_best() and not old @album.is_best_chosen
+  claim identical(self, Session { ..old self, album: (old @album).with_best_chosen(is_chosen) })
+
+  if @offers_best() { @album = @album.with_best_chosen(not @album.is_best_chosen) }
+}
+
+pub fn Session.recall_last_dance(edit self, kept: Contest) {
+  claim identical(self, Session { ..old self, album: (old @album).with_last_dance(kept) })
+
+  @album = @album.with_last_dance(kept)
+}
+
+pub fn Session.recall_best_dance(edit self, kept: Contest) {
+  claim identical(self, Session { ..old self, album: (old @album).with_best_dance(kept) })
+
+  @album = @album.with_best_dance(kept)
 }

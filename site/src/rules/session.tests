@@ -168,7 +168,7 @@ test "the press that ends a pause is no tuck once he would land upright" {
 // Wins a hat and falls three times. The last fall lands at 16,800, so the result is up at 18,600.
 fn lost(until: Int = 20_000, best: Contest = Contest()) -> Session {
   var session = started(), time = 0
-  session.recall_best(best)
+  session.recall_best_dance(best)
   presses = [
     (0, 40), (600, 640), (1200, 2400), (2600, 3100), (6000, 6600), (10_200, 10_800),
     (14_400, 15_000),
@@ -202,13 +202,13 @@ test "the best dance gives way to a higher score, and not to a tie or a lower on
   var kept = Contest()
   try_hat(edit kept, [(200, end)])
   var session = lost(best: kept)
-  expect (session.best_hats.score(), session.is_new_best) == (16, is_beaten)
+  expect (session.album.best_dance.score(), session.album.is_new_best) == (16, is_beaten)
 
-  session.recall_best(singles(1))
-  expect session.is_new_best == is_beaten
-  session.recall_best(singles(2))
-  session.recall_best(singles(1))
-  expect (session.best_hats, session.is_new_best) == (singles(2), false)
+  session.recall_best_dance(singles(1))
+  expect session.album.is_new_best == is_beaten
+  session.recall_best_dance(singles(2))
+  session.recall_best_dance(singles(1))
+  expect (session.album.best_dance, session.album.is_new_best) == (singles(2), false)
 }
 
 test "leaving the window after the last leap lets go of the button" {
@@ -228,7 +228,7 @@ test "the teacher starts again once he has won every hat" {
 
   expect most_hats == 7 and session.dance.contest.trophies.size < 2
   expect session.mode == :watching and not session.is_over()
-  expect session.best_hats == Contest()
+  expect session.album.best_dance == Contest()
 }
 
 type Wait = Int where 0 <= it <= 1000
