@@ -71,7 +71,7 @@ b, li::marker { color: var(--gold) }
 .choices button { padding-inline: 0; font-size: min(0.9rem, 5.2vw) }
 .choices > button { white-space: normal }
 .choices .hint { grid-column: 1 / -1; margin: 0 }
-.record { color: var(--gold) }
+.your-best { color: var(--gold) }
 
 .award { display: flex; align-items: center; gap: 10px }
 .award canvas { flex: none; width: var(--medal-size, 120px); height: var(--medal-size, 120px) }

@@ -3,7 +3,7 @@ import browser
 import ./art/medal
 import ./figures { Figures }
 import ./game
-import ./records
+import ./kept
 import ./rules/contest { in_meters, rounds }
 import ./rules/marks { medal_for, next_medal }
 import ./sound
@@ -70,7 +70,7 @@ pub view Title() {
       <StripButtons/>
       <p class="hint">"One button: " <kbd>"Space"</kbd> ", a click or a touch."</p>
     </div>
-    <Record/>
+    <YourBest/>
   </Panel>
   <p class="kicker teacher">"Watch how it's done"</p>
 }
@@ -102,7 +102,7 @@ pub view Result() {
       }
       <div><dt>"Longest streak"</dt><dd>"{game.dance.tally.longest_streak}"</dd></div>
     </dl>
-    <Record/>
+    <YourBest/>
     <div class="choices">
       <SideButton class="call" disabled={not game.can_start} on.use={game.start(value)}>
         "Dance again"
@@ -155,20 +155,20 @@ view StripButtons() {
   }
 }
 
-view Record() {
-  live best = records.best
+view YourBest() {
+  live record = kept.record
   live score = game.best_dance.score()
 
-  if @best.hats > 0 or @best.streak > 0 {
-    <p class="hint record">
+  if @record.hats > 0 or @record.streak > 0 {
+    <p class="hint your-best">
       "Your best: "
       if @score > 0 {
         "{@score} marks"
         if medal_for(@score) is some(won) { " ({won.name})" }
-        if @best.streak > 0 { ", " } else { " and " }
+        if @record.streak > 0 { ", " } else { " and " }
       }
-      {@best.hats.with_noun("hat", "hats")}
-      if @best.streak > 0 { ", and a streak of {@best.streak}" }
+      {@record.hats.with_noun("hat", "hats")}
+      if @record.streak > 0 { ", and a streak of {@record.streak}" }
       "."
     </p>
   }

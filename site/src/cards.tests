@@ -38,5 +38,6 @@ test "seven of Kick and turn, four of them steady, win gold, which has no next m
 
   wait(500ms)
   expect tab.texts(css(".award p")) == ["131 marks New best!", "Gold medal"]
-  expect tab.texts(css(".record")) == ["Your best: 131 marks (gold), 7 hats, and a streak of 42."]
+  expect tab.texts(css(".your-best"))
+    == ["Your best: 131 marks (gold), 7 hats, and a streak of 42."]
 }

@@ -105,7 +105,7 @@ test "each figure is shown in turn, with its label, its calls and its marks" {
   }
 
   // None of those hats was the player's.
-  expect tab.count(css(".won, .record")) == 0 and tab.stored_keys(:local) == []
+  expect tab.count(css(".won, .your-best")) == 0 and tab.stored_keys(:local) == []
 }
 
 test "Space on a Show me that was reached by Tab shows the whole figure, and the focus comes back" {

@@ -153,7 +153,7 @@ test "Best dance shows and saves the older of two equal dances, until the newer 
 
   win_hat(tab, 4, 650, delay: 200ms)
   tab.reload()
-  expect tab.texts(css(".record"))[0].starts_with("Your best: 39 marks,")
+  expect tab.texts(css(".your-best"))[0].starts_with("Your best: 39 marks,")
   expect captions(tab) == second_pair + ["3.70 m 10 marks"] and tab.is_visible("Last dance")
   expect not tab.is_visible("Best dance")
 }

@@ -1,5 +1,5 @@
 // The player's dances that outlast a new start: the last and the best. Each is a Contest, as it was
-// at its latest win. The session says when a hat is won, and records.stet what the browser has kept.
+// at its latest win. The session says when a hat is won, and kept.stet what the browser has kept.
 import ./contest { Contest }
 
 pub type Album {

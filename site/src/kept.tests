@@ -10,13 +10,13 @@ test "the best hats and the best streak are kept, even from different dances" {
   tab = start_dance(frame_rate: 5)
   win_hats(tab, 1)
   tab.reload()
-  expect tab.texts(css(".record")) == ["Your best: 16 marks, 1 hat, and a streak of 3."]
+  expect tab.texts(css(".your-best")) == ["Your best: 16 marks, 1 hat, and a streak of 3."]
 
   tab.press("space")
   hop(tab, 5)
   wait(200ms)
   tab.reload()
-  expect tab.texts(css(".record")) == ["Your best: 16 marks, 1 hat, and a streak of 5."]
+  expect tab.texts(css(".your-best")) == ["Your best: 16 marks, 1 hat, and a streak of 5."]
 }
 
 test "the teacher sets no record" {
@@ -26,7 +26,7 @@ test "the teacher sets no record" {
   expect tab.count(css(".won")) == 1
   tab.press("space")
   tab.reload()
-  expect tab.count(css(".record")) == 0
+  expect tab.count(css(".your-best")) == 0
 }
 
 test "the dance goes on when nothing can be saved" {
@@ -179,7 +179,7 @@ test "a damaged strip is left out, Your best stays, and the next hat is kept" {
   expect tab.count(css(".won")) == 0
   wait(5s)
   expect tab.count(css(".won")) == 1 and not tab.is_visible("Last dance")
-  expect tab.texts(css(".record")) == ["Your best: 16 marks, 1 hat, and a streak of 3."]
+  expect tab.texts(css(".your-best")) == ["Your best: 16 marks, 1 hat, and a streak of 3."]
 
   tab.press("space")
   win_first_hat_late(tab)
@@ -187,11 +187,11 @@ test "a damaged strip is left out, Your best stays, and the next hat is kept" {
   expect last_dance(tab) == ["3.10 m 10 marks"]
 }
 
-fn record(tab: BrowserTab) -> Text { tab.texts(css(".record")).join("") }
+fn your_best(tab: BrowserTab) -> Text { tab.texts(css(".your-best")).join("") }
 
 fn kept_marks(tab: BrowserTab) -> List<Int> {
-  hats = unsealed(tab.stored(:local, "best_dance") else "") else Contest()
-  hats.trophies.map(trophy => trophy.marks())
+  best_dance = unsealed(tab.stored(:local, "best_dance") else "") else Contest()
+  best_dance.trophies.map(trophy => trophy.marks())
 }
 
 test "another tab's lower score never replaces the best, and nor does the teacher's" {
@@ -207,7 +207,7 @@ test "another tab's lower score never replaces the best, and nor does the teache
     wait(time)
     for tab in [first, second] {
       expect last_dance(tab) == ["3.10 m 16 marks"] and kept_marks(tab) == [16, 16]
-      expect record(tab) == "Your best: 32 marks, 2 hats, and a streak of 7."
+      expect your_best(tab) == "Your best: 32 marks, 2 hats, and a streak of 7."
     }
   }
 }
@@ -226,7 +226,7 @@ test "a best that this tab never heard of isn't replaced by a lower score or a t
   wait(500ms)
   expect tab.stored(:local, "best_dance") == sealed(other)
   expect tab.texts(css(".total")) == ["16 marks"]
-  expect record(tab).starts_with("Your best: {other.score()} marks,")
+  expect your_best(tab).starts_with("Your best: {other.score()} marks,")
 }
 
 test "New best! goes once another tab does better, and isn't said of a tie" {
@@ -254,9 +254,9 @@ test "when nothing can be saved, the best lasts until a reload" {
   start_over(tab)
   lose_dance(tab)
   wait(500ms)
-  expect record(tab).starts_with("Your best: 32 marks,") and not tab.is_visible("New best!")
+  expect your_best(tab).starts_with("Your best: 32 marks,") and not tab.is_visible("New best!")
   tab.reload()
-  expect record(tab) == ""
+  expect your_best(tab) == ""
 }
 
 test "a strip from before the marks gets them, and the last dance stands in for a lost best" {
@@ -270,13 +270,13 @@ test "a strip from before the marks gets them, and the last dance stands in for 
   tab.resize(360, 520)
   tab.set_frame_rate(2)
   expect tab.texts(css(".last-dance .marks")) == List<Text>.filled(7, "16 marks")
-  expect record(tab) == "Your best: 112 marks (silver), 7 hats, and a streak of 42."
+  expect your_best(tab) == "Your best: 112 marks (silver), 7 hats, and a streak of 42."
 
   tab.press("space")
   win_hats(tab, 1)
   tab.reload()
   expect last_dance(tab) == ["3.10 m 16 marks"] and tab.stored(:local, "best_dance") == old_text
-  expect record(tab) == "Your best: 112 marks (silver), 7 hats, and a streak of 42."
+  expect your_best(tab) == "Your best: 112 marks (silver), 7 hats, and a streak of 42."
 
   tab.click("Best dance")
   expect tab.texts(css(".best-dance .marks")) == List<Text>.filled(7, "16 marks")
@@ -284,7 +284,7 @@ test "a strip from before the marks gets them, and the last dance stands in for 
   damaged: Text? = each(none, "{old_text[..200]}", old_text.replace("on_beat", "early"))
   tab.store(:local, "best_dance", damaged)
   tab.reload()
-  expect record(tab) == "Your best: 16 marks, 7 hats, and a streak of 42."
+  expect your_best(tab) == "Your best: 16 marks, 7 hats, and a streak of 42."
   expect kept_marks(tab) == [16] and not tab.is_visible("Best dance")
 }
 
@@ -293,10 +293,10 @@ test "with the record of hats and streak lost, the best has the kept dance's hat
   tab = start_dance(frame_rate: 2)
   win_hats(tab, 2)
   tab.reload()
-  expect record(tab) == "Your best: 32 marks, 2 hats, and a streak of 7."
+  expect your_best(tab) == "Your best: 32 marks, 2 hats, and a streak of 7."
   tab.store(:local, "best", none)
   tab.reload()
-  expect record(tab) == "Your best: 32 marks and 2 hats."
+  expect your_best(tab) == "Your best: 32 marks and 2 hats."
 }
 
 // These are 13 marks each, so six of them score less than five on the beat.
@@ -328,7 +328,7 @@ test "whatever the browser has kept or lost, the best has the most hats of any o
   tab.store(:local, "strip", sealed(late_singles(last_hats)))
   tab.visit("/")
   most = max(hats, max(best_hats, last_hats)).with_noun("hat", "hats")
-  expect record(tab) == match (marks[..], streak) {
+  expect your_best(tab) == match (marks[..], streak) {
     ("", 0) => if hats == 0 { "" } else { "Your best: {most}." }
     ("", _) => "Your best: {most}, and a streak of {streak}."
     (_, 0) => "Your best: {marks} and {most}."
@@ -347,5 +347,5 @@ test "Your best loses no hats when the last dance, which had the most, gives way
   tab.press("space")
   win_hats(tab, 1)
   tab.reload()
-  expect record(tab) == "Your best: 80 marks (bronze), 6 hats, and a streak of 3."
+  expect your_best(tab) == "Your best: 80 marks (bronze), 6 hats, and a streak of 3."
 }
