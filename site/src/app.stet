@@ -1,29 +1,15 @@
 // Kick Down the Hat: a Norwegian halling, danced with one button.
 import icons { Icon }
-import ./cards { Paused, Result, SideButton, Title }
+import ./cards { Paused, Result, Title }
 import ./game
+import ./input { SideButton }
 import ./scoreboard { Coach, Scoreboard, ShowingLabel }
 import ./sound
 import ./stage { Stage }
 import ./strip { Strip }
 
-fn key_down(event: KeyEvent) {
-  if event.ctrl or event.meta or event.alt { return }
-  match event.key {
-    " " => if not event.repeat { game.press(:key, event.time_stamp) }
-    "Escape" => if not event.repeat { game.toggle_pause(event.time_stamp) }
-    else => return
-  }
-
-  event.prevent_default()
-  sound.wake()
-}
-
 view Page() {
-  <main
-    on.keydown={key_down(event)}
-    on.keyup={if event.key == " " { game.release(:key, event.time_stamp) }}
-  >
+  <main on.keydown={input.key_down(event)} on.keyup={input.key_up(event)}>
     <div class="stage">
       <Stage/>
       if game.showing is some(showing) {

@@ -3,33 +3,16 @@ import browser
 import ./art/medal
 import ./figures { Figures }
 import ./game
+import ./input { SideButton }
 import ./kept
 import ./rules/contest { in_meters, rounds }
 import ./rules/marks { medal_for, next_medal }
-import ./sound
 import ./strip
 
-// Any button but the one that dances. It gives the focus back, or the next Space would press it
-// again. It sends the time at which it was used.
-pub view SideButton(on.use: F64, children: view(), ...button) {
-  <button
-    ...
-    on.keydown.space={event.stop_propagation()}
-    on.click={
-      Window.focus("stage")
-      sound.wake()
-      on.use(event.time_stamp)
-    }
-  >
-    children()
-  </button>
-}
-
-// A press on a panel goes through to the stage, unless its words have to be scrolled. Then a finger
-// may be about to swipe, so the press is passed on only once it has turned out to be a click.
+// Its words scroll if they don't fit, and only then does it get presses of its own.
 view Panel(children: view(), ...section) {
   var scrolls = false
-  var pressed_at: F64? = none
+  live press = input.panel_press()
 
   fn watch_size(panel: HTMLElement) {
     ResizeObserver(_ => @scrolls = panel.scroll_height > panel.client_height).observe(panel)
@@ -41,15 +24,8 @@ view Panel(children: view(), ...section) {
     role="presentation"
     class.scrolls={@scrolls}
     on.mount={watch_size(element)}
-    on.pointerdown={@pressed_at = if event.target_is_self { event.time_stamp } else { none }}
-    on.click={
-      if event.target_is_self and @pressed_at is some(time) {
-        Window.focus("stage")
-        sound.wake()
-        game.press(:pointer(event.id), time)
-        game.release(:pointer(event.id), event.time_stamp)
-      }
-    }
+    on.pointerdown={@press.begin(event)}
+    on.click={@press.end(event)}
   >
     children()
   </section>
@@ -137,7 +113,7 @@ view Award(score: Int, is_new_best: Bool) {
 
 view FiguresButton() {
   <SideButton class="quiet" on.use={figures.open()}>"Figures"</SideButton>
-  if figures.is_open { <Figures/> }
+  if game.are_figures_open { <Figures/> }
 }
 
 view StripButtons() {

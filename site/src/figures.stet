@@ -2,24 +2,23 @@
 import fields
 import extra/data_table { column }
 import widgets/dialog
-import ./cards { SideButton }
 import ./game
+import ./input { SideButton }
 import ./rules/flight { degree }
 import ./rules/marks { Figure, Medal, on_beat_marks, steady_leeway, steady_marks }
 
-// The list goes away with its panel during a showing, and these bring it back.
-pub var is_open = false
+// The list goes away with its panel during a showing, and comes back with the focus on this one.
 var last_shown: Figure? = none
 
 pub fn open() {
-  @is_open = true
+  game.set_figures_open(true)
   @last_shown = none
 }
 
 // A dialog gives the focus back to its button, where Space would open it again.
 fn close() {
-  @is_open = false
-  Window.focus("stage")
+  game.set_figures_open(false)
+  input.return_to_stage()
 }
 
 data Line { figure: Text, steps: Text, marks: Text }
@@ -92,8 +91,7 @@ view ShowMe(figure: Figure) {
     class="call"
     aria-label="Show me the {figure.title}"
     autofocus={@last_shown == figure}
-    // The key that ended a showing may still be down, and mustn't start another or close the list.
-    on.keydown={if event.repeat and event.key is " " | "Escape" { event.prevent_default() }}
+    on.keydown={input.ignore_held_key(event)}
     on.use={
       @last_shown = figure
       game.show(figure, value)

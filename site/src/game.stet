@@ -1,4 +1,4 @@
-// The page's state, which is one Session. Every `now` here is on the page's clock.
+// The page's state, which is nearly all one Session. Every `now` here is on the page's clock.
 import ./rules/contest { Contest }
 import ./rules/green { forecast }
 import ./rules/marks { Figure }
@@ -41,16 +41,7 @@ pub fn toggle_best() { @current.toggle_best() }
 pub fn recall_last_dance(kept: Contest) { @current.recall_last_dance(kept) }
 pub fn recall_best_dance(kept: Contest) { @current.recall_best_dance(kept) }
 
-task pause_when_left {
-  loop {
-    await Window.wait_for(["blur"])
-    pause()
-  }
-}
+// This stays true during a showing, which only takes the list away for a while.
+pub var are_figures_open = false
 
-task pause_when_hidden {
-  loop {
-    await Window.wait_for(["visibilitychange"])
-    if not Window.is_visible() { pause() }
-  }
-}
+pub fn set_figures_open(is_open: Bool) { @are_figures_open = is_open }

@@ -20,7 +20,7 @@ var audio: AudioContext? = none
 
 pub fn toggle() { @muted.set(@is_on) }
 
-// A browser lets sound start only from a key, a click or the end of a touch.
+// There is no sound until input.stet has called this.
 pub action wake() {
   overlap if running
 

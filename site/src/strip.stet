@@ -13,13 +13,6 @@ pub view Strip() {
     :best_dance => "Hats won in the best dance"
   }
 
-  // In a low window, the best dance would be put below the screen.
-  task follow_best {
-    restart on @is_best
-
-    Window.scroll_into_view(if @is_best { "shelf" } else { "stage" })
-  }
-
   <div
     id="shelf"
     class="shelf"
