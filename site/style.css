@@ -1,3 +1,4 @@
+/* The colors, the stage and the buttons. A sheet in src/ styles just its own file's views. */
 @import "stet/look";
 
 @palette { color: #d2352f; gray: warm }
@@ -53,13 +54,67 @@ button.quiet { background: rgb(255 244 220 / 0.14); color: var(--cream) }
 button.quiet:hover { background: rgb(255 244 220 / 0.24) }
 button.quiet[aria-pressed="true"] { background: var(--cream); color: var(--night) }
 
+/* Pause and Sound are the tools, and they have five places. */
 .tools {
+  --foot: auto 16px 9px auto;
+  --left-side: 108px auto auto 8px;
+  --band-left: auto auto 67px 8px;
+  --band-right: auto 8px 67px auto;
+  --top-corner: 2px 2px auto auto;
   position: absolute;
   z-index: 1;
-  right: 16px;
-  bottom: 9px;
   display: flex;
   gap: 8px;
+}
+
+/* The place depends on which panel is up. */
+.tools { inset: var(--with-no-panel) }
+.stage:has(.title) .tools { inset: var(--with-title) }
+.stage:has(.paused) .tools { inset: var(--with-pause) }
+.stage:has(.result) .tools { inset: var(--with-result) }
+
+/* Each kind of window below names all four of its places, and the last that fits is the one that's
+   used. A wide window has room at the foot, beside the coach. */
+.tools {
+  --with-no-panel: var(--foot);
+  --with-title: var(--foot);
+  --with-pause: var(--foot);
+  --with-result: var(--foot);
+}
+
+/* In a narrow one, the coach has the foot until the result, and the girl has the right side. A
+   panel covers the left side, so Sound then goes on the band, over the roses that are past. */
+@media (max-width: 640px) {
+  .tools {
+    --with-no-panel: var(--left-side);
+    --with-title: var(--band-left);
+    --with-pause: var(--band-left);
+    --with-result: var(--foot);
+    flex-direction: column-reverse;
+  }
+}
+
+/* If it's low too, the title and the pause come down over the band, with their own buttons. */
+@media (max-width: 640px) and (max-height: 420px) {
+  .tools {
+    --with-no-panel: var(--left-side);
+    --with-title: var(--top-corner);
+    --with-pause: var(--band-right);
+    --with-result: var(--foot);
+  }
+}
+
+/* So does any panel with a font of over 16px, which is what this height tests for. Its heading
+   makes room for Sound. */
+@media (max-width: 640px) and (max-height: calc((1em - 16px) * 10000)) {
+  .tools {
+    --with-no-panel: var(--left-side);
+    --with-title: var(--top-corner);
+    --with-pause: var(--top-corner);
+    --with-result: var(--top-corner);
+  }
+
+  .panel > :is(h1, h2) { padding-right: 20px }
 }
 
 .tools button {
@@ -73,35 +128,3 @@ button.quiet[aria-pressed="true"] { background: var(--cream); color: var(--night
 }
 
 .tools button:hover { background: var(--night) }
-
-/* Here the coach needs the whole width, and the girl who holds the pole has the right side. */
-@media (max-width: 640px) {
-  .tools { inset: 108px auto auto 8px; flex-direction: column-reverse }
-
-  /* A panel takes that place, so the button goes on the band, over the roses that are past. */
-  .stage:has(.title, .paused) .tools { top: auto; bottom: 67px }
-
-  /* The result has no coach under it. */
-  .stage:has(.result) .tools { inset: auto 16px 9px auto }
-}
-
-/* Here the panels come down over the band, with their own buttons. */
-@media (max-width: 640px) and (max-height: 420px) {
-  .stage:has(.title) .tools { inset: 2px 2px auto auto }
-  .stage:has(.paused) .tools { left: auto; right: 8px }
-}
-
-/* So does any panel with a font of over 16px, which is what this height tests for. */
-@media (max-width: 640px) and (max-height: calc((1em - 16px) * 10000)) {
-  .stage:has(.panel) .tools { inset: 2px 2px auto auto }
-  .panel > :is(h1, h2) { padding-right: 20px }
-}
-
-/* The judges' table wraps, so that a phone needn't scroll it sideways. */
-.figures table { width: 100% }
-.figures tr { --row-background: var(--night) }
-.figures :is(th, td) { padding: 6px; background: none; white-space: normal; vertical-align: top }
-.figures td:is(:first-child, :last-child) { color: var(--gold); font-weight: 700 }
-
-/* "Show me" goes under its figure's name, since a phone has no room for a fourth column. */
-.figures td button.call { display: flex; margin-top: 4px; padding: 6px 9px; font-size: 0.8rem }

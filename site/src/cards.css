@@ -125,10 +125,8 @@ dd { margin: 0; font: 700 1.5rem / 1.2 var(--font-heading) }
   h1, h2 { font-size: 1.6rem }
   ol { font-size: 0.85rem }
   .title .kicker { display: none }
-}
 
-/* The stage is too low here for the result's numbers, so they go side by side. */
-@media (max-height: 640px), (max-height: 40em) {
+  /* The stage is too low here for the result's numbers, so they go side by side. */
   .result { gap: 6px; min-width: 290px }
   .result h2 { font-size: 1.3rem }
   dl { display: flex; flex-wrap: wrap; justify-content: space-between }

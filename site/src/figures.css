@@ -15,7 +15,24 @@ header { display: flex; align-items: center; justify-content: space-between; gap
 h2 { margin: 0; font: italic 700 clamp(1.2rem, 5vw, 1.9rem) / 1.05 var(--font-heading) }
 p { margin: 8px 0; color: #cfc2cf; font-size: 0.9rem }
 
+/* The table wraps, so that a phone needn't scroll it sideways. Its elements are data_table's, which
+   this sheet reaches only by :global. */
+.figures :global(table) { width: 100% }
+.figures :global(tr) { --row-background: var(--night) }
+
+.figures :global(:is(th, td)) {
+  padding: 6px;
+  background: none;
+  white-space: normal;
+  vertical-align: top;
+}
+
+.figures :global(td:is(:first-child, :last-child)) { color: var(--gold); font-weight: 700 }
+
+/* "Show me" goes under its figure's name, since a phone has no room for a fourth column. */
+.figures .call { display: flex; margin-top: 4px; padding: 6px 9px; font-size: 0.8rem }
+
 /* A low window has smaller buttons, as it does on a panel. */
 @media (max-height: 380px), (max-height: 23.75em) {
-  .call { min-height: 0 }
+  .figures .call { min-height: 0 }
 }
