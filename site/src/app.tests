@@ -5,6 +5,7 @@ import ./helpers { coach, hat, hop, score, start_dance, streak_and_momentum, win
 
 with test_tabs
 
+// This is README.md's example, whose command also uses the helpers that are imported here.
 test "doing what the coach says wins the first hat" {
   tab = start_dance(frame_rate: 20)
   expect hat(tab) == ["Hat 1 of 7", "3.10 m", "Free tries"]
